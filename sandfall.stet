@@ -1,0 +1,3 @@
+// Destructible worlds of sand, water, oil and fire for games.
+
+pub module
