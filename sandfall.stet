@@ -1,3 +1,18 @@
 // Destructible worlds of sand, water, oil and fire for games.
 
 pub module
+
+import ./engine/materials
+
+pub type Material = materials.Material
+pub type Materials = materials.Materials
+pub type Definition = materials.Definition
+pub type State = materials.State
+pub type Reaction = materials.Reaction
+pub type Decay = materials.Decay
+pub type Chance = materials.Chance
+pub type MaterialError = materials.MaterialError
+
+pub const max_materials = materials.max_materials
+pub const air: Material = materials.air
+pub const wall: Material = materials.wall

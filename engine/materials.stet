@@ -1,0 +1,127 @@
+// What a game says about its materials: how each one moves, and how they react.
+
+// A vector instruction looks a byte up in a table of this size.
+pub const max_materials = 16
+
+// A material's number, which is its entry in every table. They're given out in order.
+pub type Material = u8 where it < max_materials
+
+// An empty cell. It's a fluid of density 0, so whatever is lighter rises through it.
+pub const air: Material = 0
+
+// A solid that never reacts. Everything beyond the world's edges counts as wall.
+pub const wall: Material = 1
+
+// A solid stays put, a powder falls and piles up, and a fluid also flows sideways.
+pub type State = solid | powder | fluid
+
+// How many times in 256 something happens.
+pub type Chance = Int where 1 <= it <= 256
+
+pub data Definition {
+  name: Text,
+  state: State,
+  // Only the order matters. The denser of two materials sinks, unless both are powders.
+  density: Int = 0,
+  // How many steps in 256 this material holds up something that could sink through it.
+  drag: u8 = 0,
+  // How many steps in 256 it stays when it could slide down a slope or flow sideways.
+  friction: u8 = 0,
+}
+
+// Two materials that change when they touch. The first becomes into.0, and the second into.1.
+pub data Reaction { of: (Material, Material), into: (Material, Material), chance: Chance }
+
+// A reaction that needs no partner, as when a flame goes out.
+pub data Decay { of: Material, into: Material, chance: Chance }
+
+pub type MaterialError =
+  | too_many
+  | name_taken(Text)
+  | undefined(Material)
+  | wall_reacts
+  | changes_nothing
+  | already_reacts
+
+pub MaterialError is Shown {
+  fn text(self) -> Text {
+    match self {
+      :too_many => "a world has at most {max_materials} materials, counting air and wall"
+      :name_taken(name) => "there's already a material named {name}"
+      :undefined(material) => "material {material} hasn't been defined"
+      :wall_reacts => "wall can't react or decay"
+      :changes_nothing => "a reaction or a decay has to change something"
+      :already_reacts => "each pair has at most one reaction, and each material one decay"
+    }
+  }
+}
+
+pub type Materials {
+  // A material's number is its position here.
+  pub readonly definitions: List<Definition> where it.size <= max_materials,
+  pub readonly reactions: List<Reaction> = [],
+  pub readonly decays: List<Decay> = [],
+}
+
+// Starts with just air and wall.
+pub fn Materials.new() -> Materials {
+  Materials {
+    definitions: [
+      // Without a little drag, a falling mass would spread out into even stripes.
+      Definition { name: "air", state: :fluid, drag: 12 },
+      Definition { name: "wall", state: :solid },
+    ],
+  }
+}
+
+pub fn Materials.has(self, material: Material) -> Bool { material < @definitions.size }
+
+pub fn Materials.named(self, name: Str) -> Material? {
+  u8(try @definitions.find_where(definition => definition.name == name))
+}
+
+pub fn Materials.add(edit self, take definition: Definition) -> Material fails MaterialError {
+  claim if fails { identical(self, old self) }
+
+  material = Material.of(@definitions.size) else fail :too_many
+  if @named(definition.name) is not none { fail :name_taken(definition.name) }
+  @definitions.push(definition)
+  material
+}
+
+pub fn Materials.add_reaction(edit self, reaction: Reaction) fails MaterialError {
+  claim if fails { identical(self, old self) }
+
+  (first, second) = reaction.of
+  @check_change([first, second], [reaction.into.0, reaction.into.1])
+  if @reactions.any(other => other.of == (first, second) or other.of == (second, first)) {
+    fail :already_reacts
+  }
+
+  @reactions.push(reaction)
+}
+
+pub fn Materials.add_decay(edit self, decay: Decay) fails MaterialError {
+  claim if fails { identical(self, old self) }
+
+  @check_change([decay.of], [decay.into])
+  if @decays.any(other => other.of == decay.of) { fail :already_reacts }
+  @decays.push(decay)
+}
+
+pub fn Materials.check_defined(self, materials: [Material]) fails MaterialError {
+  for material in materials {
+    if not @has(material) { fail :undefined(material) }
+  }
+}
+
+fn Materials.check_change(self, before: [Material], after: [Material]) fails MaterialError {
+  @check_defined(before)
+  @check_defined(after)
+
+  // The world's edges would wear away, and material would leak out.
+  if before.has(wall) { fail :wall_reacts }
+
+  // Such a rule is a slip, since its only effect would be to keep regions awake.
+  if before == after { fail :changes_nothing }
+}
