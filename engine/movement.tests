@@ -1,0 +1,62 @@
+import ../classic { oil, sand, smoke, stone, water }
+import ./materials { Definition, air, wall }
+
+fn block(cells: [Material; 4]) -> Block {
+  Block { top_left: cells[0], top_right: cells[1], bottom_left: cells[2], bottom_right: cells[3] }
+}
+
+// With the highest rolls, every swap that can happen does.
+fn moves(before: [Material; 4], after: [Material; 4]) -> Bool {
+  Movement.new(classic.materials()).moved(block(before), 255, 255) == block(after)
+}
+
+fn rests(cells: [Material; 4]) -> Bool {
+  not Movement.new(classic.materials()).can_move(block(cells))
+}
+
+test "the denser of two cells sinks" {
+  expect moves([sand, water, air, oil], [air, oil, sand, water])
+  expect moves([air, stone, smoke, stone], [smoke, stone, air, stone])
+  expect rests([oil, oil, water, water]) and rests([smoke, smoke, air, air])
+}
+
+test "solids stay where they are, and hold up anything" {
+  expect rests([stone, wall, air, air]) and rests([sand, sand, stone, wall])
+}
+
+test "sand slides off a pile, and smoke out from under a ledge" {
+  expect moves([sand, air, sand, air], [air, air, sand, sand])
+  expect moves([air, sand, air, stone], [air, air, sand, stone])
+  expect moves([air, stone, air, smoke], [smoke, stone, air, air])
+}
+
+test "nothing leaks through a diagonal wall" {
+  expect rests([water, stone, stone, air]) and rests([stone, sand, stone, stone])
+  expect rests([stone, sand, air, stone])
+}
+
+test "water flows sideways, and sand doesn't" {
+  expect moves([water, air, stone, stone], [air, water, stone, stone])
+  expect moves([air, air, air, water], [air, air, water, air])
+  expect rests([sand, air, stone, stone])
+}
+
+test "drag and friction hold a cell up for that many rolls in 256" {
+  movement = Movement.new(classic.materials())
+  (cells, holds) = each(([sand, stone, water, stone], 96), ([oil, air, stone, stone], 24))
+  start = block([u8(cells[0]), u8(cells[1]), u8(cells[2]), u8(cells[3])])
+  for roll in 0..256 {
+    expect (movement.moved(start, u8(roll), 0) == start) == (roll < holds)
+  }
+}
+
+test "powders don't sink through each other, and equally dense fluids don't mix" {
+  var all = classic.materials()
+  sawdust = all.add(Definition { name: "sawdust", state: :powder, density: 400 })
+  ink = all.add(Definition { name: "ink", state: :fluid, density: 1000 })
+  movement = Movement.new(all)
+  expect not movement.can_move(block([sand, sand, sawdust, sawdust]))
+  expect not movement.can_move(block([ink, water, water, ink]))
+  expect movement.moved(block([water, wall, sawdust, wall]), 0, 0)
+    == block([sawdust, wall, water, wall])
+}
