@@ -2,7 +2,16 @@
 
 pub module
 
+import ./engine/grid
 import ./engine/materials
+import ./engine/shapes
+import ./engine/world
+
+pub type World = world.World
+pub type Side = grid.Side
+pub type Shape = shapes.Shape
+pub type Coordinate = shapes.Coordinate
+pub type Length = shapes.Length
 
 pub type Material = materials.Material
 pub type Materials = materials.Materials

@@ -1,0 +1,82 @@
+// A world of cells, which a game edits, steps and reads.
+
+import ./grid { Grid, Layout, Side }
+import ./materials { Material, MaterialError, Materials, max_materials, wall }
+import ./shapes { Coordinate, Shape }
+
+// x runs to the right and y runs down, from (0, 0) at the top left.
+pub type World { pub readonly materials: Materials, pub readonly seed: u64, grid: Grid }
+
+// A world that's full of air. The seed decides every random choice that it will make.
+pub fn World.new(take materials: Materials, width: Side, height: Side, seed: u64) -> World {
+  World { materials, seed, grid: Grid.new(Layout { width, height }) }
+}
+
+// A world with the given cells, row by row, as a level editor or a picture would have them.
+pub fn World.from_cells(
+  take materials: Materials,
+  width: Side,
+  height: Side,
+  seed: u64,
+  cells: [Material],
+) -> World fails MaterialError {
+  require cells.size == width * height
+
+  materials.check_defined(cells)
+  var world = World.new(materials, width, height, seed)
+  for y in 0..height { world.grid.write(y, cells.chunk(y, width)) }
+  world
+}
+
+pub fn World.width(self) -> Side { @grid.layout.width }
+
+pub fn World.height(self) -> Side { @grid.layout.height }
+
+// Anywhere outside the world is wall.
+pub fn World.get(self, x: Int, y: Int) -> Material { @grid.get(x, y) }
+
+// Fills out with the cells from (x, y) rightward. It's the quick way to draw what a camera sees.
+pub fn World.read_row(self, x: Coordinate, y: Coordinate, edit out: [Material]) {
+  left = max(x, 0)
+  right = min(x + out.size, @width())
+  if left >= right or not 0 <= y < @height() {
+    out.fill(wall)
+    return
+  }
+
+  out[..left - x].fill(wall)
+  @grid.read(left, y, edit out[left - x..right - x])
+  out[right - x..].fill(wall)
+}
+
+// Every cell, row by row.
+pub fn World.cells(self) -> List<Material> {
+  var cells = List<Material>.filled(@width() * @height(), wall)
+  for y in 0..@height() { @grid.read(0, y, edit cells.chunk(y, @width())) }
+  cells
+}
+
+// How many cells each material has.
+pub fn World.totals(self) -> [Int; max_materials] {
+  var totals = [0; max_materials]
+  for material in @cells() { totals[material] += 1 }
+  totals
+}
+
+// Fills the part of a shape that's inside the world, and returns how many cells that changed. To
+// dig, paint air. If `replacing` is given, only cells of that material change.
+pub fn World.paint(edit self, shape: Shape, material: Material, replacing: Material? = none) -> Size
+    fails MaterialError {
+  claim if fails { identical(self, old self) }
+
+  @materials.check_defined([material, replacing else material])
+  (top, bottom) = shape.rows()
+  var changed = 0
+  for y in max(top, 0)..min(bottom, @height()) {
+    (start, end) = shape.columns(y)
+    (left, right) = (max(start, 0), min(end, @width()))
+    if left < right { changed += @grid.fill(left, right, y, material, replacing) }
+  }
+
+  changed
+}
