@@ -3,13 +3,22 @@
 import ./grid { Grid, Layout, Side }
 import ./materials { Material, MaterialError, Materials, max_materials, wall }
 import ./shapes { Coordinate, Shape }
+import ./stepping { Physics }
 
 // x runs to the right and y runs down, from (0, 0) at the top left.
-pub type World { pub readonly materials: Materials, pub readonly seed: u64, grid: Grid }
+pub type World {
+  pub readonly materials: Materials,
+  pub readonly seed: u64,
+  // How many steps it has taken.
+  pub readonly steps: Size = 0,
+  physics: Physics,
+  grid: Grid,
+}
 
 // A world that's full of air. The seed decides every random choice that it will make.
 pub fn World.new(take materials: Materials, width: Side, height: Side, seed: u64) -> World {
-  World { materials, seed, grid: Grid.new(Layout { width, height }) }
+  physics = Physics.new(materials)
+  World { materials, seed, physics, grid: Grid.new(Layout { width, height }) }
 }
 
 // A world with the given cells, row by row, as a level editor or a picture would have them.
@@ -79,4 +88,10 @@ pub fn World.paint(edit self, shape: Shape, material: Material, replacing: Mater
   }
 
   changed
+}
+
+// Advances the world by one step, in which a cell moves by at most one row and one column.
+pub fn World.step(edit self) {
+  @physics.step(edit @grid, @seed, @steps)
+  @steps += 1
 }

@@ -1,0 +1,41 @@
+import sim
+import ../sandfall { Materials, World }
+import ./generated { any_edit, any_height, any_width, inert_materials, noisy_world }
+import ./plain { PlainWorld }
+
+// Makes the same edits and steps in both versions, and compares them after each.
+fn play_both(edit world: World, rounds: Int) {
+  var plain = PlainWorld.new(world.materials, world.width(), world.height(), world.seed)
+  plain.cells = world.cells()
+  for _ in 0..rounds {
+    for _ in 0..Sim.below(3) {
+      (shape, material, replacing) = any_edit(world)
+      expect world.paint(shape, material, replacing) == plain.paint(shape, material, replacing)
+    }
+
+    for _ in 0..sim.one_of([1, 2, 3, 12]) {
+      world.step()
+      plain.step()
+      expect world.cells() == plain.cells
+    }
+  }
+}
+
+test "a world of noise matches the plain version" (seed: u64) {
+  var world = noisy_world(inert_materials(), seed)
+  play_both(edit world, 2)
+}
+
+test "a world that starts empty matches the plain version" (seed: u64) {
+  var world = World.new(inert_materials(), any_width(), any_height(), seed)
+  play_both(edit world, 8)
+}
+
+test "without reactions, no step changes the totals" (seed: u64) {
+  var world = noisy_world(inert_materials(), seed)
+  totals = world.totals()
+  for _ in 0..20 {
+    world.step()
+    expect world.totals() == totals
+  }
+}

@@ -1,0 +1,116 @@
+// The plain version that the engine has to match. It keeps its cells in their natural order, visits
+// every block in every step, and reads the game's definitions as they were given. All that it
+// shares with the engine is the dice.
+
+import ../engine/dice { Die }
+import ../sandfall { Definition, Material, Materials, Shape, air, wall }
+
+pub data PlainWorld {
+  materials: Materials,
+  width: Int,
+  height: Int,
+  seed: u64,
+  cells: List<Material>,
+  steps: Size = 0,
+}
+
+pub fn PlainWorld.new(materials: Materials, width: Int, height: Int, seed: u64) -> PlainWorld {
+  PlainWorld { materials, width, height, seed, cells: List.filled(width * height, air) }
+}
+
+fn PlainWorld.is_inside(self, x: Int, y: Int) -> Bool { 0 <= x < @width and 0 <= y < @height }
+
+fn PlainWorld.get(self, x: Int, y: Int) -> Material {
+  if @is_inside(x, y) { @cells[y * @width + x] } else { wall }
+}
+
+fn PlainWorld.set(edit self, x: Int, y: Int, material: Material) {
+  if @is_inside(x, y) {
+    @cells[y * @width + x] = material
+  } else if material != wall {
+    panic("material left the world")
+  }
+}
+
+pub fn PlainWorld.paint(edit self, shape: Shape, material: Material, replacing: Material?) -> Int {
+  var changed = 0
+  for y in 0..@height {
+    for x in 0..@width {
+      was = @get(x, y)
+      if covers(shape, x, y) and was != material and (replacing is none or replacing == was) {
+        @set(x, y, material)
+        changed += 1
+      }
+    }
+  }
+
+  changed
+}
+
+fn covers(shape: Shape, x: Int, y: Int) -> Bool {
+  match shape {
+    :rectangle(left, top, width, height) => left <= x < left + width and top <= y < top + height
+    :circle(center_x, center_y, radius) =>
+      (x - center_x).pow(2) + (y - center_y).pow(2) <= radius.pow(2)
+  }
+}
+
+// A block's cells are numbered 0 and 1 along its top, and 2 and 3 along its bottom.
+type Cells = [Material; 4]
+
+pub fn PlainWorld.step(edit self) {
+  shift = @steps % 2
+  step_dice = dice.for_step(@seed, @steps)
+  for j in 0..=@height / 2 {
+    for i in 0..=@width / 2 {
+      (x, y) = (2 * i - shift, 2 * j - shift)
+      var cells: Cells = [@get(x, y), @get(x + 1, y), @get(x, y + 1), @get(x + 1, y + 1)]
+      rolls = step_dice.for_strip(i / 32, j)
+      move(@materials.definitions, edit cells, die => rolls.roll(die, i % 32))
+      for corner, material in cells { @set(x + corner % 2, y + corner / 2, material) }
+    }
+  }
+
+  @steps += 1
+}
+
+fn sinks(upper: Definition, lower: Definition) -> Bool {
+  match (upper.state, lower.state) {
+    (:solid, _) | (_, :solid) | (:powder, :powder) => false
+    else => upper.density > lower.density
+  }
+}
+
+fn move(definitions: [Definition], edit cells: Cells, roll: fn(Die) -> u8) {
+  var can_fall = false
+  for (upper, lower, die) in [(0, 2, Die.first_move), (1, 3, Die.second_move)] {
+    if sinks(definitions[cells[upper]], definitions[cells[lower]]) {
+      can_fall = true
+      if roll(die) >= definitions[cells[lower]].drag { cells.swap(upper, lower) }
+    }
+  }
+
+  if can_fall { return }
+
+  before = copy cells
+  var can_slide = false
+  for (from, to, die) in [(0, 3, Die.first_move), (1, 2, Die.second_move)] {
+    upper = definitions[before[from]]
+    lower = definitions[before[to]]
+    is_open = [1 - from, from + 2].any(corner => definitions[before[corner]].state is :fluid)
+    if is_open and sinks(upper, lower) {
+      can_slide = true
+      if roll(die) >= upper.friction and roll(die) >= lower.drag { cells.swap(from, to) }
+    }
+  }
+
+  if can_slide { return }
+
+  for (at, die) in [(0, Die.first_move), (2, Die.second_move)] {
+    left = definitions[cells[at]]
+    right = definitions[cells[at + 1]]
+    if left.state is :fluid and right.state is :fluid and left.density != right.density {
+      if roll(die) >= left.friction and roll(die) >= right.friction { cells.swap(at, at + 1) }
+    }
+  }
+}
