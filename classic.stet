@@ -1,4 +1,4 @@
-// A ready-made set of materials. It leaves seven numbers free for a game's own.
+// A ready-made set of materials. It leaves six numbers free for a game's own.
 
 pub module
 
@@ -12,6 +12,9 @@ pub const fire: Material = 6
 pub const smoke: Material = 7
 pub const steam: Material = 8
 
+// Flames rise away before much of a pool has caught, so it's this that carries the fire along.
+pub const burning_oil: Material = 9
+
 // These are in the order of the numbers above.
 const definitions: List<Definition> = [
   Definition { name: "stone", state: :solid },
@@ -21,14 +24,18 @@ const definitions: List<Definition> = [
   Definition { name: "fire", state: :fluid, density: -3, drag: 96, friction: 160 },
   Definition { name: "smoke", state: :fluid, density: -1, drag: 64, friction: 96 },
   Definition { name: "steam", state: :fluid, density: -2, drag: 48, friction: 64 },
+  Definition { name: "burning oil", state: :fluid, density: 700, drag: 128, friction: 24 },
 ]
 
 const reactions: List<Reaction> = [
-  Reaction { of: (fire, oil), into: (fire, fire), chance: 96 },
+  Reaction { of: (fire, oil), into: (fire, burning_oil), chance: 192 },
+  Reaction { of: (burning_oil, oil), into: (burning_oil, burning_oil), chance: 16 },
+  Reaction { of: (burning_oil, air), into: (burning_oil, fire), chance: 64 },
   Reaction { of: (fire, water), into: (air, steam), chance: 128 },
 ]
 
 const decays: List<Decay> = [
+  Decay { of: burning_oil, into: fire, chance: 3 },
   Decay { of: fire, into: smoke, chance: 10 },
   Decay { of: smoke, into: air, chance: 3 },
   Decay { of: steam, into: water, chance: 1 },

@@ -18,3 +18,8 @@ pub spec fn Block.count(self, material: Material) -> Int {
     + Int(@bottom_left == material)
     + Int(@bottom_right == material)
 }
+
+// A swap with no branch, which vector code can make in just some of its lanes.
+pub inline fn swap_if(condition: Bool, edit first: Material, edit second: Material) {
+  (first, second) = (if condition { second } else { first }, if condition { first } else { second })
+}

@@ -3,7 +3,7 @@
 // This is written for one block, and the compiler runs it on a vector of them. That's why it uses
 // `&` and `|` on Bools, and never skips any work.
 
-import ./block { Block, Table }
+import ./block { Block, Table, swap_if }
 import ./materials { Material, Materials, max_materials }
 
 // Densities are replaced by their ranks, which fit in a byte. A solid has too little weight to
@@ -111,8 +111,4 @@ pub inline fn Movement.moved(self, block: Block, first_roll: u8, second_roll: u8
   swap_if(top, edit next.top_left, edit next.top_right)
   swap_if(bottom, edit next.bottom_left, edit next.bottom_right)
   next
-}
-
-inline fn swap_if(condition: Bool, edit first: Material, edit second: Material) {
-  (first, second) = (if condition { second } else { first }, if condition { first } else { second })
 }

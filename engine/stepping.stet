@@ -1,5 +1,6 @@
 // One step of the whole grid.
 
+import ./chemistry { Chemistry }
 import ./dice { StepDice, StripDice, strip_blocks }
 import ./grid { Grid, Layout, region_strips }
 import ./materials { Material, Materials }
@@ -7,10 +8,10 @@ import ./movement { Movement }
 import ./strip { Place, Strip }
 
 // A game's materials, as the tables that a step reads.
-pub type Physics { movement: Movement }
+pub type Physics { chemistry: Chemistry, movement: Movement }
 
 pub fn Physics.new(materials: Materials) -> Physics {
-  Physics { movement: Movement.new(materials) }
+  Physics { chemistry: Chemistry.new(materials), movement: Movement.new(materials) }
 }
 
 // Block (i, j) has its top left cell at (2i - shift, 2j - shift), where the shift is 0 in even
@@ -52,6 +53,7 @@ simd fn Physics.step_band(
 }
 
 inline fn Physics.step_strip(self, edit strip: Strip, rolls: StripDice) {
+  if @chemistry.can_react(strip) { @chemistry.react(edit strip, rolls) }
   for lane in 0..strip_blocks {
     block = strip.block(lane)
     strip.set_block(

@@ -43,7 +43,7 @@ test "a material that wasn't defined is refused" {
   var world = empty(2, 1)
   expect world.paint(:circle(0, 0, 1), 12) fails :undefined(12)
   expect world.paint(:circle(0, 0, 1), sand, replacing: 13) fails :undefined(13)
-  expect World.from_cells(classic.materials(), 2, 1, 1, [sand, 9]) fails :undefined(9)
+  expect World.from_cells(classic.materials(), 2, 1, 1, [sand, 15]) fails :undefined(15)
 }
 
 test "cells read back as they were given, from any part of any row" {

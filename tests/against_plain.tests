@@ -1,6 +1,6 @@
 import sim
 import ../sandfall { Materials, World }
-import ./generated { any_edit, any_height, any_width, inert_materials, noisy_world }
+import ./generated { any_edit, any_height, any_materials, any_width, inert_materials, noisy_world }
 import ./plain { PlainWorld }
 
 // Makes the same edits and steps in both versions, and compares them after each.
@@ -22,12 +22,12 @@ fn play_both(edit world: World, rounds: Int) {
 }
 
 test "a world of noise matches the plain version" (seed: u64) {
-  var world = noisy_world(inert_materials(), seed)
+  var world = noisy_world(any_materials(), seed)
   play_both(edit world, 2)
 }
 
 test "a world that starts empty matches the plain version" (seed: u64) {
-  var world = World.new(inert_materials(), any_width(), any_height(), seed)
+  var world = World.new(any_materials(), any_width(), any_height(), seed)
   play_both(edit world, 8)
 }
 

@@ -2,7 +2,8 @@
 
 import random
 import sim
-import ../sandfall { Definition, Material, Materials, Shape, Side, State, World }
+import ../classic
+import ../sandfall { Decay, Definition, Material, Materials, Reaction, Shape, Side, State, World }
 
 // These lie on both sides of the boundaries between blocks, strips and regions.
 pub fn any_width() -> Side { sim.one_of([1, 2, 3, 9, 62, 63, 64, 65, 66, 127, 128, 131]) }
@@ -26,6 +27,26 @@ pub fn inert_materials() -> Materials {
 
   materials
 }
+
+// The classic materials, or made-up ones with whichever made-up reactions and decays are accepted.
+pub fn any_materials() -> Materials {
+  if Sim.below(4) == 0 { return classic.materials() }
+  var all = inert_materials()
+  for _ in 0..sim.one_of([0, 1, 4, 60]) {
+    of = (any_material(all), any_material(all))
+    into = (sim.one_of([of.0, any_material(all)]), any_material(all))
+    all.add_reaction(Reaction { of, into, chance: any_chance() }) catch _ { continue }
+  }
+
+  for _ in 0..sim.one_of([0, 1, 5]) {
+    decay = Decay { of: any_material(all), into: any_material(all), chance: any_chance() }
+    all.add_decay(decay) catch _ { continue }
+  }
+
+  all
+}
+
+fn any_chance() -> Int { sim.one_of([1, 256, 1 + Sim.below(256)]) }
 
 // The arguments of a call to paint.
 pub fn any_edit(world: World) -> (Shape, Material, Material?) {

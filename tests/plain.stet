@@ -66,12 +66,47 @@ pub fn PlainWorld.step(edit self) {
       (x, y) = (2 * i - shift, 2 * j - shift)
       var cells: Cells = [@get(x, y), @get(x + 1, y), @get(x, y + 1), @get(x + 1, y + 1)]
       rolls = step_dice.for_strip(i / 32, j)
+      react(@materials, edit cells, die => rolls.roll(die, i % 32))
       move(@materials.definitions, edit cells, die => rolls.roll(die, i % 32))
       for corner, material in cells { @set(x + corner % 2, y + corner / 2, material) }
     }
   }
 
   @steps += 1
+}
+
+const decay_dice: [Die; 4] = [
+  :top_left_decay,
+  :top_right_decay,
+  :bottom_left_decay,
+  :bottom_right_decay,
+]
+
+fn react(materials: Materials, edit cells: Cells, roll: fn(Die) -> u8) {
+  before = copy cells
+  (first_partner, second_partner) = if roll(:pairing) < 128 { (1, 2) } else { (2, 1) }
+  for (at, partner, die) in [
+    (0, first_partner, Die.first_reaction),
+    (3, second_partner, Die.second_reaction),
+  ] {
+    for reaction in materials.reactions {
+      if reaction.of == (before[at], before[partner]) {
+        if roll(die) < reaction.chance { (cells[at], cells[partner]) = reaction.into }
+      } else if reaction.of == (before[partner], before[at]) {
+        if roll(die) < reaction.chance { (cells[partner], cells[at]) = reaction.into }
+      }
+    }
+  }
+
+  for corner, material in before {
+    for decay in materials.decays {
+      if decay.of == material
+          and cells[corner] == material
+          and roll(decay_dice[corner]) < decay.chance {
+        cells[corner] = decay.into
+      }
+    }
+  }
 }
 
 fn sinks(upper: Definition, lower: Definition) -> Bool {
