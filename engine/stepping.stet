@@ -2,9 +2,10 @@
 
 import ./chemistry { Chemistry }
 import ./dice { StepDice, StripDice, strip_blocks }
-import ./grid { Grid, Layout, region_strips }
+import ./grid { Grid, region_strips }
 import ./materials { Material, Materials }
 import ./movement { Movement }
+import ./sleep { Sleep, Strips }
 import ./strip { Place, Strip }
 
 // A game's materials, as the tables that a step reads.
@@ -14,9 +15,8 @@ pub fn Physics.new(materials: Materials) -> Physics {
   Physics { chemistry: Chemistry.new(materials), movement: Movement.new(materials) }
 }
 
-// Block (i, j) has its top left cell at (2i - shift, 2j - shift), where the shift is 0 in even
-// steps and 1 in odd ones.
-pub fn Physics.step(self, edit grid: Grid, seed: u64, step: Size) {
+// In odd steps, the blocks are shifted up and to the left by one cell.
+pub fn Physics.step(self, edit grid: Grid, edit sleep: Sleep, seed: u64, step: Size) {
   layout = grid.layout
   shift = step % 2
   step_dice = dice.for_step(seed, step)
@@ -27,38 +27,55 @@ pub fn Physics.step(self, edit grid: Grid, seed: u64, step: Size) {
   }
 
   edit rows = grid.cells[layout.row_at(-shift)..]
-  for band in 0..layout.bands() {
-    @step_band(edit rows.chunk(band, layout.band_size()), band, layout.columns(), first, step_dice)
-  }
+  sleep.visit_awake(shift, (edit awake) => {
+    for band in 0..layout.bands() {
+      edit cells = rows.chunk(band, layout.band_size())
+      @step_band(edit cells, edit awake.chunk(band, layout.columns()), band, first, step_dice)
+    }
+  })
 }
 
-// `first` is the place of the band's top left strip.
+// Steps the awake strips of each region, and leaves awake those that were restless. `first` is the
+// place of the band's top left strip.
 simd fn Physics.step_band(
   self,
   edit cells: [Material],
+  edit regions: [Strips],
   band: Size,
-  columns: Size,
   first: Place,
   step_dice: StepDice,
 ) {
-  for column in 0..columns {
-    for row in 0..region_strips {
+  for column, edit awake in regions {
+    var waiting = awake
+    while waiting != 0 {
+      decreases waiting
+
+      row = waiting.trailing_zeros()
+      waiting &= waiting - 1
       offset = 2 * row * first.row_size + column * strip_blocks
       place = Place { ..first, left: first.left + offset, right: first.right + offset }
       var strip = Strip.load(cells, place)
-      @step_strip(edit strip, step_dice.for_strip(column, band * region_strips + row))
-      strip.store(edit cells, place)
+      if @step_strip(edit strip, step_dice.for_strip(column, band * region_strips + row)) {
+        strip.store(edit cells, place)
+      } else {
+        awake ^= u16(1) << row
+      }
     }
   }
 }
 
-inline fn Physics.step_strip(self, edit strip: Strip, rolls: StripDice) {
-  if @chemistry.can_react(strip) { @chemistry.react(edit strip, rolls) }
+// Returns whether the strip was restless.
+inline fn Physics.step_strip(self, edit strip: Strip, rolls: StripDice) -> Bool {
+  can_react = @chemistry.can_react(strip)
+  if can_react { @chemistry.react(edit strip, rolls) }
+
+  var can_move: u32 = 0
   for lane in 0..strip_blocks {
     block = strip.block(lane)
-    strip.set_block(
-      lane,
-      @movement.moved(block, rolls.roll(:first_move, lane), rolls.roll(:second_move, lane)),
-    )
+    can_move |= if @movement.can_move(block) { u32(1) << lane } else { 0 }
+    moved = @movement.moved(block, rolls.roll(:first_move, lane), rolls.roll(:second_move, lane))
+    strip.set_block(lane, moved)
   }
+
+  can_react or can_move != 0
 }

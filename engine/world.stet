@@ -3,6 +3,7 @@
 import ./grid { Grid, Layout, Side }
 import ./materials { Material, MaterialError, Materials, max_materials, wall }
 import ./shapes { Coordinate, Shape }
+import ./sleep { Sleep }
 import ./stepping { Physics }
 
 // x runs to the right and y runs down, from (0, 0) at the top left.
@@ -13,12 +14,14 @@ pub type World {
   pub readonly steps: Size = 0,
   physics: Physics,
   grid: Grid,
+  sleep: Sleep,
 }
 
 // A world that's full of air. The seed decides every random choice that it will make.
 pub fn World.new(take materials: Materials, width: Side, height: Side, seed: u64) -> World {
   physics = Physics.new(materials)
-  World { materials, seed, physics, grid: Grid.new(Layout { width, height }) }
+  layout = Layout { width, height }
+  World { materials, seed, physics, grid: Grid.new(layout), sleep: Sleep.new(layout) }
 }
 
 // A world with the given cells, row by row, as a level editor or a picture would have them.
@@ -84,7 +87,10 @@ pub fn World.paint(edit self, shape: Shape, material: Material, replacing: Mater
   for y in max(top, 0)..min(bottom, @height()) {
     (start, end) = shape.columns(y)
     (left, right) = (max(start, 0), min(end, @width()))
-    if left < right { changed += @grid.fill(left, right, y, material, replacing) }
+    if left >= right { continue }
+    changed_in_row = @grid.fill(left, right, y, material, replacing)
+    if changed_in_row > 0 { @sleep.wake(left, right, y) }
+    changed += changed_in_row
   }
 
   changed
@@ -92,6 +98,14 @@ pub fn World.paint(edit self, shape: Shape, material: Material, replacing: Mater
 
 // Advances the world by one step, in which a cell moves by at most one row and one column.
 pub fn World.step(edit self) {
-  @physics.step(edit @grid, @seed, @steps)
+  @physics.step(edit @grid, edit @sleep, @seed, @steps)
   @steps += 1
 }
+
+// Whether steps will skip this cell until something disturbs it.
+pub fn World.is_asleep(self, x: Int, y: Int) -> Bool {
+  not @grid.layout.has(x, y) or @sleep.is_asleep(x, y)
+}
+
+// Whether everything is asleep, so that no cell will change before the next edit.
+pub fn World.is_settled(self) -> Bool { @sleep.is_all_asleep() }

@@ -1,0 +1,98 @@
+import ../classic { sand, stone, water }
+import ../sandfall { Decay, Definition, Material, Materials, Reaction, World, air, wall }
+import ./plain { PlainWorld }
+
+fn settle(edit world: World) {
+  for _ in 0..3000 {
+    if world.is_settled() { return }
+    world.step()
+  }
+
+  panic("the world never settled")
+}
+
+test "a dune settles, and digging under it wakes only that part" {
+  var world = World.new(classic.materials(), 300, 100, 1)
+  _ = world.paint(:rectangle(0, 70, 300, 30), stone)
+  _ = world.paint(:circle(30, 50, 10), sand)
+  _ = world.paint(:circle(260, 50, 10), sand)
+  settle(edit world)
+  expect world.is_asleep(30, 69) and world.get(30, 80) == stone
+
+  _ = world.paint(:rectangle(29, 70, 3, 11), air)
+  expect not world.is_settled() and not world.is_asleep(30, 70)
+  for _ in 0..60 {
+    world.step()
+    expect world.is_asleep(260, 69) and world.is_asleep(30, 95)
+  }
+
+  settle(edit world)
+  expect world.get(30, 80) == sand
+}
+
+test "water finds its level, and a full pool sleeps" {
+  var world = World.new(classic.materials(), 20, 12, 1)
+  _ = world.paint(:rectangle(0, 2, 6, 10), water)
+  settle(edit world)
+  expect world.cells()[9 * 20..].all(material => material == water)
+}
+
+test "the depths of a pool sleep while its surface ripples" {
+  var world = World.new(classic.materials(), 100, 40, 1)
+  _ = world.paint(:rectangle(0, 10, 100, 30), water)
+  _ = world.paint(:rectangle(0, 9, 50, 1), water)
+  for _ in 0..20 { world.step() }
+  expect not world.is_asleep(50, 9) and world.is_asleep(50, 14) and world.is_asleep(50, 4)
+}
+
+test "an edit that changes nothing wakes nothing" {
+  var world = World.new(classic.materials(), 10, 10, 1)
+  settle(edit world)
+  _ = world.paint(:circle(5, 5, 3), air)
+  expect world.is_settled()
+}
+
+test "a cell that's only waiting for a lucky roll doesn't fall asleep" {
+  var materials = Materials.new()
+  tar = materials.add(Definition { name: "tar", state: :fluid, density: 1, drag: 255 })
+  lead = materials.add(Definition { name: "lead", state: :powder, density: 2 })
+  iron = materials.add(Definition { name: "iron", state: :solid })
+  fruit = materials.add(Definition { name: "fruit", state: :solid })
+  materials.add_reaction(Reaction { of: (iron, tar), into: (wall, tar), chance: 1 })
+  materials.add_decay(Decay { of: fruit, into: wall, chance: 1 })
+  (before, after) =
+    each(([lead, tar], [tar, lead]), ([iron, tar], [wall, tar]), ([fruit, tar], [wall, tar]))
+  var world = World.from_cells(materials, 1, 2, 1, before)
+  settle(edit world)
+  expect world.cells() == after
+}
+
+// Busy worlds would hide a strip that wasn't woken, so here one thing moves in a sleeping world. It
+// starts at each cell around a corner of four regions, in an even step and in an odd one.
+test "a lone change spreads across the edges of sleeping regions" {
+  (x, y) = (each(62..66), each(30..34))
+  var materials = Materials.new()
+  fuse = materials.add(Definition { name: "fuse", state: :solid })
+  ash = materials.add(Definition { name: "ash", state: :solid })
+  materials.add_reaction(Reaction { of: (ash, fuse), into: (ash, ash), chance: 256 })
+  var world = World.new(materials, 70, 38, 1)
+  _ = world.paint(:rectangle(0, 0, 70, 38), fuse)
+  for _ in 0..each(2, 3) { world.step() }
+  expect world.is_settled()
+
+  _ = world.paint(:circle(x, y, 0), ash)
+  var plain = PlainWorld {
+    materials,
+    width: 70,
+    height: 38,
+    seed: 1,
+    cells: world.cells(),
+    steps: world.steps,
+  }
+
+  for _ in 0..5 {
+    world.step()
+    plain.step()
+    expect world.cells() == plain.cells
+  }
+}
