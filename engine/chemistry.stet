@@ -60,9 +60,9 @@ fn Chemistry.add(edit self, of: (Material, Material), into: (Material, Material)
 // Whether some roll of the dice would change a cell. It's false for most strips, which then skip
 // the rest of this file.
 pub inline fn Chemistry.can_react(self, strip: Strip) -> Bool {
-  var lanes: u32 = 0
+  var lanes: u64 = 0
   for lane in 0..strip_blocks {
-    lanes |= if @can_change(strip.block(lane)) { u32(1) << lane } else { 0 }
+    lanes |= if @can_change(strip.block(lane)) { u64(1) << lane } else { 0 }
   }
 
   lanes != 0

@@ -8,7 +8,7 @@
 // Saved worlds and replays depend on every number here.
 
 // A strip is this many blocks side by side.
-pub const strip_blocks = 32
+pub const strip_blocks = 64
 
 pub type Lane = Int where 0 <= it < strip_blocks
 

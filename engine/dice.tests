@@ -1,5 +1,5 @@
 test "every lane has the same odds of every number" {
-  lane = each(0, 1, 31)
+  lane = each(0, 1, 63)
   var counts = [0; 256]
   for byte in noise[lane..lane + noise_size] { counts[byte] += 1 }
   expect counts.all(count => count == noise_size / 256)

@@ -1,7 +1,7 @@
 // Where each cell is kept.
 //
-// A row holds its even columns and then its odd ones. So the same corner of 32 neighboring blocks
-// is 32 bytes in a run, at either alignment of the blocks, and a step needs no shuffles to load it.
+// A row holds its even columns and then its odd ones. So the same corner of 64 neighboring blocks
+// is 64 bytes in a run, at either alignment of the blocks, and a step needs no shuffles to load it.
 //
 // The world is padded with wall, by one cell above and to the left, and to a whole number of
 // regions below and to the right. So no block is a special case.

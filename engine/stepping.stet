@@ -69,10 +69,10 @@ inline fn Physics.step_strip(self, edit strip: Strip, rolls: StripDice) -> Bool 
   can_react = @chemistry.can_react(strip)
   if can_react { @chemistry.react(edit strip, rolls) }
 
-  var can_move: u32 = 0
+  var can_move: u64 = 0
   for lane in 0..strip_blocks {
     block = strip.block(lane)
-    can_move |= if @movement.can_move(block) { u32(1) << lane } else { 0 }
+    can_move |= if @movement.can_move(block) { u64(1) << lane } else { 0 }
     moved = @movement.moved(block, rolls.roll(:first_move, lane), rolls.roll(:second_move, lane))
     strip.set_block(lane, moved)
   }

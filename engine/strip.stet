@@ -1,4 +1,4 @@
-// A strip is 32 blocks side by side, held as one vector for each corner.
+// A strip is 64 blocks side by side, held as one vector for each corner.
 
 import ./block { Block }
 import ./dice { Lane, strip_blocks }

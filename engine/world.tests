@@ -16,7 +16,7 @@ fn World.picture(self) -> List<Text> {
 }
 
 test "a new world is air, with wall all around it" {
-  world = empty(each(1, 2, 63, 64, 65), each(1, 31, 32))
+  world = empty(each(1, 2, 127, 128, 129), each(1, 31, 32))
   expect world.totals()[air] == world.width() * world.height()
   for (x, y) in [(-1, 0), (0, -1), (world.width(), 0), (0, world.height()), (1 << 62, 1 << 62)] {
     expect world.get(x, y) == wall
@@ -47,8 +47,8 @@ test "a material that wasn't defined is refused" {
 }
 
 test "cells read back as they were given, from any part of any row" {
-  width = each(1, 2, 5, 64, 67)
-  size = each(0, 1, 4, 80)
+  width = each(1, 2, 5, 128, 131)
+  size = each(0, 1, 4, 140)
   cells = List<Material>.filled_by(width * 3, i => u8(2 + i % 7))
   world = World.from_cells(classic.materials(), width, 3, 1, cells)
   expect world.cells() == cells

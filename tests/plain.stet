@@ -65,9 +65,9 @@ pub fn PlainWorld.step(edit self) {
     for i in 0..=@width / 2 {
       (x, y) = (2 * i - shift, 2 * j - shift)
       var cells: Cells = [@get(x, y), @get(x + 1, y), @get(x, y + 1), @get(x + 1, y + 1)]
-      rolls = step_dice.for_strip(i / 32, j)
-      react(@materials, edit cells, die => rolls.roll(die, i % 32))
-      move(@materials.definitions, edit cells, die => rolls.roll(die, i % 32))
+      rolls = step_dice.for_strip(i / 64, j)
+      react(@materials, edit cells, die => rolls.roll(die, i % 64))
+      move(@materials.definitions, edit cells, die => rolls.roll(die, i % 64))
       for corner, material in cells { @set(x + corner % 2, y + corner / 2, material) }
     }
   }

@@ -12,10 +12,10 @@ fn settle(edit world: World) {
 }
 
 test "a dune settles, and digging under it wakes only that part" {
-  var world = World.new(classic.materials(), 300, 100, 1)
-  _ = world.paint(:rectangle(0, 70, 300, 30), stone)
+  var world = World.new(classic.materials(), 600, 100, 1)
+  _ = world.paint(:rectangle(0, 70, 600, 30), stone)
   _ = world.paint(:circle(30, 50, 10), sand)
-  _ = world.paint(:circle(260, 50, 10), sand)
+  _ = world.paint(:circle(560, 50, 10), sand)
   settle(edit world)
   expect world.is_asleep(30, 69) and world.get(30, 80) == stone
 
@@ -23,7 +23,7 @@ test "a dune settles, and digging under it wakes only that part" {
   expect not world.is_settled() and not world.is_asleep(30, 70)
   for _ in 0..60 {
     world.step()
-    expect world.is_asleep(260, 69) and world.is_asleep(30, 95)
+    expect world.is_asleep(560, 69) and world.is_asleep(30, 95)
   }
 
   settle(edit world)
@@ -70,20 +70,20 @@ test "a cell that's only waiting for a lucky roll doesn't fall asleep" {
 // Busy worlds would hide a strip that wasn't woken, so here one thing moves in a sleeping world. It
 // starts at each cell around a corner of four regions, in an even step and in an odd one.
 test "a lone change spreads across the edges of sleeping regions" {
-  (x, y) = (each(62..66), each(30..34))
+  (x, y) = (each(126..130), each(30..34))
   var materials = Materials.new()
   fuse = materials.add(Definition { name: "fuse", state: :solid })
   ash = materials.add(Definition { name: "ash", state: :solid })
   materials.add_reaction(Reaction { of: (ash, fuse), into: (ash, ash), chance: 256 })
-  var world = World.new(materials, 70, 38, 1)
-  _ = world.paint(:rectangle(0, 0, 70, 38), fuse)
+  var world = World.new(materials, 134, 38, 1)
+  _ = world.paint(:rectangle(0, 0, 134, 38), fuse)
   for _ in 0..each(2, 3) { world.step() }
   expect world.is_settled()
 
   _ = world.paint(:circle(x, y, 0), ash)
   var plain = PlainWorld {
     materials,
-    width: 70,
+    width: 134,
     height: 38,
     seed: 1,
     cells: world.cells(),
