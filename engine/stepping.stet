@@ -1,5 +1,6 @@
 // One step of the whole grid.
 
+import parallel
 import ./chemistry { Chemistry }
 import ./dice { StepDice, StripDice, strip_blocks }
 import ./grid { Grid, region_strips }
@@ -8,6 +9,9 @@ import ./movement { Movement }
 import ./sleep { Sleep, Strips }
 import ./strip { Place, Strip }
 
+// With fewer strips awake than this, handing them to other threads costs more than it saves.
+const strips_worth_sharing = 256
+
 // A game's materials, as the tables that a step reads.
 pub type Physics { chemistry: Chemistry, movement: Movement }
 
@@ -15,36 +19,45 @@ pub fn Physics.new(materials: Materials) -> Physics {
   Physics { chemistry: Chemistry.new(materials), movement: Movement.new(materials) }
 }
 
+// What every band of a step has in common. `first` is the place of a band's top left strip.
+data Pass { first: Place, dice: StepDice }
+
 // In odd steps, the blocks are shifted up and to the left by one cell.
 pub fn Physics.step(self, edit grid: Grid, edit sleep: Sleep, seed: u64, step: Size) {
   layout = grid.layout
   shift = step % 2
-  step_dice = dice.for_step(seed, step)
   first = Place {
     left: layout.column_at(-shift),
     right: layout.column_at(1 - shift),
     row_size: layout.row_size(),
   }
 
+  pass = Pass { first, dice: dice.for_step(seed, step) }
+  (bands, band_size, columns) = (layout.bands(), layout.band_size(), layout.columns())
   edit rows = grid.cells[layout.row_at(-shift)..]
   sleep.visit_awake(shift, (edit awake) => {
-    for band in 0..layout.bands() {
-      edit cells = rows.chunk(band, layout.band_size())
-      @step_band(edit cells, edit awake.chunk(band, layout.columns()), band, first, step_dice)
+    // Bands share no cells within a step, so the order in which they run can't matter.
+    if awake.sum(strips => strips.count_ones()) < strips_worth_sharing {
+      for band in 0..bands {
+        @step_band(pass, band, edit rows.chunk(band, band_size), edit awake.chunk(band, columns))
+      }
+    } else {
+      parallel.each_index(bands, band => {
+        @step_band(pass, band, edit rows.chunk(band, band_size), edit awake.chunk(band, columns))
+      })
     }
   })
 }
 
-// Steps the awake strips of each region, and leaves awake those that were restless. `first` is the
-// place of the band's top left strip.
+// Steps the awake strips of each region, and leaves awake those that were restless.
 simd fn Physics.step_band(
   self,
+  pass: Pass,
+  band: Size,
   edit cells: [Material],
   edit regions: [Strips],
-  band: Size,
-  first: Place,
-  step_dice: StepDice,
 ) {
+  first = pass.first
   for column, edit awake in regions {
     var waiting = awake
     while waiting != 0 {
@@ -55,7 +68,7 @@ simd fn Physics.step_band(
       offset = 2 * row * first.row_size + column * strip_blocks
       place = Place { ..first, left: first.left + offset, right: first.right + offset }
       var strip = Strip.load(cells, place)
-      if @step_strip(edit strip, step_dice.for_strip(column, band * region_strips + row)) {
+      if @step_strip(edit strip, pass.dice.for_strip(column, band * region_strips + row)) {
         strip.store(edit cells, place)
       } else {
         awake ^= u16(1) << row
