@@ -2,12 +2,14 @@
 
 pub module
 
+import ./engine/files
 import ./engine/grid
 import ./engine/materials
 import ./engine/shapes
 import ./engine/world
 
 pub type World = world.World
+pub type LoadError = files.LoadError
 pub type Side = grid.Side
 pub type Shape = shapes.Shape
 pub type Coordinate = shapes.Coordinate

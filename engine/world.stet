@@ -1,9 +1,12 @@
 // A world of cells, which a game edits, steps and reads.
 
+import bytes
+import ./files { LoadError }
 import ./grid { Grid, Layout, Side }
 import ./materials { Material, MaterialError, Materials, max_materials, wall }
 import ./shapes { Coordinate, Shape }
 import ./sleep { Sleep }
+import ./snapshot { Snapshot }
 import ./stepping { Physics }
 
 // x runs to the right and y runs down, from (0, 0) at the top left.
@@ -109,3 +112,40 @@ pub fn World.is_asleep(self, x: Int, y: Int) -> Bool {
 
 // Whether everything is asleep, so that no cell will change before the next edit.
 pub fn World.is_settled(self) -> Bool { @sleep.is_all_asleep() }
+
+// The world as it is now, with its materials. Once it's loaded, it carries on as this one will.
+pub fn World.save(self) -> List<u8> { files.wrap(:world, bytes.encode(@snapshot())) }
+
+pub fn World.load(file: [u8]) -> World fails LoadError {
+  World.from_snapshot(bytes.try_decode<Snapshot>(files.unwrap(:world, file)) else fail :damaged)
+}
+
+internal fn World.snapshot(self) -> Snapshot {
+  Snapshot {
+    definitions: snapshot.game_definitions(@materials),
+    reactions: @materials.reactions,
+    decays: @materials.decays,
+    width: @width(),
+    height: @height(),
+    seed: @seed,
+    steps: @steps,
+    cells: snapshot.pack(@cells()),
+  }
+}
+
+internal fn World.from_snapshot(saved: Snapshot) -> World fails LoadError {
+  if saved.steps > snapshot.max_saved_steps { fail :damaged }
+  cells = snapshot.unpack(saved.cells, saved.width * saved.height)
+  var world = World.from_cells(
+    saved.materials(),
+    saved.width,
+    saved.height,
+    saved.seed,
+    cells,
+  ) catch _ {
+    fail :damaged
+  }
+
+  world.steps = saved.steps
+  world
+}
