@@ -5,10 +5,13 @@ pub module
 import ./engine/files
 import ./engine/grid
 import ./engine/materials
+import ./engine/session
 import ./engine/shapes
 import ./engine/world
 
 pub type World = world.World
+pub type Session = session.Session
+pub type Replay = session.Replay
 pub type LoadError = files.LoadError
 pub type Side = grid.Side
 pub type Shape = shapes.Shape

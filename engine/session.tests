@@ -1,0 +1,113 @@
+import crc
+import sim
+import ../classic { fire, oil, sand, water }
+import ../tests/generated { any_edit, any_materials, noisy_world }
+import ./materials { Decay, Definition, Materials, Reaction, air }
+
+fn Session.edit_at_random(edit self) {
+  for _ in 0..Sim.below(3) {
+    (shape, material, replacing) = any_edit(@world)
+    _ = @paint(shape, material, replacing)
+  }
+}
+
+test "a replay shows the same world at every step" (seed: u64) {
+  var world = noisy_world(any_materials(), seed)
+  for _ in 0..Sim.below(4) { world.step() }
+  var session = Session.new(world)
+  session.edit_at_random()
+  var frames: List<List<Material>> = [session.world.cells()]
+  for _ in 0..Sim.below(12) {
+    session.step()
+    session.edit_at_random()
+    frames.push(session.world.cells())
+  }
+
+  var replay = Replay.load(session.save())
+  for at, frame in frames {
+    expect replay.world().cells() == frame
+    expect replay.step() == (at < frames.size - 1)
+  }
+
+  expect replay.into_session().save() == session.save()
+}
+
+fn oil_fire(seed: u64) -> Session {
+  var session = Session.new(World.new(classic.materials(), 140, 40, seed))
+  for step in 0..60 {
+    if step == 0 { _ = session.paint(:rectangle(100, 30, 40, 10), oil) }
+    if step == 5 { _ = session.paint(:circle(120, 33, 3), fire) }
+    if step == 20 { _ = session.paint(:circle(125, 8, 8), water, replacing: air) }
+    if step == 21 { _ = session.paint(:circle(110, 5, 4), sand) }
+    session.step()
+  }
+
+  session
+}
+
+fn Replay.finish(edit self) {
+  while @step() {}
+}
+
+// If this fails, the files that games have already saved would play differently. Either undo the
+// change, or raise the version in files.stet.
+test "the rules, the dice and the format are those of version 1" {
+  var all = Materials.new()
+  grit = all.add(Definition { name: "grit", state: :powder, density: 2, drag: 30, friction: 60 })
+  brine = all.add(Definition { name: "brine", state: :fluid, density: 1, drag: 90, friction: 20 })
+  mist = all.add(Definition { name: "mist", state: :fluid, density: -1, drag: 50, friction: 70 })
+  all.add_reaction(Reaction { of: (grit, brine), into: (mist, brine), chance: 40 })
+  all.add_decay(Decay { of: mist, into: brine, chance: 20 })
+  var session = Session.new(World.new(all, 140, 40, 2027))
+  _ = session.paint(:rectangle(100, 25, 40, 10), brine)
+  for step in 0..60 {
+    _ = session.paint(:circle(110 + step / 2, 4, 2), grit, replacing: air)
+    session.step()
+  }
+
+  file = session.save()
+  expect crc.crc32(0, session.world.cells()) == 134_265_848
+  expect file.le32(file.size - 4) == 2_231_659_394
+}
+
+test "another seed flickers differently" {
+  expect oil_fire(1).world.cells() != oil_fire(2).world.cells()
+}
+
+test "a game can take over partway through a replay, and save the result" {
+  var replay = Replay.load(oil_fire(1).save())
+  for _ in 0..10 { _ = replay.step() }
+  var session = replay.into_session()
+  _ = session.paint(:circle(10, 10, 3), sand)
+  for _ in 0..20 { session.step() }
+  expect session.world.totals()[water] == 0
+
+  var again = Replay.load(session.save())
+  again.finish()
+  expect again.world().steps == 30 and again.world().cells() == session.world.cells()
+}
+
+test "a saved world and a saved session aren't mistaken for each other" {
+  session = Session.new(World.new(classic.materials(), 2, 2, 1))
+  expect Replay.load(session.world.save()) fails :wrong_kind
+  expect World.load(session.save()) fails :wrong_kind
+}
+
+test "a recording whose edits are impossible is refused" {
+  var world = World.new(classic.materials(), 2, 2, 1)
+  world.step()
+  good = Edit { step: 2, shape: :circle(0, 0, 1), material: sand, replacing: none }
+  recording = Recording { start: world.snapshot(), edits: [good], last_step: 3 }
+  expect Replay.load(files.wrap(:session, bytes.encode(recording))).last_step == 3
+  for bad in [
+    Recording { ..recording, edits: [good, Edit { ..good, step: 1 }] },
+    Recording { ..recording, edits: [Edit { ..good, step: 0 }] },
+    Recording { ..recording, edits: [Edit { ..good, step: 4 }] },
+    Recording { ..recording, edits: [Edit { ..good, material: 15 }] },
+    Recording { ..recording, edits: [Edit { ..good, replacing: 15 }] },
+    Recording { ..recording, edits: [], last_step: 0 },
+    Recording { ..recording, last_step: 1 << 56 },
+  ] {
+    expect Replay.load(files.wrap(:session, bytes.encode(bad))) fails :damaged
+  }
+}
