@@ -19,11 +19,11 @@ pub const burning_oil: Material = 9
 const definitions: List<Definition> = [
   Definition { name: "stone", state: :solid },
   Definition { name: "sand", state: :powder, density: 1600, friction: 48 },
-  Definition { name: "water", state: :fluid, density: 1000, drag: 96, friction: 4 },
+  Definition { name: "water", state: :fluid, density: 1000, drag: 96, friction: 10 },
   Definition { name: "oil", state: :fluid, density: 800, drag: 128, friction: 24 },
-  Definition { name: "fire", state: :fluid, density: -3, drag: 96, friction: 160 },
-  Definition { name: "smoke", state: :fluid, density: -1, drag: 64, friction: 96 },
-  Definition { name: "steam", state: :fluid, density: -2, drag: 48, friction: 64 },
+  Definition { name: "fire", state: :fluid, density: -3, drag: 64, friction: 200 },
+  Definition { name: "smoke", state: :fluid, density: -1, drag: 64, friction: 150 },
+  Definition { name: "steam", state: :fluid, density: -2, drag: 48, friction: 130 },
   Definition { name: "burning oil", state: :fluid, density: 700, drag: 128, friction: 24 },
 ]
 
@@ -37,7 +37,7 @@ const reactions: List<Reaction> = [
 const decays: List<Decay> = [
   Decay { of: burning_oil, into: fire, chance: 3 },
   Decay { of: fire, into: smoke, chance: 10 },
-  Decay { of: smoke, into: air, chance: 3 },
+  Decay { of: smoke, into: air, chance: 2 },
   Decay { of: steam, into: water, chance: 1 },
 ]
 

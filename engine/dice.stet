@@ -16,6 +16,7 @@ pub type Lane = Int where 0 <= it < strip_blocks
 pub table Die        | multiplier: u64 {
   first_move         | 0x9e37_79b9_7f4a_7c15
   second_move        | 0xc2b2_ae3d_27d4_eb4f
+  surge              | 0xe703_7ed1_a0b4_28db
   pairing            | 0x1656_67b1_9e37_79f9
   first_reaction     | 0x85eb_ca77_c2b2_ae63
   second_reaction    | 0x27d4_eb2f_1656_67c5

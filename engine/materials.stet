@@ -25,7 +25,8 @@ pub data Definition {
   density: Int = 0,
   // How many steps in 256 this material holds up something that could sink through it.
   drag: u8 = 0,
-  // How many steps in 256 it stays when it could slide down a slope or flow sideways.
+  // How many steps in 256 it refuses to move diagonally or sideways. A fluid with none sloshes
+  // forever.
   friction: u8 = 0,
 }
 

@@ -8,9 +8,12 @@ import ./materials { Material, Materials, max_materials }
 
 // Densities are replaced by their ranks, which fit in a byte. A solid has too little weight to
 // sink, and too much support for anything to sink through it.
+const solid_weight: i8 = -1
+const solid_support: i8 = max_materials
+
 pub type Movement {
-  weight: Table<i8> = [-1; max_materials],
-  support: Table<i8> = [max_materials; max_materials],
+  weight: Table<i8> = [solid_weight; max_materials],
+  support: Table<i8> = [solid_support; max_materials],
   fluid: Table<u8> = [0; max_materials],
   drag: Table<u8> = [0; max_materials],
   friction: Table<u8> = [0; max_materials],
@@ -31,7 +34,7 @@ pub fn Movement.new(materials: Materials) -> Movement {
   tables
 }
 
-// The swaps that a block will make if the dice allow. A slide is named for the cell that goes down.
+// The swaps that are open to a block. A slide is named for the cell that goes down.
 data Swaps {
   left_falls: Bool,
   right_falls: Bool,
@@ -41,38 +44,32 @@ data Swaps {
   bottom_flows: Bool,
 }
 
-// Falling comes before sliding, and sliding before flowing, so no cell is in two swaps.
 inline fn Movement.swaps(self, block: Block) -> Swaps {
   Block { top_left, top_right, bottom_left, bottom_right } = block
   left_falls = @sinks(top_left, bottom_left)
   right_falls = @sinks(top_right, bottom_right)
-  falls = left_falls | right_falls
-
-  // A slide needs a fluid beside it, or it would leak through a diagonal wall.
-  left_slides = @sinks(top_left, bottom_right) & @either_is_fluid(top_right, bottom_left)
-  right_slides = @sinks(top_right, bottom_left) & @either_is_fluid(top_left, bottom_right)
-  sinks = falls | left_slides | right_slides
-
-  top_flows = @both_are_fluid(top_left, top_right) & (@weight[top_left] != @weight[top_right])
-  bottom_flows =
-    @both_are_fluid(bottom_left, bottom_right) & (@support[bottom_left] != @support[bottom_right])
-
   Swaps {
     left_falls,
     right_falls,
-    left_slides: left_slides & (not falls),
-    right_slides: right_slides & (not falls),
-    top_flows: top_flows & (not sinks),
-    bottom_flows: bottom_flows & (not sinks),
+    left_slides: (not left_falls)
+      & @sinks(top_left, bottom_right)
+      & @has_gap(top_right, bottom_left),
+    right_slides: (not right_falls)
+      & @sinks(top_right, bottom_left)
+      & @has_gap(top_left, bottom_right),
+    top_flows: @both_are_fluid(top_left, top_right) & (@weight[top_left] != @weight[top_right]),
+    bottom_flows: @both_are_fluid(bottom_left, bottom_right)
+      & (@support[bottom_left] != @support[bottom_right]),
   }
 }
 
 inline fn Movement.sinks(self, upper: Material, lower: Material) -> Bool {
-  (@weight[upper] > @support[lower]) & @either_is_fluid(upper, lower)
+  (@weight[upper] > @support[lower]) & ((@fluid[upper] | @fluid[lower]) != 0)
 }
 
-inline fn Movement.either_is_fluid(self, first: Material, second: Material) -> Bool {
-  (@fluid[first] | @fluid[second]) != 0
+// Nothing slides between two solids, or it would leak through a diagonal wall.
+inline fn Movement.has_gap(self, upper: Material, lower: Material) -> Bool {
+  (@weight[upper] > solid_weight) | (@support[lower] < solid_support)
 }
 
 inline fn Movement.both_are_fluid(self, first: Material, second: Material) -> Bool {
@@ -86,7 +83,11 @@ pub inline fn Movement.can_move(self, block: Block) -> Bool {
     | swaps.bottom_flows
 }
 
-pub inline fn Movement.moved(self, block: Block, first_roll: u8, second_roll: u8) -> Block {
+// A block's dice. The first is for the top left cell, and the second for the top right cell or the
+// bottom row.
+pub data Rolls { first: u8, second: u8, surge: u8 }
+
+pub inline fn Movement.moved(self, block: Block, rolls: Rolls) -> Block {
   // Moving never creates or destroys material.
   claim every material: Material { result.count(material) == block.count(material) }
 
@@ -95,13 +96,31 @@ pub inline fn Movement.moved(self, block: Block, first_roll: u8, second_roll: u8
 
   Block { top_left, top_right, bottom_left, bottom_right } = block
   swaps = @swaps(block)
-  left = swaps.left_falls & (first_roll >= @drag[bottom_left])
-  right = swaps.right_falls & (second_roll >= @drag[bottom_right])
-  down_right = swaps.left_slides & (first_roll >= max(@friction[top_left], @drag[bottom_right]))
-  down_left = swaps.right_slides & (second_roll >= max(@friction[top_right], @drag[bottom_left]))
-  top = swaps.top_flows & (first_roll >= max(@friction[top_left], @friction[top_right]))
-  bottom =
-    swaps.bottom_flows & (second_roll >= max(@friction[bottom_left], @friction[bottom_right]))
+  falls = swaps.left_falls | swaps.right_falls
+  slides = swaps.left_slides | swaps.right_slides
+  top_friction = max(@friction[top_left], @friction[top_right])
+  bottom_friction = max(@friction[bottom_left], @friction[bottom_right])
+
+  // A stack of fluid usually moves sideways as one, instead of toppling. Without this, only the
+  // topmost layer would flow, and water would heap up like sand.
+  surges = slides
+    & (not falls)
+    & swaps.top_flows
+    & swaps.bottom_flows
+    & (rolls.surge >= max(top_friction, bottom_friction))
+
+  // A slide may take the place that another cell was about to fall into. So gaps rise diagonally
+  // into a mass, and a cliff collapses from within instead of peeling a grain at a time.
+  down_right =
+    swaps.left_slides & (not surges) & (rolls.first >= @slide_hold(top_left, bottom_right))
+  down_left =
+    swaps.right_slides & (not surges) & (rolls.second >= @slide_hold(top_right, bottom_left))
+  left = swaps.left_falls & (not down_left) & (rolls.first >= @drag[bottom_left])
+  right = swaps.right_falls & (not down_right) & (rolls.second >= @drag[bottom_right])
+
+  is_supported = not (falls | slides)
+  top = surges | (swaps.top_flows & is_supported & (rolls.first >= top_friction))
+  bottom = surges | (swaps.bottom_flows & is_supported & (rolls.second >= bottom_friction))
 
   var next = block
   swap_if(left, edit next.top_left, edit next.bottom_left)
@@ -111,4 +130,9 @@ pub inline fn Movement.moved(self, block: Block, first_roll: u8, second_roll: u8
   swap_if(top, edit next.top_left, edit next.top_right)
   swap_if(bottom, edit next.bottom_left, edit next.bottom_right)
   next
+}
+
+// The lowest roll with which one cell slides into another.
+inline fn Movement.slide_hold(self, upper: Material, lower: Material) -> u8 {
+  max(@friction[upper], max(@friction[lower], @drag[lower]))
 }

@@ -5,9 +5,11 @@ fn block(cells: [Material; 4]) -> Block {
   Block { top_left: cells[0], top_right: cells[1], bottom_left: cells[2], bottom_right: cells[3] }
 }
 
-// With the highest rolls, every swap that can happen does.
+fn all_of(roll: u8) -> Rolls { Rolls { first: roll, second: roll, surge: roll } }
+
+// With the highest rolls, nothing is held up.
 fn moves(before: [Material; 4], after: [Material; 4]) -> Bool {
-  Movement.new(classic.materials()).moved(block(before), 255, 255) == block(after)
+  Movement.new(classic.materials()).moved(block(before), all_of(255)) == block(after)
 }
 
 fn rests(cells: [Material; 4]) -> Bool {
@@ -41,12 +43,25 @@ test "water flows sideways, and sand doesn't" {
   expect rests([sand, air, stone, stone])
 }
 
+test "a gap in a mass rises diagonally, unless friction holds the slide up" {
+  expect moves([sand, sand, sand, air], [air, sand, sand, sand])
+  expect Movement.new(classic.materials()).moved(block([sand, sand, sand, air]), all_of(20))
+    == block([sand, air, sand, sand])
+}
+
+test "a stack of water surges sideways, or now and then topples" {
+  expect moves([water, air, water, air], [air, water, air, water])
+  rolls = Rolls { ..all_of(255), surge: 0 }
+  expect Movement.new(classic.materials()).moved(block([water, air, water, air]), rolls)
+    == block([air, air, water, water])
+}
+
 test "drag and friction hold a cell up for that many rolls in 256" {
   movement = Movement.new(classic.materials())
   (cells, holds) = each(([sand, stone, water, stone], 96), ([oil, air, stone, stone], 24))
   start = block([u8(cells[0]), u8(cells[1]), u8(cells[2]), u8(cells[3])])
   for roll in 0..256 {
-    expect (movement.moved(start, u8(roll), 0) == start) == (roll < holds)
+    expect (movement.moved(start, all_of(u8(roll))) == start) == (roll < holds)
   }
 }
 
@@ -57,6 +72,6 @@ test "powders don't sink through each other, and equally dense fluids don't mix"
   movement = Movement.new(all)
   expect not movement.can_move(block([sand, sand, sawdust, sawdust]))
   expect not movement.can_move(block([ink, water, water, ink]))
-  expect movement.moved(block([water, wall, sawdust, wall]), 0, 0)
+  expect movement.moved(block([water, wall, sawdust, wall]), all_of(0))
     == block([sawdust, wall, water, wall])
 }

@@ -66,7 +66,7 @@ test "the rules, the dice and the format are those of version 1" {
   }
 
   file = session.save()
-  expect crc.crc32(0, session.world.cells()) == 134_265_848
+  expect crc.crc32(0, session.world.cells()) == 3_321_673_380
   expect file.le32(file.size - 4) == 2_231_659_394
 }
 

@@ -5,7 +5,7 @@ import ./chemistry { Chemistry }
 import ./dice { StepDice, StripDice, strip_blocks }
 import ./grid { Grid, region_strips }
 import ./materials { Material, Materials }
-import ./movement { Movement }
+import ./movement { Movement, Rolls }
 import ./sleep { Sleep, Strips }
 import ./strip { Place, Strip }
 
@@ -86,8 +86,13 @@ inline fn Physics.step_strip(self, edit strip: Strip, rolls: StripDice) -> Bool 
   for lane in 0..strip_blocks {
     block = strip.block(lane)
     can_move |= if @movement.can_move(block) { u64(1) << lane } else { 0 }
-    moved = @movement.moved(block, rolls.roll(:first_move, lane), rolls.roll(:second_move, lane))
-    strip.set_block(lane, moved)
+    move_rolls = Rolls {
+      first: rolls.roll(:first_move, lane),
+      second: rolls.roll(:second_move, lane),
+      surge: rolls.roll(:surge, lane),
+    }
+
+    strip.set_block(lane, @movement.moved(block, move_rolls))
   }
 
   can_react or can_move != 0

@@ -116,36 +116,64 @@ fn sinks(upper: Definition, lower: Definition) -> Bool {
   }
 }
 
+fn flows(left: Definition, right: Definition) -> Bool {
+  left.state is :fluid and right.state is :fluid and left.density != right.density
+}
+
+const move_dice: [Die; 2] = [:first_move, :second_move]
+
 fn move(definitions: [Definition], edit cells: Cells, roll: fn(Die) -> u8) {
-  var can_fall = false
-  for (upper, lower, die) in [(0, 2, Die.first_move), (1, 3, Die.second_move)] {
-    if sinks(definitions[cells[upper]], definitions[cells[lower]]) {
-      can_fall = true
-      if roll(die) >= definitions[cells[lower]].drag { cells.swap(upper, lower) }
+  corners: [read Definition; 4] = [
+    definitions[cells[0]],
+    definitions[cells[1]],
+    definitions[cells[2]],
+    definitions[cells[3]],
+  ]
+
+  // Where each of the top two cells could sink to: straight down, or else diagonally.
+  var targets: [Int?; 2] = [none, none]
+  for from in 0..2 {
+    is_walled_in = corners[1 - from].state is :solid and corners[from + 2].state is :solid
+    if sinks(corners[from], corners[from + 2]) {
+      targets[from] = from + 2
+    } else if sinks(corners[from], corners[3 - from]) and not is_walled_in {
+      targets[from] = 3 - from
     }
   }
 
-  if can_fall { return }
+  if targets[0] is none and targets[1] is none {
+    for row in 0..2 {
+      (left, right) = (2 * row, 2 * row + 1)
+      friction = max(corners[left].friction, corners[right].friction)
+      if flows(corners[left], corners[right]) and roll(move_dice[row]) >= friction {
+        cells.swap(left, right)
+      }
+    }
 
-  before = copy cells
-  var can_slide = false
-  for (from, to, die) in [(0, 3, Die.first_move), (1, 2, Die.second_move)] {
-    upper = definitions[before[from]]
-    lower = definitions[before[to]]
-    is_open = [1 - from, from + 2].any(corner => definitions[before[corner]].state is :fluid)
-    if is_open and sinks(upper, lower) {
-      can_slide = true
-      if roll(die) >= upper.friction and roll(die) >= lower.drag { cells.swap(from, to) }
+    return
+  }
+
+  if targets[0] != 2
+      and targets[1] != 3
+      and flows(corners[0], corners[1])
+      and flows(corners[2], corners[3]) {
+    if corners.all(corner => roll(:surge) >= corner.friction) {
+      cells = [cells[1], cells[0], cells[3], cells[2]]
+      return
     }
   }
 
-  if can_slide { return }
-
-  for (at, die) in [(0, Die.first_move), (2, Die.second_move)] {
-    left = definitions[cells[at]]
-    right = definitions[cells[at + 1]]
-    if left.state is :fluid and right.state is :fluid and left.density != right.density {
-      if roll(die) >= left.friction and roll(die) >= right.friction { cells.swap(at, at + 1) }
+  // Slides go first, and each place can be taken once.
+  var is_taken = [false; 4]
+  for is_slide in [true, false] {
+    for from in 0..2 {
+      to = targets[from] else continue
+      if is_slide != (to == 3 - from) or is_taken[to] { continue }
+      friction = if is_slide { max(corners[from].friction, corners[to].friction) } else { 0 }
+      if roll(move_dice[from]) >= max(friction, corners[to].drag) {
+        cells.swap(from, to)
+        is_taken[to] = true
+      }
     }
   }
 }

@@ -96,3 +96,10 @@ test "a lone change spreads across the edges of sleeping regions" {
     expect world.cells() == plain.cells
   }
 }
+
+test "when a dam breaks, the water doesn't stand in a cliff or heap up like sand" {
+  var world = World.new(classic.materials(), 120, 60, 1)
+  _ = world.paint(:rectangle(0, 0, 30, 60), water)
+  for _ in 0..500 { world.step() }
+  expect world.get(2, 35) == air and world.get(117, 52) == water
+}
