@@ -8,6 +8,7 @@ stet build tests/full_size.stet -o "$work/wide"
 for cores in 1 2 4; do
   STET_CORES=$cores "$work/wide"
 done
+"$work/wide" demo
 
 stet build tests/full_size.stet --no-avx512 -o "$work/narrow"
 STET_CORES=3 "$work/narrow"

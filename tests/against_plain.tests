@@ -5,8 +5,7 @@ import ./plain { PlainWorld }
 
 // Makes the same edits and steps in both versions, and compares them after each.
 fn play_both(edit world: World, rounds: Int) {
-  var plain = PlainWorld.new(world.materials, world.width(), world.height(), world.seed)
-  plain.cells = world.cells()
+  var plain = PlainWorld.of(world)
   for _ in 0..rounds {
     for _ in 0..Sim.below(3) {
       (shape, material, replacing) = any_edit(world)

@@ -1,35 +1,47 @@
-// Compares a busy world of a million cells with the plain version, after every step. Ordinary tests
-// run on one thread and without vector instructions, so test/full_size.sh builds and runs this.
+// Compares worlds of a million cells with the plain version, after every step. Ordinary tests run
+// on one thread and without vector instructions, so test/full_size.sh builds and runs this.
 
 import random
 import ../classic
-import ../sandfall { Material, World, air }
+import ../demo/scene { Kit }
+import ../sandfall { Material, Session, World }
 import ./plain { PlainWorld }
 
-const width = 1025
-const height = 1023
+data Mismatch { step: Int }
 
-fn main() -> u8 {
+// Takes a step, and checks it against the plain version's step from the same cells.
+fn step_both(edit session: Session) {
+  var plain = PlainWorld.of(session.world)
+  session.step()
+  plain.step()
+  if session.world.cells() != plain.cells { fail Mismatch { step: plain.steps } }
+}
+
+fn check_busy_world() {
+  (width, height) = (1025, 1023)
   materials = classic.materials()
   var rng = random.new(1)
-  var world = World.new(materials, width, height, 2)
-  for _ in 0..4000 {
-    material: Material = u8(rng.below(materials.definitions.size))
-    _ = world.paint(:circle(rng.below(width), rng.below(height), rng.below(30)), material)
-  }
-
-  var plain = PlainWorld { materials, width, height, seed: 2, cells: world.cells() }
+  var session = Session.new(World.new(materials, width, height, 2))
   for step in 0..40 {
-    hole = sandfall.Shape.circle(rng.below(width), rng.below(height), 20)
-    _ = world.paint(hole, air)
-    _ = plain.paint(hole, air, none)
-    world.step()
-    plain.step()
-    if world.cells() != plain.cells {
-      Log.line("the worlds differ after step {step}")
-      return 1
+    for _ in 0..if step == 0 { 4000 } else { 1 } {
+      material: Material = u8(rng.below(materials.definitions.size))
+      _ = session.paint(:circle(rng.below(width), rng.below(height), rng.below(30)), material)
     }
-  }
 
-  0
+    step_both(edit session)
+  }
+}
+
+fn check_demo() {
+  kit = Kit.new()
+  var session = Session.new(kit.landscape(1))
+  for _ in 0..1000 {
+    kit.play(edit session)
+    step_both(edit session)
+  }
+}
+
+// With any argument, it checks the demo's whole run.
+fn main() {
+  if Env.args().is_empty() { check_busy_world() } else { check_demo() }
 }

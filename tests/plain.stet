@@ -3,7 +3,7 @@
 // shares with the engine is the dice.
 
 import ../engine/dice { Die }
-import ../sandfall { Definition, Material, Materials, Shape, air, wall }
+import ../sandfall { Definition, Material, Materials, Shape, World, wall }
 
 pub data PlainWorld {
   materials: Materials,
@@ -11,11 +11,18 @@ pub data PlainWorld {
   height: Int,
   seed: u64,
   cells: List<Material>,
-  steps: Size = 0,
+  steps: Size,
 }
 
-pub fn PlainWorld.new(materials: Materials, width: Int, height: Int, seed: u64) -> PlainWorld {
-  PlainWorld { materials, width, height, seed, cells: List.filled(width * height, air) }
+pub fn PlainWorld.of(world: World) -> PlainWorld {
+  PlainWorld {
+    materials: world.materials,
+    width: world.width(),
+    height: world.height(),
+    seed: world.seed,
+    cells: world.cells(),
+    steps: world.steps,
+  }
 }
 
 fn PlainWorld.is_inside(self, x: Int, y: Int) -> Bool { 0 <= x < @width and 0 <= y < @height }

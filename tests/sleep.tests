@@ -81,15 +81,7 @@ test "a lone change spreads across the edges of sleeping regions" {
   expect world.is_settled()
 
   _ = world.paint(:circle(x, y, 0), ash)
-  var plain = PlainWorld {
-    materials,
-    width: 134,
-    height: 38,
-    seed: 1,
-    cells: world.cells(),
-    steps: world.steps,
-  }
-
+  var plain = PlainWorld.of(world)
   for _ in 0..5 {
     world.step()
     plain.step()
