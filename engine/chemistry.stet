@@ -57,15 +57,15 @@ fn Chemistry.add(edit self, of: (Material, Material), into: (Material, Material)
   @reactants[at].limit[partner] = limit
 }
 
-// Whether some roll of the dice would change a cell. It's false for most strips, which then skip
-// the rest of this file.
-pub inline fn Chemistry.can_react(self, strip: Strip) -> Bool {
+// A bit for each block in which some roll of the dice would change a cell. Most strips have none,
+// and skip the rest of this file.
+pub inline fn Chemistry.reactive_lanes(self, strip: Strip) -> u64 {
   var lanes: u64 = 0
   for lane in 0..strip_blocks {
     lanes |= if @can_change(strip.block(lane)) { u64(1) << lane } else { 0 }
   }
 
-  lanes != 0
+  lanes
 }
 
 inline fn Chemistry.can_change(self, block: Block) -> Bool {

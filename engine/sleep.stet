@@ -5,7 +5,7 @@
 // overlapping strip of the other shift. So it sleeps until one of those happens, and skipping it
 // loses nothing.
 
-import ./dice { strip_blocks }
+import ./dice { Lane, strip_blocks }
 import ./grid { Layout, region_strips }
 
 // A region's strips, with the top one in the lowest bit.
@@ -14,17 +14,25 @@ pub type Strips = u16
 // Block (i, j) has its top left cell at (2i - shift, 2j - shift).
 pub type Shift = Int where 0 <= it <= 1
 
-pub type Sleep {
-  columns: Size,
-  bands: Size,
-  // For each shift, the strips that were restless at their last visit or have been edited since.
-  restless: [List<Strips>; 2],
+pub data Region {
+  // The strips that were restless at their last visit, or have been edited since.
+  restless: Strips = 0,
+  // Those that were restless in the one block that overlaps the next column of regions.
+  restless_at_edge: Strips = 0,
 }
+
+// The lane of that block.
+pub fn edge_lane(shift: Shift) -> Lane {
+  if shift == 0 { strip_blocks - 1 } else { 0 }
+}
+
+// There's a list of regions for each shift.
+pub type Sleep { columns: Size, bands: Size, regions: [List<Region>; 2] }
 
 // Everything starts awake, since even air may react.
 pub fn Sleep.new(layout: Layout) -> Sleep {
-  all = List<Strips>.filled(layout.columns() * layout.bands(), 0xffff)
-  Sleep { columns: layout.columns(), bands: layout.bands(), restless: [all, all] }
+  all = List.filled(layout.columns() * layout.bands(), Region { restless: 0xffff })
+  Sleep { columns: layout.columns(), bands: layout.bands(), regions: [all, all] }
 }
 
 // Wakes the strips that hold the cells of one row, from left up to right.
@@ -34,7 +42,7 @@ pub fn Sleep.wake(edit self, left: Size, right: Size, y: Size) {
   for shift in 0..2 {
     (first, band, bit) = strip_of(left, y, shift)
     (last, _, _) = strip_of(right - 1, y, shift)
-    for column in first..=last { @restless[shift][band * @columns + column] |= bit }
+    for column in first..=last { @regions[shift][band * @columns + column].restless |= bit }
   }
 }
 
@@ -49,36 +57,40 @@ inline fn Sleep.awake(self, shift: Shift, column: Size, band: Size) -> Strips {
   // An unshifted strip overlaps the shifted ones that are level with it or one further on, both
   // across and down. For a shifted strip it's one further back.
   toward = if shift == 0 { 1 } else { -1 }
-  level = @restless_at(1 - shift, column, band) | @restless_at(1 - shift, column + toward, band)
-  beyond = @restless_at(1 - shift, column, band + toward)
-    | @restless_at(1 - shift, column + toward, band + toward)
+  level = @restless_over(1 - shift, column, column + toward, band)
+  beyond = @restless_over(1 - shift, column, column + toward, band + toward)
   off_by_one = if shift == 0 {
     (level >> 1) | (beyond <<% 15)
   } else {
     (level <<% 1) | (beyond >> 15)
   }
 
-  @restless_at(shift, column, band) | level | off_by_one
+  @regions[shift][band * @columns + column].restless | level | off_by_one
 }
 
-inline fn Sleep.restless_at(self, shift: Shift, column: Int, band: Int) -> Strips {
-  if 0 <= column < @columns and 0 <= band < @bands {
-    @restless[shift][band * @columns + column]
-  } else {
-    0
-  }
+// The strips of a band that are restless in one column, or where its neighbor reaches into it.
+inline fn Sleep.restless_over(
+  self,
+  shift: Shift,
+  column: Size,
+  neighbor: Int,
+  band: Int,
+) -> Strips {
+  if not 0 <= band < @bands { return 0 }
+  regions = @regions[shift].chunk(band, @columns)
+  regions[column].restless | (regions.get(neighbor)?.restless_at_edge else 0)
 }
 
-// Calls visit with each region's awake strips, band by band. It has to leave just those that were
-// restless.
-pub inline fn Sleep.visit_awake(edit self, shift: Shift, visit: fn(edit [Strips])) {
+// Marks every strip that's awake as restless, and passes the regions to visit, band by band. It has
+// to replace each with what it found there.
+pub inline fn Sleep.visit_awake(edit self, shift: Shift, visit: fn(edit [Region])) {
   for band in 0..@bands {
     for column in 0..@columns {
-      @restless[shift][band * @columns + column] = @awake(shift, column, band)
+      @regions[shift][band * @columns + column].restless = @awake(shift, column, band)
     }
   }
 
-  visit(edit @restless[shift])
+  visit(edit @regions[shift])
 }
 
 pub fn Sleep.is_asleep(self, x: Size, y: Size) -> Bool {
@@ -89,5 +101,5 @@ pub fn Sleep.is_asleep(self, x: Size, y: Size) -> Bool {
 }
 
 pub fn Sleep.is_all_asleep(self) -> Bool {
-  @restless.all(regions => regions.all(strips => strips == 0))
+  @regions.all(regions => regions.all(region => region.restless == 0))
 }

@@ -2,11 +2,11 @@
 
 import parallel
 import ./chemistry { Chemistry }
-import ./dice { StepDice, StripDice, strip_blocks }
+import ./dice { Lane, StepDice, StripDice, strip_blocks }
 import ./grid { Grid, region_strips }
 import ./materials { Material, Materials }
 import ./movement { Movement, Rolls }
-import ./sleep { Sleep, Strips }
+import ./sleep { Region, Sleep, edge_lane }
 import ./strip { Place, Strip }
 
 // With fewer strips awake than this, handing them to other threads costs more than it saves.
@@ -20,7 +20,7 @@ pub fn Physics.new(materials: Materials) -> Physics {
 }
 
 // What every band of a step has in common. `first` is the place of a band's top left strip.
-data Pass { first: Place, dice: StepDice }
+data Pass { first: Place, dice: StepDice, edge_lane: Lane }
 
 // In odd steps, the blocks are shifted up and to the left by one cell.
 pub fn Physics.step(self, edit grid: Grid, edit sleep: Sleep, seed: u64, step: Size) {
@@ -32,12 +32,12 @@ pub fn Physics.step(self, edit grid: Grid, edit sleep: Sleep, seed: u64, step: S
     row_size: layout.row_size(),
   }
 
-  pass = Pass { first, dice: dice.for_step(seed, step) }
+  pass = Pass { first, dice: dice.for_step(seed, step), edge_lane: edge_lane(shift) }
   (bands, band_size, columns) = (layout.bands(), layout.band_size(), layout.columns())
   edit rows = grid.cells[layout.row_at(-shift)..]
   sleep.visit_awake(shift, (edit awake) => {
     // Bands share no cells within a step, so the order in which they run can't matter.
-    if awake.sum(strips => strips.count_ones()) < strips_worth_sharing {
+    if awake.sum(region => region.restless.count_ones()) < strips_worth_sharing {
       for band in 0..bands {
         @step_band(pass, band, edit rows.chunk(band, band_size), edit awake.chunk(band, columns))
       }
@@ -55,11 +55,11 @@ simd fn Physics.step_band(
   pass: Pass,
   band: Size,
   edit cells: [Material],
-  edit regions: [Strips],
+  edit regions: [Region],
 ) {
   first = pass.first
-  for column, edit awake in regions {
-    var waiting = awake
+  for column, edit region in regions {
+    var waiting = region.restless, found = Region {}
     while waiting != 0 {
       decreases waiting
 
@@ -68,19 +68,21 @@ simd fn Physics.step_band(
       offset = 2 * row * first.row_size + column * strip_blocks
       place = Place { ..first, left: first.left + offset, right: first.right + offset }
       var strip = Strip.load(cells, place)
-      if @step_strip(edit strip, pass.dice.for_strip(column, band * region_strips + row)) {
-        strip.store(edit cells, place)
-      } else {
-        awake ^= u16(1) << row
-      }
+      restless = @step_strip(edit strip, pass.dice.for_strip(column, band * region_strips + row))
+      if restless == 0 { continue }
+      strip.store(edit cells, place)
+      found.restless |= u16(1) << row
+      found.restless_at_edge |= u16((restless >> pass.edge_lane) & 1) << row
     }
+
+    region = found
   }
 }
 
-// Returns whether the strip was restless.
-inline fn Physics.step_strip(self, edit strip: Strip, rolls: StripDice) -> Bool {
-  can_react = @chemistry.can_react(strip)
-  if can_react { @chemistry.react(edit strip, rolls) }
+// Returns a bit for each block that was restless.
+inline fn Physics.step_strip(self, edit strip: Strip, rolls: StripDice) -> u64 {
+  can_react = @chemistry.reactive_lanes(strip)
+  if can_react != 0 { @chemistry.react(edit strip, rolls) }
 
   var can_move: u64 = 0
   for lane in 0..strip_blocks {
@@ -95,5 +97,5 @@ inline fn Physics.step_strip(self, edit strip: Strip, rolls: StripDice) -> Bool 
     strip.set_block(lane, @movement.moved(block, move_rolls))
   }
 
-  can_react or can_move != 0
+  can_react | can_move
 }

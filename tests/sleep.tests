@@ -45,6 +45,13 @@ test "the depths of a pool sleep while its surface ripples" {
   expect not world.is_asleep(50, 9) and world.is_asleep(50, 14) and world.is_asleep(50, 4)
 }
 
+test "a ripple doesn't wake the regions to its left and right" {
+  var world = World.new(classic.materials(), 384, 4, 1)
+  _ = world.paint(:circle(190, 3, 0), water)
+  for _ in 0..20 { world.step() }
+  expect not world.is_asleep(190, 3) and world.is_asleep(120, 3) and world.is_asleep(260, 3)
+}
+
 test "an edit that changes nothing wakes nothing" {
   var world = World.new(classic.materials(), 10, 10, 1)
   settle(edit world)
