@@ -110,7 +110,7 @@ pub fn Materials.add_decay(edit self, decay: Decay) fails MaterialError {
   @decays.push(decay)
 }
 
-pub fn Materials.check_defined(self, materials: [Material]) fails MaterialError {
+internal fn Materials.check_defined(self, materials: [Material]) fails MaterialError {
   for material in materials {
     if not @has(material) { fail :undefined(material) }
   }

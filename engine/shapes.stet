@@ -11,7 +11,7 @@ pub type Shape =
   | circle(Coordinate, Coordinate, Length)
 
 // The shape's first row, and the one after its last.
-pub fn Shape.rows(self) -> (Int, Int) {
+internal fn Shape.rows(self) -> (Int, Int) {
   match self {
     :rectangle(_, top, _, height) => (top, top + height)
     :circle(_, y, radius) => (y - radius, y + radius + 1)
@@ -19,7 +19,7 @@ pub fn Shape.rows(self) -> (Int, Int) {
 }
 
 // The shape's first column in one of its rows, and the one after its last.
-pub fn Shape.columns(self, row: Int) -> (Int, Int) {
+internal fn Shape.columns(self, row: Int) -> (Int, Int) {
   require @rows().0 <= row < @rows().1
 
   match self {
