@@ -13,3 +13,17 @@
 4. A replay shows the same world at every step, flickers included, on any number of threads.
 5. A saved world carries on as the original would have, and a damaged file is refused.
 6. An edit changes the cells that I asked for and no others, and nothing leaves the world.
+
+## Other rules
+- A side is 1 to 2^20 cells. A shape's numbers, and `read_row`'s position, are within ±2^30.
+- A world's materials are fixed when it's made. Their names differ, and `wall` never reacts or decays.
+- Each pair of materials has at most one reaction, and each material one decay. One that changes
+  nothing is refused. Air may react and decay.
+- Cells touch along a side, and not at a corner. What a reaction makes doesn't decay in that step.
+- If a material reacts with itself, the first product goes to the cell whose x + y is even.
+- Nothing slides diagonally between two solids, but it can between powders.
+- Fluids of equal density don't mix. There's no pressure, so water doesn't rise in a U-shaped pipe.
+- A new or loaded world is all awake for its first two steps.
+- At each count of steps, a replay shows the world after the edits that were made at that count.
+- A file from another version of the engine is refused, since other rules would play it differently.
+  So is one that claims more than 2^53 steps.

@@ -1,3 +1,112 @@
 # sandfall
-A package that gives games destructible worlds of sand, water, oil and fire. It's being built, and
-NOTES.md lists the rules that it has to keep.
+A Stet package that gives games destructible worlds of sand, water, oil and fire. A game defines its
+materials, edits the world, steps it and reads back cells to draw. Settled regions sleep until
+they're disturbed, and sessions can be saved and replayed. The package does no input or output.
+
+## Try the demo
+It makes up a world of 1280 by 800 cells. Over a thousand steps it digs through a dune, floods a
+tunnel and sets a pool of oil alight.
+
+    stet build demo/main.stet -o tmp/demo
+    tmp/demo --out tmp/run                     # writes BMP pictures and session.replay
+    tmp/demo --replay tmp/run/session.replay   # prints the same checksums and totals
+
+## Use it in a game
+Add the package with `stet add PATH/TO/THIS/FOLDER games/sandfall`.
+
+```stet
+import games/sandfall { Definition, Material, Reaction, Replay, Session, World, air }
+import games/sandfall/classic { sand, stone, water }
+
+fn main() {
+  // Start from the classic materials, or from Materials.new(), and add your own.
+  var materials = classic.materials()
+  acid = materials.add(Definition { name: "acid", state: :fluid, density: 1200, friction: 16 })
+  materials.add_reaction(Reaction { of: (acid, stone), into: (water, air), chance: 20 })
+
+  // The arguments are the width, the height and a seed. y runs downward.
+  var world = World.new(materials, 60, 20, 42)
+  _ = world.paint(:rectangle(0, 14, 60, 6), stone)
+  _ = world.paint(:circle(15, 5, 5), sand)
+
+  // A session is a world that records its edits. Without one, call world.step().
+  var session = Session.new(world)
+  for frame in 0..300 {
+    if frame < 30 { _ = session.paint(:circle(45, 0, 1), acid, replacing: air) }
+    session.step()
+  }
+
+  dug = session.paint(:circle(15, 9, 3), air, replacing: sand)
+  Console.print("dug up {dug} grains")
+
+  var replay = Replay.load(session.save())
+  while replay.step() {}
+
+  var row = List<Material>.filled(60, air)
+  for y in 0..20 {
+    replay.world().read_row(0, y, edit row)
+    Console.print(row.map(material => " X#.~o^%'*a"[material..material + 1]).join(""))
+  }
+}
+```
+
+| Call | What it does |
+|-|-|
+| `World.new`, `World.from_cells` | Makes a world of air, or from a level's cells |
+| `paint(shape, material, replacing)` | Fills a rectangle or a circle, and returns how many cells changed |
+| `step()` | Advances the world. A cell falls at most one row, so most games take several a frame |
+| `get(x, y)`, `read_row(x, y, out)`, `cells()` | Reads cells. Anywhere outside the world is `wall` |
+| `totals()` | Counts each material |
+| `is_asleep(x, y)`, `is_settled()` | Says whether a cell, or the whole world, is asleep |
+| `save()`, `World.load(file)` | Saves the world as it is now, in half a byte a cell |
+| `Session.new(world)`, `save()` | Records from here on. Read the world as `session.world` |
+| `Replay.load(file)`, `step()`, `world()` | Plays a saved session |
+| `into_session()` | Takes over from a replay at any step, and goes on recording |
+
+## Materials
+A world has up to 16 materials, counting `air` and `wall`, and each is a number that indexes your
+palette. The classic set adds stone, sand, water, oil, fire, smoke, steam and burning oil.
+
+- **State.** A `:solid` stays put, a `:powder` falls and piles up, and a `:fluid` also flows sideways.
+- **Density.** The denser cell sinks, unless both are powders. Air's is 0, so a gas is a fluid with
+  a negative density.
+- **Drag** slows what sinks through a material, and **friction** slows its diagonal and sideways
+  moves. Each is a number of steps in 256. Give a fluid some friction, or it will slosh forever.
+- **A reaction** changes two touching cells together, and **a decay** changes one by itself. Their
+  chances are out of 256. Two cells that touch are paired in about one step in four.
+
+## How it works
+The world advances in two-by-two Margolus blocks, which shift by one cell in every other step. In a
+block, cells react, then decay, and then trade places. The engine resolves a *strip* of 64 blocks at
+once, with vector lookups in sixteen-entry tables. A strip sleeps when no roll of the dice could
+change it. Rolls depend only on the seed, the step and the position, so neither sleep nor threads
+can affect them. A replay is just the starting world and the edits, with a version and a checksum.
+
+These are times for one step, on a Xeon with AVX-512. With only AVX2, they're about twice as long.
+
+| A million cells | 1 thread | 4 threads |
+|-|-|-|
+| Everything moving and burning | 0.24 ms | 0.09 ms |
+| Everything moving | 0.12 ms | 0.05 ms |
+| The demo, on average | 0.04 ms | 0.02 ms |
+| Everything asleep | 0.002 ms | 0.002 ms |
+
+## What's proved, and what's tested
+**Proved,** for any block, materials and dice:
+- Moving a block's cells leaves it with the same amount of each material.
+- If the test for sleep finds that a block can't move, then no roll moves it.
+
+It's also proved that a refused material, reaction, decay or `World.paint` changes nothing.
+
+**Only tested:**
+- Every step matches, cell for cell, the plain version in tests/plain.stet, which visits each block
+  with nothing asleep. That covers reactions, waking, edits and the layout of blocks in the world.
+  It's tried on generated materials and edits, on the demo's whole run, and on a busy million cells
+  with one to four threads. The two versions share their dice, which have tests of their own.
+- A whole world's totals stay the same when nothing reacts, and nothing leaves by its edges.
+- Settled regions fall asleep, and distant ones stay so.
+- A replay shows the same cells at every step, and the demo's does on one to four threads.
+- A loaded world carries on like the original, and a damaged file is refused.
+
+**Checked at run time:** the ranges of sizes, coordinates and chances, that `from_cells` gets
+width × height cells, and the engine's own indexes. Breaking one of those panics.
