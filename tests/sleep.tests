@@ -102,3 +102,19 @@ test "when a dam breaks, the water doesn't stand in a cliff or heap up like sand
   for _ in 0..500 { world.step() }
   expect world.get(2, 35) == air and world.get(117, 52) == water
 }
+
+// A game can see what's asleep, so that shouldn't change when the engine does.
+test "a strip of 64 blocks sleeps and wakes as one" {
+  var world = World.new(classic.materials(), 270, 40, 5)
+  var sum: u32 = 0
+  for step in 0..90 {
+    if step % 9 == 3 { _ = world.paint(:circle(3 * step, step % 40, 1), water) }
+    if step % 14 == 5 { _ = world.paint(:circle(step + 110, 37, 0), classic.fire) }
+    world.step()
+    for x in [0, 63, 64, 126, 127, 128, 200, 255, 256, 269] {
+      for y in 0..40 { sum = sum *% 31 +% u32(Int(world.is_asleep(x, y))) }
+    }
+  }
+
+  expect sum == 868_245_506
+}
