@@ -1,9 +1,8 @@
 // All that's needed to make a world again. Sleep is left out, since it never affects a cell.
 
 import bytes { Bytes }
-import ./files { LoadError }
 import ./grid { Side }
-import ./materials { Decay, Definition, Material, Materials, Reaction, wall }
+import ./materials { Decay, Definition, Materials, Reaction, wall }
 
 // At a step every microsecond, a world would take 285 years to get here. Refusing a file that says
 // more leaves its count room to go on.
@@ -18,7 +17,8 @@ pub data Snapshot {
   height: Side,
   seed: u64,
   steps: Size,
-  // Two to a byte. They aren't compressed further, so a small file can't ask for a huge world.
+  // Two to a byte, with the first in its low half. They aren't compressed further, so a small file
+  // can't ask for a huge world.
   cells: List<u8>,
 }
 
@@ -35,18 +35,4 @@ pub fn Snapshot.materials(self) -> Materials {
   for reaction in @reactions { all.add_reaction(reaction) }
   for decay in @decays { all.add_decay(decay) }
   all
-}
-
-// The first of each two cells goes in the low half of its byte.
-pub fn pack(cells: [Material]) -> List<u8> {
-  List.filled_by(cells.size.ceil_div(2), i => cells[2 * i] | ((cells.get(2 * i + 1) else 0) << 4))
-}
-
-pub fn unpack(packed: [u8], count: Size) -> List<Material> fails LoadError {
-  if packed.size != count.ceil_div(2) { fail :damaged }
-  List<Material>.filled_by(count, i => if i % 2 == 0 {
-    packed[i / 2] & 15
-  } else {
-    packed[i / 2] >> 4
-  })
 }

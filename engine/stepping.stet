@@ -3,9 +3,10 @@
 import parallel
 import ./chemistry { Chemistry }
 import ./dice { Lane, StepDice, StripDice, strip_blocks }
-import ./grid { Grid, region_strips }
-import ./materials { Material, Materials }
+import ./grid { Grid, margin, region_strips }
+import ./materials { Materials }
 import ./movement { Movement, Rolls }
+import ./pairs { Pair }
 import ./sleep { Region, Sleep, edge_lane }
 import ./strip { Place, Strip }
 
@@ -26,15 +27,10 @@ data Pass { first: Place, dice: StepDice, edge_lane: Lane }
 pub fn Physics.step(self, edit grid: Grid, edit sleep: Sleep, seed: u64, step: Size) {
   layout = grid.layout
   shift = step % 2
-  first = Place {
-    left: layout.column_at(-shift),
-    right: layout.column_at(1 - shift),
-    row_size: layout.row_size(),
-  }
-
+  first = Place { at: margin, row_size: layout.row_size(), is_shifted: shift == 1 }
   pass = Pass { first, dice: dice.for_step(seed, step), edge_lane: edge_lane(shift) }
   (bands, band_size, columns) = (layout.bands(), layout.band_size(), layout.columns())
-  edit rows = grid.cells[layout.row_at(-shift)..]
+  edit rows = grid.pairs[layout.row_at(-shift)..]
   sleep.visit_awake(shift, (edit awake) => {
     // Bands share no cells within a step, so the order in which they run can't matter.
     if awake.sum(region => region.restless.count_ones()) < strips_worth_sharing {
@@ -54,7 +50,7 @@ simd fn Physics.step_band(
   self,
   pass: Pass,
   band: Size,
-  edit cells: [Material],
+  edit cells: [Pair],
   edit regions: [Region],
 ) {
   first = pass.first
@@ -66,7 +62,7 @@ simd fn Physics.step_band(
       row = waiting.trailing_zeros()
       waiting &= waiting - 1
       offset = 2 * row * first.row_size + column * strip_blocks
-      place = Place { ..first, left: first.left + offset, right: first.right + offset }
+      place = Place { ..first, at: first.at + offset }
       var strip = Strip.load(cells, place)
       restless = @step_strip(edit strip, pass.dice.for_strip(column, band * region_strips + row))
       if restless == 0 { continue }

@@ -4,6 +4,7 @@ import bytes
 import ./files { LoadError }
 import ./grid { Grid, Layout, Side }
 import ./materials { Material, MaterialError, Materials, max_materials, wall }
+import ./pairs
 import ./shapes { Coordinate, Shape }
 import ./sleep { Sleep }
 import ./snapshot { Snapshot }
@@ -39,7 +40,7 @@ pub fn World.from_cells(
 
   materials.check_defined(cells)
   var world = World.new(materials, width, height, seed)
-  for y in 0..height { world.grid.write(y, cells.chunk(y, width)) }
+  for y in 0..height { pairs.pack(cells.chunk(y, width), edit world.grid.row(y)) }
   world
 }
 
@@ -60,14 +61,14 @@ pub fn World.read_row(self, x: Coordinate, y: Coordinate, edit out: [Material]) 
   }
 
   out[..left - x].fill(wall)
-  @grid.read(left, y, edit out[left - x..right - x])
+  pairs.unpack(@grid.row(y), left, edit out[left - x..right - x])
   out[right - x..].fill(wall)
 }
 
 // Every cell, row by row.
 pub fn World.cells(self) -> List<Material> {
   var cells = List<Material>.filled(@width() * @height(), wall)
-  for y in 0..@height() { @grid.read(0, y, edit cells.chunk(y, @width())) }
+  for y in 0..@height() { pairs.unpack(@grid.row(y), 0, edit cells.chunk(y, @width())) }
   cells
 }
 
@@ -91,7 +92,7 @@ pub fn World.paint(edit self, shape: Shape, material: Material, replacing: Mater
     (start, end) = shape.columns(y)
     (left, right) = (max(start, 0), min(end, @width()))
     if left >= right { continue }
-    changed_in_row = @grid.fill(left, right, y, material, replacing)
+    changed_in_row = pairs.fill(edit @grid.row(y), left, right, material, replacing)
     if changed_in_row > 0 { @sleep.wake(left, right, y) }
     changed += changed_in_row
   }
@@ -129,23 +130,18 @@ internal fn World.snapshot(self) -> Snapshot {
     height: @height(),
     seed: @seed,
     steps: @steps,
-    cells: snapshot.pack(@cells()),
+    cells: @grid.packed(),
   }
 }
 
 internal fn World.from_snapshot(saved: Snapshot) -> World fails LoadError {
   if saved.steps > snapshot.max_saved_steps { fail :damaged }
-  cells = snapshot.unpack(saved.cells, saved.width * saved.height)
-  var world = World.from_cells(
-    saved.materials(),
-    saved.width,
-    saved.height,
-    saved.seed,
-    cells,
-  ) catch _ {
-    fail :damaged
-  }
-
+  count = saved.width * saved.height
+  if saved.cells.size != count.ceil_div(2) { fail :damaged }
+  materials = saved.materials() catch _ { fail :damaged }
+  if not materials.has(pairs.highest(saved.cells, count)) { fail :damaged }
+  var world = World.new(materials, saved.width, saved.height, saved.seed)
+  world.grid.set_packed(saved.cells)
   world.steps = saved.steps
   world
 }
