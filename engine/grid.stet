@@ -6,6 +6,7 @@
 // The world is padded with wall, above and to the left, and to a whole number of regions below and
 // to the right. So no block is a special case.
 
+import ./census { Totals }
 import ./dice { strip_blocks }
 import ./materials { Material, air, wall }
 import ./pairs { Pair }
@@ -63,6 +64,13 @@ pub inline fn Grid.row(self, y: Size) -> edit [Pair] {
 
 pub fn Grid.get(self, x: Int, y: Int) -> Material {
   if @layout.has(x, y) { pairs.get(@row(y), x) } else { wall }
+}
+
+pub fn Grid.totals(self) -> Totals {
+  padded = @pairs[@layout.row_at(0)..]
+  var totals = census.count(padded)
+  totals[wall] -= 2 * padded.size - @layout.width * @layout.height
+  totals
 }
 
 // Every cell, row by row, with no padding. If there's an odd number, the last has air beside it.

@@ -73,11 +73,7 @@ pub fn World.cells(self) -> List<Material> {
 }
 
 // How many cells each material has.
-pub fn World.totals(self) -> [Int; max_materials] {
-  var totals = [0; max_materials]
-  for material in @cells() { totals[material] += 1 }
-  totals
-}
+pub fn World.totals(self) -> [Int; max_materials] { @grid.totals() }
 
 // Fills the part of a shape that's inside the world, and returns how many cells that changed. To
 // dig, paint air. If `replacing` is given, only cells of that material change.
