@@ -1,25 +1,19 @@
 // The two-by-two block, which is all that a rule ever sees of the world.
 
-import ./materials { Material, max_materials }
+import ./materials { Material }
+import ./pairs { Pair, left_of, mirrored, right_of }
 
-pub data Block {
-  top_left: Material,
-  top_right: Material,
-  bottom_left: Material,
-  bottom_right: Material,
+pub data Block { top: Pair, bottom: Pair }
+
+// Each corner in the low half of a byte, which is all that a table looks at. They're the top left,
+// the top right, the bottom left and the bottom right.
+pub inline fn Block.corners(self) -> (u8, u8, u8, u8) {
+  (@top, mirrored(@top), @bottom, mirrored(@bottom))
 }
-
-// An entry for each material. In vector code, one shuffle looks up a whole row of cells.
-pub type Table<T> = [T; max_materials]
 
 pub spec fn Block.count(self, material: Material) -> Int {
-  Int(@top_left == material)
-    + Int(@top_right == material)
-    + Int(@bottom_left == material)
-    + Int(@bottom_right == material)
-}
-
-// A swap with no branch, which vector code can make in just some of its lanes.
-pub inline fn swap_if(condition: Bool, edit first: Material, edit second: Material) {
-  (first, second) = (if condition { second } else { first }, if condition { first } else { second })
+  Int(left_of(@top) == material)
+    + Int(right_of(@top) == material)
+    + Int(left_of(@bottom) == material)
+    + Int(right_of(@bottom) == material)
 }

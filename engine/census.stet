@@ -6,7 +6,7 @@
 import masks
 import cpu/simd512
 import ./materials { max_materials }
-import ./pairs { Pair }
+import ./pairs { Pair, mirrored }
 import ./table { Table, high_bit, low_bit }
 
 pub type Totals = [Int; max_materials]
@@ -43,7 +43,7 @@ simd fn count_eight(pairs: [Pair], bits: Table) -> [Int; 8] {
       var left: Row = [0; lanes], right: Row = [0; lanes]
       for k in 0..lanes {
         pair = batch[i * lanes + k]
-        (left[k], right[k]) = (bits.at(pair), bits.at(pair.rotate_left(4)))
+        (left[k], right[k]) = (bits.at(pair), bits.at(mirrored(pair)))
       }
 
       var carry = add(edit counters[0], left, right)

@@ -3,145 +3,200 @@
 // Each table holds a change, which is the bits to flip in a cell. So a 0 means that nothing
 // happens. The change is made if the roll is at most the entry in the matching table of limits.
 
-import ./block { Block, Table, swap_if }
+import arrays
+import masks { bitmask_x64 }
+import ./block { Block }
 import ./dice { StripDice, strip_blocks }
-import ./materials { Material, Materials, max_materials }
+import ./materials { Material, Materials, Reaction, max_materials }
+import ./pairs { Pair, joined, left_of, mirrored, right_of }
 import ./strip { Row, Strip }
+import ./table { Entries, Table, high_bit, low_bit }
 
 // One material's reactions, looked up by its partner. The low half of a change is for the material
 // itself, and the high half is for the partner.
-type Reactant { material: Material, change: Table<u8>, limit: Table<u8> }
+type Reactant { material: Material, change: Table, limit: Table }
+
+// These are a material's flags. Most strips have neither, and skip the rest of this file.
+const decays: u8 = 1
+
+// One of the two materials in each reaction has this flag.
+const may_react: u8 = 2
 
 pub type Chemistry {
-  reactants: List<Reactant> = [],
+  flags: Table,
+  reactants: List<Reactant>,
   // The set of materials that each one reacts with. Its 16 bits are split over two tables.
-  low_partners: Table<u8> = [0; max_materials],
-  high_partners: Table<u8> = [0; max_materials],
-  decay_change: Table<Material> = [0; max_materials],
-  decay_limit: Table<u8> = [0; max_materials],
+  low_partners: Table,
+  high_partners: Table,
+  // The change for a pair's left cell, and for its right one.
+  left_decay: Table,
+  right_decay: Table,
+  decay_limit: Table,
 }
 
-// Each material's bit in a set of partners.
-const low_bit: Table<u8> = [1, 2, 4, 8, 16, 32, 64, 128, 0, 0, 0, 0, 0, 0, 0, 0]
-const high_bit: Table<u8> = [0, 0, 0, 0, 0, 0, 0, 0, 1, 2, 4, 8, 16, 32, 64, 128]
+const zeros: Entries = [0; max_materials]
 
 pub fn Chemistry.new(materials: Materials) -> Chemistry {
-  var tables = Chemistry {}
-  for reaction in materials.reactions {
-    (first, second) = reaction.of
-    limit = u8(reaction.chance - 1)
-
-    // If a material reacts with itself, both calls set one entry, and the order as given wins.
-    tables.add((second, first), (reaction.into.1, reaction.into.0), limit)
-    tables.add((first, second), reaction.into, limit)
-  }
-
+  var flags = zeros, decay_change = zeros, decay_limit = zeros
   for decay in materials.decays {
-    tables.decay_change[decay.of] = decay.of ^ decay.into
-    tables.decay_limit[decay.of] = u8(decay.chance - 1)
+    flags[decay.of] = decays
+    decay_change[decay.of] = decay.of ^ decay.into
+    decay_limit[decay.of] = u8(decay.chance - 1)
   }
 
-  tables
-}
+  var changes = [zeros; max_materials], limits = [zeros; max_materials]
+  var low_partners = zeros, high_partners = zeros
+  for Reaction { of, into, chance } in materials.reactions {
+    flags[rarer(of.0, of.1, flags)] |= may_react
 
-fn Chemistry.add(edit self, of: (Material, Material), into: (Material, Material), limit: u8) {
-  (material, partner) = of
-  @low_partners[material] |= low_bit[partner]
-  @high_partners[material] |= high_bit[partner]
-  at = @reactants.find_where(reactant => reactant.material == material) else {
-    @reactants.push(Reactant { material, change: [0; max_materials], limit: [0; max_materials] })
-    @reactants.size - 1
+    // If a material reacts with itself, both ways set one entry, and the order as given wins.
+    for ((material, partner), made) in [((of.1, of.0), (into.1, into.0)), (of, into)] {
+      changes[material][partner] = pairs.of(material ^ made.0, partner ^ made.1)
+      limits[material][partner] = u8(chance - 1)
+      low_partners[material] |= low_bit.entries[partner]
+      high_partners[material] |= high_bit.entries[partner]
+    }
   }
 
-  @reactants[at].change[partner] = (material ^ into.0) | ((partner ^ into.1) << 4)
-  @reactants[at].limit[partner] = limit
-}
-
-// A bit for each block in which some roll of the dice would change a cell. Most strips have none,
-// and skip the rest of this file.
-pub inline fn Chemistry.reactive_lanes(self, strip: Strip) -> u64 {
-  var lanes: u64 = 0
-  for lane in 0..strip_blocks {
-    lanes |= if @can_change(strip.block(lane)) { u64(1) << lane } else { 0 }
+  var reactants = List<Reactant>()
+  for material, change in changes {
+    if change == zeros { continue }
+    limit = Table.of(limits[material])
+    reactants.push(Reactant { material: u8(material), change: Table.of(change), limit })
   }
 
-  lanes
+  Chemistry {
+    flags: Table.of(flags),
+    reactants,
+    low_partners: Table.of(low_partners),
+    high_partners: Table.of(high_partners),
+    left_decay: Table.of(decay_change),
+    right_decay: Table.of(arrays.map(decay_change, mirrored)),
+    decay_limit: Table.of(decay_limit),
+  }
 }
 
-inline fn Chemistry.can_change(self, block: Block) -> Bool {
-  Block { top_left, top_right, bottom_left, bottom_right } = block
-
-  // Each cell of one diagonal touches both cells of the other.
-  low = (@low_partners[top_left] | @low_partners[bottom_right])
-    & (low_bit[top_right] | low_bit[bottom_left])
-  high = (@high_partners[top_left] | @high_partners[bottom_right])
-    & (high_bit[top_right] | high_bit[bottom_left])
-  decays = @decay_change[top_left]
-    | @decay_change[top_right]
-    | @decay_change[bottom_left]
-    | @decay_change[bottom_right]
-
-  (low | high | decays) != 0
+// A guess at which of two materials fewer strips will have, which only affects speed. What decays
+// doesn't last, and games define their ground and their water first.
+fn rarer(first: Material, second: Material, flags: Entries) -> Material {
+  if (flags[first] & decays, first) > (flags[second] & decays, second) { first } else { second }
 }
 
 // Each block pairs its cells along its rows or its columns, and each pair may react. Then any cell
-// that's still the same may decay.
-pub inline fn Chemistry.react(self, edit strip: Strip, rolls: StripDice) {
-  // These are the partners of the top left and the bottom right cells.
-  var first = copy strip.top_right, second = copy strip.bottom_left
+// that's still the same may decay. Returns a bit for each block that some roll would have changed.
+pub inline fn Chemistry.react(self, edit strip: Strip, rolls: StripDice) -> u64 {
+  var flags: Row = [0; strip_blocks]
   for lane in 0..strip_blocks {
-    swap_if(rolls.roll(:pairing, lane) >= 128, edit first[lane], edit second[lane])
+    (a, b, c, d) = strip.block(lane).corners()
+    flags[lane] = @flags.at(a) | @flags.at(b) | @flags.at(c) | @flags.at(d)
   }
 
-  var first_change = [u8(0); strip_blocks], first_limit = [u8(0); strip_blocks]
-  var second_change = [u8(0); strip_blocks], second_limit = [u8(0); strip_blocks]
+  if bitmask_x64(lane => flags[lane] != 0) == 0 { return 0 }
+  var restless = bitmask_x64(lane => (flags[lane] & decays) != 0)
+  var change = @decay(strip, rolls)
+  if bitmask_x64(lane => (flags[lane] & may_react) != 0) != 0 {
+    reactive = bitmask_x64(lane => @has_reaction(strip.block(lane)))
+    if reactive != 0 { @put_reactions(strip, rolls, edit change) }
+    restless |= reactive
+  }
+
+  for lane in 0..strip_blocks {
+    strip.top[lane] ^= change.top[lane]
+    strip.bottom[lane] ^= change.bottom[lane]
+  }
+
+  restless
+}
+
+// The changes that decay makes.
+inline fn Chemistry.decay(self, strip: Strip, rolls: StripDice) -> Strip {
+  var change = Strip { top: [0; strip_blocks], bottom: [0; strip_blocks] }
+  for lane in 0..strip_blocks {
+    change.set_block(lane, Block {
+      top: @pair_decay(
+        strip.top[lane],
+        rolls.roll(:top_left_decay, lane),
+        rolls.roll(:top_right_decay, lane),
+      ),
+      bottom: @pair_decay(
+        strip.bottom[lane],
+        rolls.roll(:bottom_left_decay, lane),
+        rolls.roll(:bottom_right_decay, lane),
+      ),
+    })
+  }
+
+  change
+}
+
+inline fn Chemistry.pair_decay(self, pair: Pair, left_roll: u8, right_roll: u8) -> Pair {
+  (left, right) = (pair, mirrored(pair))
+  when(left_roll <= @decay_limit.at(left), @left_decay.at(left))
+    | when(right_roll <= @decay_limit.at(right), @right_decay.at(right))
+}
+
+inline fn when(happens: Bool, change: u8) -> u8 {
+  if happens { change } else { 0 }
+}
+
+// Each cell of one diagonal touches both cells of the other.
+inline fn Chemistry.has_reaction(self, block: Block) -> Bool {
+  (a, b, c, d) = block.corners()
+  low = (@low_partners.at(a) | @low_partners.at(d)) & (low_bit.at(b) | low_bit.at(c))
+  high = (@high_partners.at(a) | @high_partners.at(d)) & (high_bit.at(b) | high_bit.at(c))
+  (low | high) != 0
+}
+
+// Puts the changes that reactions make in place of those that decay would have made.
+inline fn Chemistry.put_reactions(self, strip: Strip, rolls: StripDice, edit change: Strip) {
+  // The top left cell is the first, and the bottom right one is the second.
+  var first = Trial {}, second = Trial {}
+  for lane in 0..strip_blocks {
+    (a, b, c, d) = strip.block(lane).corners()
+    by_rows = rolls.roll(:pairing, lane) < 128
+    (first.cell[lane], first.partner[lane]) = (left_of(a), if by_rows { b } else { c })
+    (second.cell[lane], second.partner[lane]) = (left_of(d), if by_rows { c } else { b })
+  }
+
   for reactant in @reactants {
-    reactant.look_up(strip.top_left, first, edit first_change, edit first_limit)
-    reactant.look_up(strip.bottom_right, second, edit second_change, edit second_limit)
+    reactant.look_up(edit first)
+    reactant.look_up(edit second)
   }
 
   for lane in 0..strip_blocks {
-    one = if rolls.roll(:first_reaction, lane) <= first_limit[lane] {
-      first_change[lane]
-    } else {
-      0
-    }
-
-    other = if rolls.roll(:second_reaction, lane) <= second_limit[lane] {
-      second_change[lane]
-    } else {
-      0
-    }
-
-    var top_right: Material = one >> 4, bottom_left: Material = other >> 4
-    swap_if(rolls.roll(:pairing, lane) >= 128, edit top_right, edit bottom_left)
-
-    was = strip.block(lane)
-    strip.set_block(lane, Block {
-      top_left: @changed(was.top_left, one & 15, rolls.roll(:top_left_decay, lane)),
-      top_right: @changed(was.top_right, top_right, rolls.roll(:top_right_decay, lane)),
-      bottom_left: @changed(was.bottom_left, bottom_left, rolls.roll(:bottom_left_decay, lane)),
-      bottom_right: @changed(was.bottom_right, other & 15, rolls.roll(:bottom_right_decay, lane)),
+    one = when(rolls.roll(:first_reaction, lane) <= first.limit[lane], first.change[lane])
+    other = when(rolls.roll(:second_reaction, lane) <= second.limit[lane], second.change[lane])
+    by_rows = rolls.roll(:pairing, lane) < 128
+    top = if by_rows { one } else { joined(one, other) }
+    bottom = mirrored(if by_rows { other } else { joined(other, one) })
+    change.set_block(lane, Block {
+      top: overriding(top, change.top[lane]),
+      bottom: overriding(bottom, change.bottom[lane]),
     })
   }
 }
 
+// A row of cells with their partners, and what's been found for them.
+data Trial {
+  cell: Row = [0; strip_blocks],
+  partner: Row = [0; strip_blocks],
+  change: Row = [0; strip_blocks],
+  limit: Row = [0; strip_blocks],
+}
+
 // Fills in the lanes whose cell is this reactant.
-inline fn Reactant.look_up(
-  self,
-  cells: Row,
-  partners: Row,
-  edit changes: [u8; strip_blocks],
-  edit limits: [u8; strip_blocks],
-) {
+inline fn Reactant.look_up(self, edit trial: Trial) {
   for lane in 0..strip_blocks {
-    mask: u8 = if cells[lane] == @material { 0xff } else { 0 }
-    changes[lane] |= @change[partners[lane]] & mask
-    limits[lane] |= @limit[partners[lane]] & mask
+    (change, limit) = (@change.at(trial.partner[lane]), @limit.at(trial.partner[lane]))
+    is_mine = trial.cell[lane] == @material
+    trial.change[lane] = if is_mine { change } else { trial.change[lane] }
+    trial.limit[lane] = if is_mine { limit } else { trial.limit[lane] }
   }
 }
 
-inline fn Chemistry.changed(self, cell: Material, reaction: Material, decay_roll: u8) -> Material {
-  decays = (reaction == 0) & (decay_roll <= @decay_limit[cell])
-  cell ^ (reaction | if decays { @decay_change[cell] } else { 0 })
+inline fn overriding(reaction: Pair, decay: Pair) -> Pair {
+  joined(
+    if left_of(reaction) == 0 { decay } else { reaction },
+    if right_of(reaction) == 0 { decay } else { reaction },
+  )
 }

@@ -3,35 +3,49 @@
 // This is written for one block, and the compiler runs it on a vector of them. That's why it uses
 // `&` and `|` on Bools, and never skips any work.
 
-import ./block { Block, Table, swap_if }
+import ./block { Block }
 import ./materials { Material, Materials, max_materials }
+import ./pairs { joined }
+import ./table { Entries, Table }
 
-// Densities are replaced by their ranks, which fit in a byte. A solid has too little weight to
-// sink, and too much support for anything to sink through it.
-const solid_weight: i8 = -1
-const solid_support: i8 = max_materials
+// One addition compares two densities, and checks the states too. A material has a byte for when
+// it's the upper cell, and one for when it's the lower. Their low halves are a lightness and a
+// support, which add up to 16 or more unless the upper cell is denser. Above those come the flags.
+const rank_bits: u8 = 0x0f
+const too_light: u8 = 0x10
+const powder: u8 = 0x20
 
-pub type Movement {
-  weight: Table<i8> = [solid_weight; max_materials],
-  support: Table<i8> = [solid_support; max_materials],
-  fluid: Table<u8> = [0; max_materials],
-  drag: Table<u8> = [0; max_materials],
-  friction: Table<u8> = [0; max_materials],
-}
+// The flags of two powders also add up to this.
+const solid: u8 = 0x40
+
+pub type Movement { upper: Table, lower: Table, drag: Table, friction: Table }
 
 pub fn Movement.new(materials: Materials) -> Movement {
-  var tables = Movement {}
+  var upper: Entries = [solid | rank_bits; max_materials], lower = copy upper
+  var drag: Entries = [0; max_materials], friction = copy drag
   for material, definition in materials.definitions {
     if definition.state is :solid { continue }
-    rank = i8(materials.definitions.count(other => other.density < definition.density))
-    tables.weight[material] = rank
-    tables.support[material] = rank
-    tables.fluid[material] = if definition.state is :fluid { 0xff } else { 0 }
-    tables.drag[material] = definition.drag
-    tables.friction[material] = definition.friction
+
+    // Wall is left out, so the rank is at most 14.
+    rank = u8(
+      materials.definitions.count(
+        other => other.state is not :solid and other.density < definition.density
+      )
+    )
+
+    flags = if definition.state is :powder { powder } else { 0 }
+    upper[material] = flags | (15 - rank)
+    lower[material] = flags | (rank + 1)
+    drag[material] = definition.drag
+    friction[material] = definition.friction
   }
 
-  tables
+  Movement {
+    upper: Table.of(upper),
+    lower: Table.of(lower),
+    drag: Table.of(drag),
+    friction: Table.of(friction),
+  }
 }
 
 // The swaps that are open to a block. A slide is named for the cell that goes down.
@@ -45,35 +59,28 @@ data Swaps {
 }
 
 inline fn Movement.swaps(self, block: Block) -> Swaps {
-  Block { top_left, top_right, bottom_left, bottom_right } = block
-  left_falls = @sinks(top_left, bottom_left)
-  right_falls = @sinks(top_right, bottom_right)
+  (a, b, c, d) = block.corners()
+  (top_left, top_right) = (@upper.at(a), @upper.at(b))
+  (bottom_left, bottom_right) = (@lower.at(c), @lower.at(d))
+  left_falls = sinks(top_left +% bottom_left)
+  right_falls = sinks(top_right +% bottom_right)
+
+  // Nothing slides between two solids, or it would leak through a diagonal wall.
   Swaps {
     left_falls,
     right_falls,
-    left_slides: (not left_falls)
-      & @sinks(top_left, bottom_right)
-      & @has_gap(top_right, bottom_left),
-    right_slides: (not right_falls)
-      & @sinks(top_right, bottom_left)
-      & @has_gap(top_left, bottom_right),
-    top_flows: @both_are_fluid(top_left, top_right) & (@weight[top_left] != @weight[top_right]),
-    bottom_flows: @both_are_fluid(bottom_left, bottom_right)
-      & (@support[bottom_left] != @support[bottom_right]),
+    left_slides: (not left_falls) & sinks((top_left +% bottom_right) | (top_right & bottom_left)),
+    right_slides: (not right_falls) & sinks((top_right +% bottom_left) | (top_left & bottom_right)),
+    top_flows: flows(top_left, top_right),
+    bottom_flows: flows(bottom_left, bottom_right),
   }
 }
 
-inline fn Movement.sinks(self, upper: Material, lower: Material) -> Bool {
-  (@weight[upper] > @support[lower]) & ((@fluid[upper] | @fluid[lower]) != 0)
-}
+inline fn sinks(sum: u8) -> Bool { (sum & (too_light | solid)) == 0 }
 
-// Nothing slides between two solids, or it would leak through a diagonal wall.
-inline fn Movement.has_gap(self, upper: Material, lower: Material) -> Bool {
-  (@weight[upper] > solid_weight) | (@support[lower] < solid_support)
-}
-
-inline fn Movement.both_are_fluid(self, first: Material, second: Material) -> Bool {
-  (@fluid[first] & @fluid[second]) != 0
+// Whether neither has a flag, and their ranks differ.
+inline fn flows(left: u8, right: u8) -> Bool {
+  (((left | right) & ~rank_bits) | (~(left ^ right) & rank_bits)) < rank_bits
 }
 
 // Whether some roll of the dice would move a cell.
@@ -89,17 +96,17 @@ pub data Rolls { first: u8, second: u8, surge: u8 }
 
 pub inline fn Movement.moved(self, block: Block, rolls: Rolls) -> Block {
   // Moving never creates or destroys material.
-  claim every material: Material { result.count(material) == block.count(material) }
+  tested claim every material: Material { result.count(material) == block.count(material) }
 
   // It's safe to leave a block asleep, whatever the dice would have been.
-  claim @can_move(block) or result == block
+  tested claim @can_move(block) or result == block
 
-  Block { top_left, top_right, bottom_left, bottom_right } = block
+  (top_left, top_right, bottom_left, bottom_right) = block.corners()
   swaps = @swaps(block)
   falls = swaps.left_falls | swaps.right_falls
   slides = swaps.left_slides | swaps.right_slides
-  top_friction = max(@friction[top_left], @friction[top_right])
-  bottom_friction = max(@friction[bottom_left], @friction[bottom_right])
+  top_friction = max(@friction.at(top_left), @friction.at(top_right))
+  bottom_friction = max(@friction.at(bottom_left), @friction.at(bottom_right))
 
   // A stack of fluid usually moves sideways as one, instead of toppling. Without this, only the
   // topmost layer would flow, and water would heap up like sand.
@@ -115,24 +122,38 @@ pub inline fn Movement.moved(self, block: Block, rolls: Rolls) -> Block {
     swaps.left_slides & (not surges) & (rolls.first >= @slide_hold(top_left, bottom_right))
   down_left =
     swaps.right_slides & (not surges) & (rolls.second >= @slide_hold(top_right, bottom_left))
-  left = swaps.left_falls & (not down_left) & (rolls.first >= @drag[bottom_left])
-  right = swaps.right_falls & (not down_right) & (rolls.second >= @drag[bottom_right])
+  left = swaps.left_falls & (not down_left) & (rolls.first >= @drag.at(bottom_left))
+  right = swaps.right_falls & (not down_right) & (rolls.second >= @drag.at(bottom_right))
 
   is_supported = not (falls | slides)
   top = surges | (swaps.top_flows & is_supported & (rolls.first >= top_friction))
   bottom = surges | (swaps.bottom_flows & is_supported & (rolls.second >= bottom_friction))
 
+  // No cell is in more than one of those swaps. A pair's left cell comes from a corner's byte, and
+  // its right cell from the byte of the corner beside that.
   var next = block
-  swap_if(left, edit next.top_left, edit next.bottom_left)
-  swap_if(right, edit next.top_right, edit next.bottom_right)
-  swap_if(down_right, edit next.top_left, edit next.bottom_right)
-  swap_if(down_left, edit next.top_right, edit next.bottom_left)
-  swap_if(top, edit next.top_left, edit next.top_right)
-  swap_if(bottom, edit next.bottom_left, edit next.bottom_right)
+  if left {
+    next = Block { top: joined(bottom_left, next.top), bottom: joined(top_left, next.bottom) }
+  }
+
+  if right {
+    next = Block { top: joined(next.top, bottom_left), bottom: joined(next.bottom, top_left) }
+  }
+
+  if down_right {
+    next = Block { top: joined(bottom_right, next.top), bottom: joined(next.bottom, top_right) }
+  }
+
+  if down_left {
+    next = Block { top: joined(next.top, bottom_right), bottom: joined(top_right, next.bottom) }
+  }
+
+  if top { next.top = top_right }
+  if bottom { next.bottom = bottom_right }
   next
 }
 
 // The lowest roll with which one cell slides into another.
-inline fn Movement.slide_hold(self, upper: Material, lower: Material) -> u8 {
-  max(@friction[upper], max(@friction[lower], @drag[lower]))
+inline fn Movement.slide_hold(self, upper: u8, lower: u8) -> u8 {
+  max(@friction.at(upper), max(@friction.at(lower), @drag.at(lower)))
 }

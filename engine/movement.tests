@@ -2,7 +2,7 @@ import ../classic { oil, sand, smoke, stone, water }
 import ./materials { Definition, air, wall }
 
 fn block(cells: [Material; 4]) -> Block {
-  Block { top_left: cells[0], top_right: cells[1], bottom_left: cells[2], bottom_right: cells[3] }
+  Block { top: pairs.of(cells[0], cells[1]), bottom: pairs.of(cells[2], cells[3]) }
 }
 
 fn all_of(roll: u8) -> Rolls { Rolls { first: roll, second: roll, surge: roll } }

@@ -11,6 +11,11 @@ pub inline fn left_of(pair: Pair) -> Material { pair & 15 }
 
 pub inline fn right_of(pair: Pair) -> Material { pair >> 4 }
 
+pub inline fn mirrored(pair: Pair) -> Pair { pair.rotate_left(4) }
+
+// The left cell of one pair, and the right cell of another.
+pub inline fn joined(left: Pair, right: Pair) -> Pair { (left & 0x0f) | (right & 0xf0) }
+
 pub inline fn get(pairs: [Pair], at: Size) -> Material {
   if at % 2 == 0 { left_of(pairs[at / 2]) } else { right_of(pairs[at / 2]) }
 }

@@ -1,6 +1,7 @@
 // One step of the whole grid.
 
 import parallel
+import cpu/simd512
 import ./chemistry { Chemistry }
 import ./dice { Lane, StepDice, StripDice, strip_blocks }
 import ./grid { Grid, margin, region_strips }
@@ -53,6 +54,7 @@ simd fn Physics.step_band(
   edit cells: [Pair],
   edit regions: [Region],
 ) {
+  simd512.enable()
   first = pass.first
   for column, edit region in regions {
     var waiting = region.restless, found = Region {}
@@ -77,9 +79,7 @@ simd fn Physics.step_band(
 
 // Returns a bit for each block that was restless.
 inline fn Physics.step_strip(self, edit strip: Strip, rolls: StripDice) -> u64 {
-  can_react = @chemistry.reactive_lanes(strip)
-  if can_react != 0 { @chemistry.react(edit strip, rolls) }
-
+  can_react = @chemistry.react(edit strip, rolls)
   var can_move: u64 = 0
   for lane in 0..strip_blocks {
     block = strip.block(lane)
