@@ -1,4 +1,4 @@
-// How the cells of a strip react and decay.
+// How the cells of two spans react and decay.
 //
 // Each table holds a change, which is the bits to flip in a cell. So a 0 means that nothing
 // happens. The change is made if the roll is at most the entry in the matching table of limits.
@@ -6,17 +6,17 @@
 import arrays
 import masks { bitmask_x64 }
 import ./block { Block }
-import ./dice { StripDice, strip_blocks }
+import ./dice { Die, strip_blocks }
 import ./materials { Material, Materials, Reaction, max_materials }
 import ./pairs { Pair, joined, left_of, mirrored, right_of }
-import ./strip { Row, Strip }
+import ./spans { Row, Spans }
 import ./table { Entries, Table, high_bit, low_bit }
 
 // One material's reactions, looked up by its partner. The low half of a change is for the material
 // itself, and the high half is for the partner.
 type Reactant { material: Material, change: Table, limit: Table }
 
-// These are a material's flags. Most strips have neither, and skip the rest of this file.
+// These are a material's flags. Most spans have neither, and skip the rest of this file.
 const decays: u8 = 1
 
 // One of the two materials in each reaction has this flag.
@@ -76,53 +76,51 @@ pub fn Chemistry.new(materials: Materials) -> Chemistry {
   }
 }
 
-// A guess at which of two materials fewer strips will have, which only affects speed. What decays
+// A guess at which of two materials fewer spans will have, which only affects speed. What decays
 // doesn't last, and games define their ground and their water first.
 fn rarer(first: Material, second: Material, flags: Entries) -> Material {
   if (flags[first] & decays, first) > (flags[second] & decays, second) { first } else { second }
 }
 
-// Each block pairs its cells along its rows or its columns, and each pair may react. Then any cell
-// that's still the same may decay. Returns a bit for each block that some roll would have changed.
-pub inline fn Chemistry.react(self, edit strip: Strip, rolls: StripDice) -> u64 {
+// For each block, the flags of its cells. If all are 0, there's no need to call react.
+pub inline fn Chemistry.flags_in(self, spans: Spans) -> Row {
   var flags: Row = [0; strip_blocks]
   for lane in 0..strip_blocks {
-    (a, b, c, d) = strip.block(lane).corners()
+    (a, b, c, d) = spans.block(lane).corners()
     flags[lane] = @flags.at(a) | @flags.at(b) | @flags.at(c) | @flags.at(d)
   }
 
-  if bitmask_x64(lane => flags[lane] != 0) == 0 { return 0 }
+  flags
+}
+
+// Each block pairs its cells along its rows or its columns, and each pair may react. Then any cell
+// that's still the same may decay. Returns a bit for each block that some roll would have changed.
+pub inline fn Chemistry.react(self, edit spans: Spans, flags: Row, rolls: fn(Die) -> Row) -> u64 {
   var restless = bitmask_x64(lane => (flags[lane] & decays) != 0)
-  var change = @decay(strip, rolls)
+  var change = @decay(spans, rolls)
   if bitmask_x64(lane => (flags[lane] & may_react) != 0) != 0 {
-    reactive = bitmask_x64(lane => @has_reaction(strip.block(lane)))
-    if reactive != 0 { @put_reactions(strip, rolls, edit change) }
+    reactive = bitmask_x64(lane => @has_reaction(spans.block(lane)))
+    if reactive != 0 { @put_reactions(spans, rolls, edit change) }
     restless |= reactive
   }
 
   for lane in 0..strip_blocks {
-    strip.top[lane] ^= change.top[lane]
-    strip.bottom[lane] ^= change.bottom[lane]
+    spans.top[lane] ^= change.top[lane]
+    spans.bottom[lane] ^= change.bottom[lane]
   }
 
   restless
 }
 
 // The changes that decay makes.
-inline fn Chemistry.decay(self, strip: Strip, rolls: StripDice) -> Strip {
-  var change = Strip { top: [0; strip_blocks], bottom: [0; strip_blocks] }
+inline fn Chemistry.decay(self, spans: Spans, rolls: fn(Die) -> Row) -> Spans {
+  var change = Spans {}
+  (top_left_decay, top_right_decay) = (rolls(:top_left_decay), rolls(:top_right_decay))
+  (bottom_left_decay, bottom_right_decay) = (rolls(:bottom_left_decay), rolls(:bottom_right_decay))
   for lane in 0..strip_blocks {
     change.set_block(lane, Block {
-      top: @pair_decay(
-        strip.top[lane],
-        rolls.roll(:top_left_decay, lane),
-        rolls.roll(:top_right_decay, lane),
-      ),
-      bottom: @pair_decay(
-        strip.bottom[lane],
-        rolls.roll(:bottom_left_decay, lane),
-        rolls.roll(:bottom_right_decay, lane),
-      ),
+      top: @pair_decay(spans.top[lane], top_left_decay[lane], top_right_decay[lane]),
+      bottom: @pair_decay(spans.bottom[lane], bottom_left_decay[lane], bottom_right_decay[lane]),
     })
   }
 
@@ -148,12 +146,13 @@ inline fn Chemistry.has_reaction(self, block: Block) -> Bool {
 }
 
 // Puts the changes that reactions make in place of those that decay would have made.
-inline fn Chemistry.put_reactions(self, strip: Strip, rolls: StripDice, edit change: Strip) {
+inline fn Chemistry.put_reactions(self, spans: Spans, rolls: fn(Die) -> Row, edit change: Spans) {
   // The top left cell is the first, and the bottom right one is the second.
   var first = Trial {}, second = Trial {}
+  pairing = rolls(:pairing)
   for lane in 0..strip_blocks {
-    (a, b, c, d) = strip.block(lane).corners()
-    by_rows = rolls.roll(:pairing, lane) < 128
+    (a, b, c, d) = spans.block(lane).corners()
+    by_rows = pairing[lane] < 128
     (first.cell[lane], first.partner[lane]) = (left_of(a), if by_rows { b } else { c })
     (second.cell[lane], second.partner[lane]) = (left_of(d), if by_rows { c } else { b })
   }
@@ -163,10 +162,11 @@ inline fn Chemistry.put_reactions(self, strip: Strip, rolls: StripDice, edit cha
     reactant.look_up(edit second)
   }
 
+  (first_reaction, second_reaction) = (rolls(:first_reaction), rolls(:second_reaction))
   for lane in 0..strip_blocks {
-    one = when(rolls.roll(:first_reaction, lane) <= first.limit[lane], first.change[lane])
-    other = when(rolls.roll(:second_reaction, lane) <= second.limit[lane], second.change[lane])
-    by_rows = rolls.roll(:pairing, lane) < 128
+    one = when(first_reaction[lane] <= first.limit[lane], first.change[lane])
+    other = when(second_reaction[lane] <= second.limit[lane], second.change[lane])
+    by_rows = pairing[lane] < 128
     top = if by_rows { one } else { joined(one, other) }
     bottom = mirrored(if by_rows { other } else { joined(other, one) })
     change.set_block(lane, Block {

@@ -10,6 +10,9 @@
 // A strip is this many blocks side by side.
 pub const strip_blocks = 64
 
+// The engine steps half of one at a time.
+pub const span_blocks = strip_blocks / 2
+
 pub type Lane = Int where 0 <= it < strip_blocks
 
 // The dice that a block throws in one step. The multiplier picks the die's run of noise.
@@ -28,7 +31,7 @@ pub table Die        | multiplier: u64 {
 
 const noise_bits = 12
 const noise_size = 1 << noise_bits
-const noise: [u8; noise_size + strip_blocks] = make_noise()
+pub const noise: [u8; noise_size + strip_blocks] = make_noise()
 
 // Each byte appears equally often, so chances are exact. The start is repeated at the end, so that
 // a run can begin anywhere.
@@ -61,6 +64,26 @@ pub inline fn StepDice.for_strip(self, column: Size, row: Size) -> StripDice {
   StripDice { key: mix(@key ^ (u64(row) <<% 32) ^ u64(column)) }
 }
 
+// This defines the rolls. The engine takes the same ones a span at a time, as below.
 pub inline fn StripDice.roll(self, die: Die, lane: Lane) -> u8 {
   noise[Int((@key *% die.multiplier) >> (64 - noise_bits)) + lane]
+}
+
+// Where a span's run of noise starts.
+pub type NoiseAt = u16 where it < noise_size + span_blocks
+
+// The left or the right half of a strip's dice.
+pub type SpanDice { pub readonly key: u64, first_lane: u16 where it <= span_blocks }
+
+// The column counts spans.
+pub inline fn SpanDice.of(key: u64, column: u32) -> SpanDice {
+  SpanDice { key, first_lane: u16(column % 2) * span_blocks }
+}
+
+pub inline fn StepDice.for_span(self, column: u32, row: u32) -> SpanDice {
+  SpanDice.of(mix(@key ^ (u64(row) <<% 32) ^ u64(column / 2)), column)
+}
+
+pub inline fn SpanDice.start(self, die: Die) -> NoiseAt {
+  u16((@key *% die.multiplier) >> (64 - noise_bits)) + @first_lane
 }

@@ -38,3 +38,11 @@ test "a roll says nothing about the next seed, step, strip, row or block" {
   expect seem_independent(n => (sample(1, n, 0, 0, 0), sample(1, n, 0, 1, 0)))
   expect seem_independent(n => (sample(1, n, 0, 0, 0), sample(1, n, 0, 0, 1)))
 }
+
+test "a span has its half of its strip's rolls" (seed: u64, column: u16, row: u16, lane: u8) {
+  step = for_step(seed, 3)
+  for die in Die.all {
+    expect noise[step.for_span(column, row).start(die) + lane % 32]
+      == step.for_strip(column / 2, row).roll(die, column % 2 * 32 + lane % 32)
+  }
+}

@@ -7,12 +7,12 @@
 // to the right. So no block is a special case.
 
 import ./census { Totals }
-import ./dice { strip_blocks }
+import ./dice { span_blocks }
 import ./materials { Material, air, wall }
 import ./pairs { Pair }
 
-// A region is a stack of this many strips, and a band is a row of regions.
-pub const region_strips = 16
+// A region is a stack of this many spans, and a band is a row of regions.
+pub const region_spans = 16
 
 // The bytes of wall at the start of each row. One would do, but this keeps the vectors aligned.
 pub const margin = 32
@@ -21,18 +21,20 @@ pub const max_side = 1 << 20
 
 pub type Side = Int where 1 <= it <= max_side
 
+pub type RowSize = Int where 2 * margin <= it <= max_side
+
 pub data Layout { width: Side, height: Side }
 
 pub fn Layout.has(self, x: Int, y: Int) -> Bool { 0 <= x < @width and 0 <= y < @height }
 
 // The number of regions in a band. Blocks that are shifted by a cell need one more to cover a row.
-pub fn Layout.columns(self) -> Size { @width / (2 * strip_blocks) + 1 }
+pub fn Layout.columns(self) -> Size { @width / (2 * span_blocks) + 1 }
 
-pub fn Layout.bands(self) -> Size { @height / (2 * region_strips) + 1 }
+pub fn Layout.bands(self) -> Size { @height / (2 * region_spans) + 1 }
 
-pub fn Layout.row_size(self) -> Size { margin + @columns() * strip_blocks }
+pub fn Layout.row_size(self) -> RowSize { margin + @columns() * span_blocks }
 
-pub fn Layout.band_size(self) -> Size { 2 * region_strips * @row_size() }
+pub fn Layout.band_size(self) -> Size { 2 * region_spans * @row_size() }
 
 // Where a row's margin starts.
 pub fn Layout.row_at(self, y: Int) -> Size {

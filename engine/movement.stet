@@ -56,6 +56,8 @@ data Swaps {
   right_slides: Bool,
   top_flows: Bool,
   bottom_flows: Bool,
+  both_flow: Bool,
+  either_flows: Bool,
 }
 
 inline fn Movement.swaps(self, block: Block) -> Swaps {
@@ -64,6 +66,7 @@ inline fn Movement.swaps(self, block: Block) -> Swaps {
   (bottom_left, bottom_right) = (@lower.at(c), @lower.at(d))
   left_falls = sinks(top_left +% bottom_left)
   right_falls = sinks(top_right +% bottom_right)
+  (top, bottom) = (stiffness(top_left, top_right), stiffness(bottom_left, bottom_right))
 
   // Nothing slides between two solids, or it would leak through a diagonal wall.
   Swaps {
@@ -71,30 +74,34 @@ inline fn Movement.swaps(self, block: Block) -> Swaps {
     right_falls,
     left_slides: (not left_falls) & sinks((top_left +% bottom_right) | (top_right & bottom_left)),
     right_slides: (not right_falls) & sinks((top_right +% bottom_left) | (top_left & bottom_right)),
-    top_flows: flows(top_left, top_right),
-    bottom_flows: flows(bottom_left, bottom_right),
+    top_flows: top < rank_bits,
+    bottom_flows: bottom < rank_bits,
+    both_flow: max(top, bottom) < rank_bits,
+    either_flows: min(top, bottom) < rank_bits,
   }
 }
 
 inline fn sinks(sum: u8) -> Bool { (sum & (too_light | solid)) == 0 }
 
-// Whether neither has a flag, and their ranks differ.
-inline fn flows(left: u8, right: u8) -> Bool {
-  (((left | right) & ~rank_bits) | (~(left ^ right) & rank_bits)) < rank_bits
+// This is less than rank_bits if neither cell has a flag and their ranks differ, so they can flow.
+inline fn stiffness(left: u8, right: u8) -> u8 {
+  ((left | right) & ~rank_bits) | (~(left ^ right) & rank_bits)
 }
 
 // Whether some roll of the dice would move a cell.
 pub inline fn Movement.can_move(self, block: Block) -> Bool {
   swaps = @swaps(block)
-  swaps.left_falls | swaps.right_falls | swaps.left_slides | swaps.right_slides | swaps.top_flows
-    | swaps.bottom_flows
+  (swaps.left_falls | swaps.right_falls)
+    | (swaps.left_slides | swaps.right_slides)
+    | swaps.either_flows
 }
 
 // A block's dice. The first is for the top left cell, and the second for the top right cell or the
 // bottom row.
 pub data Rolls { first: u8, second: u8, surge: u8 }
 
-pub inline fn Movement.moved(self, block: Block, rolls: Rolls) -> Block {
+// The rules are the same for a block that's held mirrored, once its dice have changed sides.
+pub inline fn Movement.moved(self, block: Block, rolls: Rolls, is_mirrored: Bool = false) -> Block {
   // Moving never creates or destroys material.
   tested claim every material: Material { result.count(material) == block.count(material) }
 
@@ -110,47 +117,41 @@ pub inline fn Movement.moved(self, block: Block, rolls: Rolls) -> Block {
 
   // A stack of fluid usually moves sideways as one, instead of toppling. Without this, only the
   // topmost layer would flow, and water would heap up like sand.
-  surges = slides
-    & (not falls)
-    & swaps.top_flows
-    & swaps.bottom_flows
-    & (rolls.surge >= max(top_friction, bottom_friction))
+  surges =
+    slides & (not falls) & swaps.both_flow & (rolls.surge >= max(top_friction, bottom_friction))
 
   // A slide may take the place that another cell was about to fall into. So gaps rise diagonally
   // into a mass, and a cliff collapses from within instead of peeling a grain at a time.
-  down_right =
-    swaps.left_slides & (not surges) & (rolls.first >= @slide_hold(top_left, bottom_right))
-  down_left =
-    swaps.right_slides & (not surges) & (rolls.second >= @slide_hold(top_right, bottom_left))
-  left = swaps.left_falls & (not down_left) & (rolls.first >= @drag.at(bottom_left))
-  right = swaps.right_falls & (not down_right) & (rolls.second >= @drag.at(bottom_right))
+  (left_roll, right_roll) = if is_mirrored {
+    (rolls.second, rolls.first)
+  } else {
+    (rolls.first, rolls.second)
+  }
+
+  down_right = swaps.left_slides & (left_roll >= @slide_hold(top_left, bottom_right))
+  down_left = swaps.right_slides & (right_roll >= @slide_hold(top_right, bottom_left))
+  left = swaps.left_falls & (not down_left) & (left_roll >= @drag.at(bottom_left))
+  right = swaps.right_falls & (not down_right) & (right_roll >= @drag.at(bottom_right))
 
   is_supported = not (falls | slides)
   top = surges | (swaps.top_flows & is_supported & (rolls.first >= top_friction))
   bottom = surges | (swaps.bottom_flows & is_supported & (rolls.second >= bottom_friction))
 
-  // No cell is in more than one of those swaps. A pair's left cell comes from a corner's byte, and
-  // its right cell from the byte of the corner beside that.
-  var next = block
-  if left {
-    next = Block { top: joined(bottom_left, next.top), bottom: joined(top_left, next.bottom) }
-  }
+  // A surge overrides the slides, and otherwise no cell is in two swaps. A pair's left cell comes
+  // from a corner's byte, and its right cell from the byte of the corner beside that.
+  next_top = joined(
+    pick(down_right, bottom_right, pick(left, bottom_left, top_left)),
+    pick(down_left, bottom_right, pick(right, bottom_left, top_left)),
+  )
+  next_bottom = joined(
+    pick(down_left, top_right, pick(left, top_left, bottom_left)),
+    pick(down_right, top_right, pick(right, top_left, bottom_left)),
+  )
+  Block { top: pick(top, top_right, next_top), bottom: pick(bottom, bottom_right, next_bottom) }
+}
 
-  if right {
-    next = Block { top: joined(next.top, bottom_left), bottom: joined(next.bottom, top_left) }
-  }
-
-  if down_right {
-    next = Block { top: joined(bottom_right, next.top), bottom: joined(next.bottom, top_right) }
-  }
-
-  if down_left {
-    next = Block { top: joined(next.top, bottom_right), bottom: joined(top_right, next.bottom) }
-  }
-
-  if top { next.top = top_right }
-  if bottom { next.bottom = bottom_right }
-  next
+inline fn pick(condition: Bool, then: u8, otherwise: u8) -> u8 {
+  if condition { then } else { otherwise }
 }
 
 // The lowest roll with which one cell slides into another.

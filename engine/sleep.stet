@@ -1,105 +1,161 @@
-// Which strips a step has to visit.
+// Which spans a step has to visit.
 //
-// A strip is restless if some roll of the dice would change it, whatever was really rolled. One
-// that isn't will stay as it is until one of its cells is changed, which takes an edit, or an
-// overlapping strip of the other shift. So it sleeps until one of those happens, and skipping it
+// A span is restless if some roll of the dice would change it, whatever was really rolled. One that
+// isn't will stay as it is until one of its cells is changed, which takes an edit, or an
+// overlapping span of the other shift. So it sleeps until one of those happens, and skipping it
 // loses nothing.
 
-import ./dice { Lane, strip_blocks }
-import ./grid { Layout, region_strips }
+import masks
+import ./dice { span_blocks }
+import ./grid { Layout, region_spans }
 
-// A region's strips, with the top one in the lowest bit.
-pub type Strips = u16
+// A region's spans, with the top one in the lowest bit.
+pub type SpanSet = u16
 
 // Block (i, j) has its top left cell at (2i - shift, 2j - shift).
 pub type Shift = Int where 0 <= it <= 1
 
-pub data Region {
-  // The strips that were restless at their last visit, or have been edited since.
-  restless: Strips = 0,
-  // Those that were restless in the one block that overlaps the next column of regions.
-  restless_at_edge: Strips = 0,
+// The low half has the spans that were restless at their last visit, or have been edited since. The
+// high half has those that were restless in the one block that overlaps the next column of regions.
+pub type Region = u32
+
+// What to add to a region for its top span, given a bit for each of the span's restless blocks.
+pub inline fn marks(restless: u32, shift: Shift) -> Region {
+  at_edge = if shift == 0 { restless >> (span_blocks - 1) } else { restless & 1 }
+  u32(Int(restless != 0)) | (at_edge << 16)
 }
 
-// The lane of that block.
-pub fn edge_lane(shift: Shift) -> Lane {
-  if shift == 0 { strip_blocks - 1 } else { 0 }
-}
+// Regions are examined this many at a time.
+const batch = 16
 
-// There's a list of regions for each shift.
-pub type Sleep { columns: Size, bands: Size, regions: [List<Region>; 2] }
+// There's a list of regions for each shift, with `stride` of them for each band. The spare ones
+// stay empty, as do a band's worth above and below, so every region has neighbors.
+pub type Sleep {
+  columns: Size,
+  pub readonly stride: Size,
+  pub regions: [List<Region>; 2],
+  // Whether a lot was restless at the last count.
+  pub is_busy: Bool = true,
+}
 
 // Everything starts awake, since even air may react.
 pub fn Sleep.new(layout: Layout) -> Sleep {
-  all = List.filled(layout.columns() * layout.bands(), Region { restless: 0xffff })
-  Sleep { columns: layout.columns(), bands: layout.bands(), regions: [all, all] }
+  columns = layout.columns()
+  stride = (columns + 1).round_up(batch)
+  var all = List<Region>.filled(stride * (layout.bands() + 2) + 2 * batch, 0)
+  for band in 0..layout.bands() { all[place_of(0, band, stride)..][..columns].fill(0xffff) }
+  Sleep { columns, stride, regions: [all, all] }
 }
 
-// Wakes the strips that hold the cells of one row, from left up to right.
+pub inline fn place_of(column: Size, band: Size, stride: Size) -> Size {
+  batch + (band + 1) * stride + column
+}
+
+// Wakes the spans that hold the cells of one row, from left up to right.
 pub fn Sleep.wake(edit self, left: Size, right: Size, y: Size) {
   require left < right
 
   for shift in 0..2 {
-    (first, band, bit) = strip_of(left, y, shift)
-    (last, _, _) = strip_of(right - 1, y, shift)
-    for column in first..=last { @regions[shift][band * @columns + column].restless |= bit }
+    (first, band, bit) = span_of(left, y, shift)
+    (last, _, _) = span_of(right - 1, y, shift)
+    for column in first..=last { @regions[shift][place_of(column, band, @stride)] |= bit }
   }
 }
 
-// The column and band of a cell's region, and its strip's bit there.
-fn strip_of(x: Size, y: Size, shift: Shift) -> (Size, Size, Strips) {
+// The column and band of a cell's region, and its span's bit there.
+inline fn span_of(x: Size, y: Size, shift: Shift) -> (Size, Size, SpanSet) {
   row = (y + shift) / 2
-  ((x + shift) / 2 / strip_blocks, row / region_strips, u16(1) << (row % region_strips))
+  ((x + shift) / 2 / span_blocks, row / region_spans, u16(1) << (row % region_spans))
 }
 
-// The strips of a region that the next step with this shift has to visit.
-inline fn Sleep.awake(self, shift: Shift, column: Size, band: Size) -> Strips {
-  // An unshifted strip overlaps the shifted ones that are level with it or one further on, both
-  // across and down. For a shifted strip it's one further back.
-  toward = if shift == 0 { 1 } else { -1 }
-  level = @restless_over(1 - shift, column, column + toward, band)
-  beyond = @restless_over(1 - shift, column, column + toward, band + toward)
+// An unshifted span overlaps the shifted ones that are level with it or one further on, both across
+// and down. For a shifted span it's one further back.
+fn toward(shift: Shift) -> Int {
+  if shift == 0 { 1 } else { -1 }
+}
+
+// The spans that are restless in one region, or where its neighbor reaches into it.
+inline fn restless_over(region: Region, neighbor: Region) -> u32 {
+  (region & 0xffff) | (neighbor >> 16)
+}
+
+// The spans of a region that the next step with this shift has to visit, given what's restless over
+// it in the other shift, in its own band and in the one beyond.
+inline fn awake(own: Region, shift: Shift, level: u32, beyond: u32) -> u32 {
   off_by_one = if shift == 0 {
     (level >> 1) | (beyond <<% 15)
   } else {
     (level <<% 1) | (beyond >> 15)
   }
 
-  @regions[shift][band * @columns + column].restless | level | off_by_one
+  (own | level | off_by_one) & 0xffff
 }
 
-// The strips of a band that are restless in one column, or where its neighbor reaches into it.
-inline fn Sleep.restless_over(
-  self,
+// For up to 64 of a band's regions, marks each span that's awake as restless. Returns a bit for
+// each region that has any.
+pub inline fn rouse(
+  edit regions: [Region],
+  others: [Region],
+  band: Size,
+  first: Size,
+  count: Size,
   shift: Shift,
-  column: Size,
-  neighbor: Int,
-  band: Int,
-) -> Strips {
-  if not 0 <= band < @bands { return 0 }
-  regions = @regions[shift].chunk(band, @columns)
-  regions[column].restless | (regions.get(neighbor)?.restless_at_edge else 0)
-}
+) -> u64 {
+  require count <= 64
 
-// Marks every strip that's awake as restless, and passes the regions to visit, band by band. It has
-// to replace each with what it found there.
-pub inline fn Sleep.visit_awake(edit self, shift: Shift, visit: fn(edit [Region])) {
-  for band in 0..@bands {
-    for column in 0..@columns {
-      @regions[shift][band * @columns + column].restless = @awake(shift, column, band)
+  stride = regions.size
+  var found: u64 = 0
+  for start in 0..count by batch {
+    at = place_of(first + start, band, stride) - shift
+    level = others[at..][..batch + 1]
+    beyond = others[at + toward(shift) * stride..][..batch + 1]
+    edit own = regions[first + start..][..batch]
+    remaining = u32(count - start)
+    var row = [u32(0); batch]
+    for k in 0..batch {
+      (over, beside) = (k + shift, k + 1 - shift)
+      spans = awake(
+        own[k],
+        shift,
+        restless_over(level[over], level[beside]),
+        restless_over(beyond[over], beyond[beside]),
+      )
+      row[k] = if u32(k) < remaining { spans } else { 0 }
     }
+
+    for k in 0..batch { own[k] = row[k] }
+    found |= u64(masks.bitmask_x16(k => row[k] != 0)) <<% start
   }
 
-  visit(edit @regions[shift])
+  found
 }
 
+// A cell counts as asleep only if both halves of its strip are.
 pub fn Sleep.is_asleep(self, x: Size, y: Size) -> Bool {
-  [0, 1].all(shift => {
-    (column, band, bit) = strip_of(x, y, shift)
-    (@awake(shift, column, band) & bit) == 0
-  })
+  for shift in 0..2 {
+    (column, band, bit) = span_of(x, y, shift)
+    if (@awake_in(shift, column, band) & bit) != 0 { return false }
+    if (column ^ 1) < @columns and (@awake_in(shift, column ^ 1, band) & bit) != 0 { return false }
+  }
+
+  true
+}
+
+inline fn Sleep.awake_in(self, shift: Shift, column: Size, band: Size) -> u32 {
+  others = @regions[1 - shift]
+  at = place_of(column, band, @stride)
+  beyond = at + toward(shift) * @stride
+  awake(
+    @regions[shift][at],
+    shift,
+    restless_over(others[at], others[at + toward(shift)]),
+    restless_over(others[beyond], others[beyond + toward(shift)]),
+  )
 }
 
 pub fn Sleep.is_all_asleep(self) -> Bool {
-  @regions.all(regions => regions.all(region => region.restless == 0))
+  @regions.all(regions => regions.all(region => region == 0))
 }
+
+// How many unshifted regions have a restless span.
+pub simd fn Sleep.restless_count(self) -> Int { @regions[0].count(region => region != 0) }

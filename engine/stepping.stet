@@ -1,18 +1,23 @@
 // One step of the whole grid.
 
+import masks { bitmask_x64 }
 import parallel
 import cpu/simd512
 import ./chemistry { Chemistry }
-import ./dice { Lane, StepDice, StripDice, strip_blocks }
-import ./grid { Grid, margin, region_strips }
+import ./dice { Die, StepDice, strip_blocks }
+import ./grid { Grid, RowSize }
 import ./materials { Materials }
 import ./movement { Movement, Rolls }
 import ./pairs { Pair }
-import ./sleep { Region, Sleep, edge_lane }
-import ./strip { Place, Strip }
+import ./queue { Queue }
+import ./sleep { Region, Shift, Sleep, place_of }
+import ./spans { Row, Rows, Spans }
 
-// With fewer strips awake than this, handing them to other threads costs more than it saves.
-const strips_worth_sharing = 256
+// With fewer regions restless than this, handing them to other threads costs more than it saves.
+const regions_worth_sharing = 64
+
+// Counting those takes them out of the other threads' caches, so it's seldom done.
+const steps_between_counts = 8
 
 // A game's materials, as the tables that a step reads.
 pub type Physics { chemistry: Chemistry, movement: Movement }
@@ -21,32 +26,45 @@ pub fn Physics.new(materials: Materials) -> Physics {
   Physics { chemistry: Chemistry.new(materials), movement: Movement.new(materials) }
 }
 
-// What every band of a step has in common. `first` is the place of a band's top left strip.
-data Pass { first: Place, dice: StepDice, edge_lane: Lane }
+// What every band of a step has in common. The others are the regions of the other shift.
+data Pass { shift: Shift, columns: Size, row_size: RowSize, dice: StepDice, others: [Region] }
 
 // In odd steps, the blocks are shifted up and to the left by one cell.
 pub fn Physics.step(self, edit grid: Grid, edit sleep: Sleep, seed: u64, step: Size) {
   layout = grid.layout
   shift = step % 2
-  first = Place { at: margin, row_size: layout.row_size(), is_shifted: shift == 1 }
-  pass = Pass { first, dice: dice.for_step(seed, step), edge_lane: edge_lane(shift) }
-  (bands, band_size, columns) = (layout.bands(), layout.band_size(), layout.columns())
+  (bands, band_size, stride) = (layout.bands(), layout.band_size(), sleep.stride)
+  if step % steps_between_counts == 0 {
+    sleep.is_busy = sleep.restless_count() >= regions_worth_sharing
+  }
+
+  is_busy = sleep.is_busy
   edit rows = grid.pairs[layout.row_at(-shift)..]
-  sleep.visit_awake(shift, (edit awake) => {
+  sleep.regions.edit_two(shift, 1 - shift, (edit own, edit others) => {
+    pass = Pass {
+      shift,
+      columns: layout.columns(),
+      row_size: layout.row_size(),
+      dice: dice.for_step(seed, step),
+      others,
+    }
+
+    edit regions = own[place_of(0, 0, stride)..]
+
     // Bands share no cells within a step, so the order in which they run can't matter.
-    if awake.sum(region => region.restless.count_ones()) < strips_worth_sharing {
-      for band in 0..bands {
-        @step_band(pass, band, edit rows.chunk(band, band_size), edit awake.chunk(band, columns))
-      }
-    } else {
+    if is_busy {
       parallel.each_index(bands, band => {
-        @step_band(pass, band, edit rows.chunk(band, band_size), edit awake.chunk(band, columns))
+        @step_band(pass, band, edit rows.chunk(band, band_size), edit regions.chunk(band, stride))
       })
+    } else {
+      for band in 0..bands {
+        @step_band(pass, band, edit rows.chunk(band, band_size), edit regions.chunk(band, stride))
+      }
     }
   })
 }
 
-// Steps the awake strips of each region, and leaves awake those that were restless.
+// Steps the awake spans of each region, and leaves awake those that were restless.
 simd fn Physics.step_band(
   self,
   pass: Pass,
@@ -55,43 +73,86 @@ simd fn Physics.step_band(
   edit regions: [Region],
 ) {
   simd512.enable()
-  first = pass.first
-  for column, edit region in regions {
-    var waiting = region.restless, found = Region {}
-    while waiting != 0 {
-      decreases waiting
 
-      row = waiting.trailing_zeros()
-      waiting &= waiting - 1
-      offset = 2 * row * first.row_size + column * strip_blocks
-      place = Place { ..first, at: first.at + offset }
-      var strip = Strip.load(cells, place)
-      restless = @step_strip(edit strip, pass.dice.for_strip(column, band * region_strips + row))
-      if restless == 0 { continue }
-      strip.store(edit cells, place)
-      found.restless |= u16(1) << row
-      found.restless_at_edge |= u16((restless >> pass.edge_lane) & 1) << row
-    }
-
-    region = found
+  // Each shift gets its own copy of the code.
+  if pass.shift == 0 {
+    @step_regions(pass, 0, band, edit cells, edit regions)
+  } else {
+    @step_regions(pass, 1, band, edit cells, edit regions)
   }
 }
 
-// Returns a bit for each block that was restless.
-inline fn Physics.step_strip(self, edit strip: Strip, rolls: StripDice) -> u64 {
-  can_react = @chemistry.react(edit strip, rolls)
-  var can_move: u64 = 0
-  for lane in 0..strip_blocks {
-    block = strip.block(lane)
-    can_move |= if @movement.can_move(block) { u64(1) << lane } else { 0 }
-    move_rolls = Rolls {
-      first: rolls.roll(:first_move, lane),
-      second: rolls.roll(:second_move, lane),
-      surge: rolls.roll(:surge, lane),
+inline fn Physics.step_regions(
+  self,
+  pass: Pass,
+  shift: Shift,
+  band: Size,
+  edit cells: [Pair],
+  edit regions: [Region],
+) {
+  for first in 0..pass.columns by 64 {
+    count = min(64, pass.columns - first)
+    awake = sleep.rouse(edit regions, pass.others, band, first, count, shift)
+    if awake == 0 { continue }
+
+    // Shifted spans that are side by side share a byte, so they can't be in the queue together.
+    var later = if shift == 1 { awake & every_other_bit } else { 0 }
+    var waiting = awake ^ later
+    var queue = Queue.new()
+    while (waiting | later) != 0 {
+      if waiting == 0 { swap(edit waiting, edit later) }
+      while waiting != 0 and queue.has_room() {
+        column = first + waiting.trailing_zeros()
+        waiting &= waiting - 1
+        queue.add(column, u16(replace(edit regions[column], 0)))
+      }
+
+      queue.prepare(pass.dice, band, pass.row_size)
+      @step_queue(edit queue, edit cells, Rows { size: pass.row_size, is_shifted: shift == 1 })
+      queue.finish(shift, edit regions)
+    }
+  }
+}
+
+const every_other_bit: u64 = 0xaaaa_aaaa_aaaa_aaaa
+
+// A turn is one long chain of instructions, each waiting for the last. So the next turn's spans are
+// loaded first, which gives the processor something else to do.
+inline fn Physics.step_queue(self, edit queue: Queue, edit cells: [Pair], rows: Rows) {
+  last = queue.turns() - 1
+  var places = queue.places(0)
+  var spans = rows.load(cells, places)
+  var flags = @chemistry.flags_in(spans)
+  for turn in 0..=last {
+    rows.prefetch(cells, queue.places(min(turn + 3, last)))
+    next_places = queue.places(min(turn + 1, last))
+    next = rows.load(cells, next_places)
+    next_flags = @chemistry.flags_in(next)
+
+    var reactive: u64 = 0
+    if bitmask_x64(lane => flags[lane] != 0) != 0 {
+      if rows.is_shifted { spans.mirror() }
+      reactive = @chemistry.react(edit spans, flags, die => queue.rolls(turn, die))
+      if rows.is_shifted { spans.mirror() }
     }
 
-    strip.set_block(lane, @movement.moved(block, move_rolls))
+    queue.reactive[turn] = reactive
+    queue.still[turn] = @move(edit spans, rows.is_shifted, die => queue.rolls(turn, die))
+    rows.store(edit cells, places, spans)
+    (places, spans, flags) = (next_places, copy next, copy next_flags)
+  }
+}
+
+// Returns a bit for each block that no roll would have moved.
+inline fn Physics.move(self, edit spans: Spans, is_mirrored: Bool, rolls: fn(Die) -> Row) -> u64 {
+  (first, second, surge) = (rolls(:first_move), rolls(:second_move), rolls(:surge))
+  var still: u64 = 0
+  for lane in 0..strip_blocks {
+    block = spans.block(lane)
+    still |= if @movement.can_move(block) { 0 } else { u64(1) << lane }
+    rolled = Rolls { first: first[lane], second: second[lane], surge: surge[lane] }
+    spans.set_block(lane, @movement.moved(block, rolled, is_mirrored))
   }
 
-  can_react | can_move
+  still
 }

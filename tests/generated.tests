@@ -5,9 +5,9 @@ import sim
 import ../classic
 import ../sandfall { Decay, Definition, Material, Materials, Reaction, Shape, Side, State, World }
 
-// These lie on both sides of the boundaries between blocks, strips and regions.
+// These lie on both sides of the boundaries between blocks, spans, strips and regions.
 pub fn any_width() -> Side {
-  sim.one_of([1, 2, 3, 9, 64, 126, 127, 128, 129, 130, 256, 259])
+  sim.one_of([1, 2, 3, 9, 62, 63, 64, 65, 126, 127, 128, 129, 130, 256, 259])
 }
 
 pub fn any_height() -> Side { sim.one_of([1, 2, 3, 9, 30, 31, 32, 33, 34, 65]) }
@@ -52,7 +52,7 @@ fn any_chance() -> Int { sim.one_of([1, 256, 1 + Sim.below(256)]) }
 
 // The arguments of a call to paint.
 pub fn any_edit(world: World) -> (Shape, Material, Material?) {
-  x = sim.one_of([Sim.below(world.width() + 8) - 4, 126 + Sim.below(4)])
+  x = sim.one_of([Sim.below(world.width() + 8) - 4, 62 + Sim.below(4), 126 + Sim.below(4)])
   y = sim.one_of([Sim.below(world.height() + 8) - 4, 30 + Sim.below(4)])
   size = sim.one_of([2, 6, 40])
   shape = sim.one_of([
@@ -66,7 +66,10 @@ pub fn any_edit(world: World) -> (Shape, Material, Material?) {
 
 // A world in which every cell is chosen at random.
 pub fn noisy_world(materials: Materials, seed: u64) -> World {
-  (width, height) = (any_width(), any_height())
+  noisy_world_of(materials, any_width(), any_height(), seed)
+}
+
+pub fn noisy_world_of(materials: Materials, width: Side, height: Side, seed: u64) -> World {
   var rng = random.new(seed)
   var cells = List<Material>()
   for _ in 0..width * height { cells.push(u8(rng.below(materials.definitions.size))) }

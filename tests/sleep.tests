@@ -77,7 +77,7 @@ test "a cell that's only waiting for a lucky roll doesn't fall asleep" {
 // Busy worlds would hide a strip that wasn't woken, so here one thing moves in a sleeping world. It
 // starts at each cell around a corner of four regions, in an even step and in an odd one.
 test "a lone change spreads across the edges of sleeping regions" {
-  (x, y) = (each(126..130), each(30..34))
+  (x, y) = (each(64, 128) + each(-2..2), each(30..34))
   var materials = Materials.new()
   fuse = materials.add(Definition { name: "fuse", state: :solid })
   ash = materials.add(Definition { name: "ash", state: :solid })
