@@ -68,6 +68,14 @@ pub fn Grid.get(self, x: Int, y: Int) -> Material {
   if @layout.has(x, y) { pairs.get(@row(y), x) } else { wall }
 }
 
+// Copies part of a row. Its caller is likely to go on to the rows below, which other threads may
+// have just stepped, so those are fetched early.
+pub inline fn Grid.read(self, left: Size, y: Size, edit out: [Material]) {
+  require left + out.size <= @layout.width
+
+  pairs.unpack(@row(y), left, edit out, ahead: 4 * @layout.row_size())
+}
+
 pub fn Grid.totals(self) -> Totals {
   padded = @pairs[@layout.row_at(0)..]
   var totals = census.count(padded)

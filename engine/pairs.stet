@@ -1,5 +1,6 @@
 // Runs of cells that are packed two to a byte. Positions here count cells.
 
+import cpu/simd512
 import ./materials { Material }
 
 // The left cell is in the low half.
@@ -25,35 +26,67 @@ pub inline fn set(edit pairs: [Pair], at: Size, cell: Material) {
   pair = if at % 2 == 0 { of(cell, right_of(pair)) } else { of(left_of(pair), cell) }
 }
 
-const vector_cells = 64
+// Fills out with the cells from start on. It prefetches the pairs that are `ahead` bytes further.
+pub simd fn unpack(pairs: [Pair], start: Size, edit out: [Material], ahead: Size = 0) {
+  require start + out.size <= 2 * pairs.size
 
-// Fills out with the cells from start on.
-pub simd fn unpack(pairs: [Pair], start: Size, edit out: [Material]) {
-  if out.size <= vector_cells {
+  simd512.enable()
+  if out.size >= 64 {
+    unpack_by<64>(pairs, start, edit out, ahead)
+  } else if out.size >= 16 {
+    unpack_by<16>(pairs, start, edit out, ahead)
+  } else {
     for i, edit cell in out { cell = get(pairs, start + i) }
-    return
   }
-
-  // Vectors start at whole bytes, so each end may leave out a cell. The last vector overlaps.
-  first = start % 2
-  last = first + (out.size - first) / 2 * 2 - vector_cells
-  from = pairs[(start + 1) / 2..]
-  out[0] = get(pairs, start)
-  out[out.size - 1] = get(pairs, start + out.size - 1)
-  for i in 0..(out.size - first) / vector_cells {
-    unpack_vector(from, i * vector_cells / 2, edit out, first + i * vector_cells)
-  }
-
-  unpack_vector(from, (last - first) / 2, edit out, last)
 }
 
-inline fn unpack_vector(pairs: [Pair], from: Size, edit out: [Material], to: Size) {
-  require from + vector_cells / 2 <= pairs.size, to + vector_cells <= out.size
+// The last vector may overlap the one before it.
+inline fn unpack_by<n>(pairs: [Pair], start: Size, edit out: [Material], ahead: Size) {
+  require n <= out.size, start + out.size <= 2 * pairs.size
 
-  var doubled = [u8(0); vector_cells]
-  for k in 0..vector_cells { doubled[k] = pairs[from + k / 2] }
-  for k in 0..vector_cells {
-    out[to + k] = if k % 2 == 0 { left_of(doubled[k]) } else { right_of(doubled[k]) }
+  (first, count) = (start / 2, out.size / n)
+
+  // Each alignment has its own loop, with no branch in it.
+  if start % 2 == 0 {
+    for i in 0..count {
+      pairs.prefetch(first + i * (n / 2) + ahead)
+      unpack_vector<n>(pairs, first + i * (n / 2), false, edit out, i * n)
+    }
+  } else {
+    for i in 0..count {
+      pairs.prefetch(first + i * (n / 2) + ahead)
+      unpack_vector<n>(pairs, first + i * (n / 2), true, edit out, i * n)
+    }
+  }
+
+  last = start + out.size - n
+  pairs.prefetch((start + out.size) / 2 + ahead)
+  if out.size % n != 0 {
+    unpack_vector<n>(pairs, last / 2, last % 2 == 1, edit out, out.size - n)
+  }
+}
+
+// Starts with the pair's left cell, or else with its right one.
+inline fn unpack_vector<n>(
+  pairs: [Pair],
+  from: Size,
+  is_right: Bool,
+  edit out: [Material],
+  to: Size,
+) {
+  require from + n / 2 + Int(is_right) <= pairs.size, to + n <= out.size
+
+  var own = [u8(0); n], next = [u8(0); n]
+  for k in 0..n { own[k] = pairs[from + k / 2] }
+  if is_right {
+    for k in 0..n { next[k] = pairs[from + 1 + k / 2] }
+    for k in 0..n {
+      out[to + k] = if k % 2 == 0 { right_of(own[k]) } else { left_of(next[k]) }
+    }
+  } else {
+    for k in 0..n {
+      out[to + k] = if k % 2 == 0 { left_of(own[k]) } else { right_of(own[k]) }
+    }
   }
 }
 

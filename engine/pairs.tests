@@ -15,7 +15,7 @@ fn packed(cells: [Material]) -> List<Pair> {
 }
 
 fn any_span(size: Size) -> (Size, Size) {
-  count = sim.one_of([Sim.below(4), 62 + Sim.below(6), Sim.below(size + 1)])
+  count = sim.one_of([Sim.below(4), 14 + Sim.below(4), 62 + Sim.below(6), Sim.below(size + 1)])
   start = sim.one_of([0, size - count, Sim.below(size - count + 1)])
   (start, count)
 }

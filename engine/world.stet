@@ -60,15 +60,15 @@ pub fn World.read_row(self, x: Coordinate, y: Coordinate, edit out: [Material]) 
     return
   }
 
-  out[..left - x].fill(wall)
-  pairs.unpack(@grid.row(y), left, edit out[left - x..right - x])
-  out[right - x..].fill(wall)
+  if left > x { out[..left - x].fill(wall) }
+  @grid.read(left, y, edit out[left - x..right - x])
+  if right - x < out.size { out[right - x..].fill(wall) }
 }
 
 // Every cell, row by row.
 pub fn World.cells(self) -> List<Material> {
   var cells = List<Material>.filled(@width() * @height(), wall)
-  for y in 0..@height() { pairs.unpack(@grid.row(y), 0, edit cells.chunk(y, @width())) }
+  for y in 0..@height() { @grid.read(0, y, edit cells.chunk(y, @width())) }
   cells
 }
 
