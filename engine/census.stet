@@ -4,6 +4,7 @@
 // time, in binary, so that one vector instruction works on the counts of eight materials.
 
 import masks
+import parallel
 import cpu/simd512
 import ./materials { max_materials }
 import ./pairs { Pair, mirrored }
@@ -21,14 +22,25 @@ type Row = [u8; lanes]
 // For each lane and each of eight materials, the five low bits of a count.
 type Counters = [Row; 5]
 
+// A piece is read twice, so it should fit in the nearest cache.
+const piece_size = 32 * batch_size
+
 pub fn count(pairs: [Pair]) -> Totals {
   require pairs.size % batch_size == 0
 
-  (low, high) = (count_eight(pairs, low_bit), count_eight(pairs, high_bit))
-  var totals = [0; max_materials]
-  totals[..8].copy_from(low)
-  totals[8..].copy_from(high)
-  totals
+  parallel.fold(
+    pairs.size.ceil_div(piece_size),
+    32,
+    [0; max_materials],
+    (edit totals, at) => {
+      piece = pairs.chunk_up_to(at, piece_size)
+      for material, found in count_eight(piece, low_bit) { totals[material] += found }
+      for material, found in count_eight(piece, high_bit) { totals[8 + material] += found }
+    },
+    (edit totals, take more) => {
+      for material, found in more { totals[material] += found }
+    },
+  )
 }
 
 simd fn count_eight(pairs: [Pair], bits: Table) -> [Int; 8] {

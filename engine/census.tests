@@ -15,3 +15,11 @@ test "the counts are those of one cell at a time" (seed: u64) {
 
   expect count(all) == expected
 }
+
+test "a run of several pieces is counted to its end" {
+  var all = List.filled(2 * piece_size + batch_size, pairs.of(2, 15))
+  all[all.size - 1] = pairs.of(7, 8)
+  totals = count(all)
+  expect totals[2] == all.size - 1 and totals[15] == all.size - 1
+  expect totals[7] == 1 and totals[8] == 1
+}
