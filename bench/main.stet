@@ -1,6 +1,7 @@
 // Times a game's recorded session. Its checksums go to standard output, and its times to the log.
 
 import cli
+import crc
 import random
 import ../sandfall { Material, Replay, Session, World, air }
 import ./caves { Game }
@@ -36,7 +37,7 @@ fn main() -> u8 {
     var replay = Replay.load(file)
     while replay.step() {}
     times.charge(:replay)
-    Console.print("replayed to {checksum(replay.world().save()).hex(8)}")
+    Console.print("replayed to {cell_checksum(replay.world()).hex(8)}")
   }
 
   parts = Part.all.map(part => "{part.name} {times.spent[Int(part)].ms()}")
@@ -86,7 +87,7 @@ fn play(seed: u64, has_census: Bool, edit times: Times) -> List<u8> {
   file = session.save()
   times.charge(:save)
   Console.print("seen {seen.hex(16)}, counted {counted.hex(16)}, saved {saved.hex(8)}")
-  Console.print("played to {checksum(session.world.save()).hex(8)}")
+  Console.print("played to {cell_checksum(session.world).hex(8)}")
   Console.print("{file.size} bytes, ending in {checksum(file).hex(8)}")
   file
 }
@@ -102,3 +103,13 @@ fn percent_awake(world: World) -> Int {
 
 // A file ends with the checksum of all that it holds.
 fn checksum(file: [u8]) -> u32 { file.load_le32(file.size - 4) }
+
+fn cell_checksum(world: World) -> u32 {
+  var row = List<Material>.filled(world.width(), air), sum: u32 = 0
+  for y in 0..world.height() {
+    world.read_row(0, y, edit row)
+    sum = crc.crc32(sum, row)
+  }
+
+  sum
+}

@@ -24,10 +24,12 @@ pub LoadError is Shown {
   }
 }
 
-pub fn wrap(kind: Kind, contents: [u8]) -> List<u8> {
+// The contents are written straight into the file, which starts with room for about `size` bytes.
+pub inline fn write(kind: Kind, size: Size, put_contents: fn(edit List<u8>)) -> List<u8> {
   var file = copy kind.tag.bytes
+  file.reserve_exact(size)
   file.push(version)
-  file.extend(contents)
+  put_contents(edit file)
   file.put_le32(crc.crc32(0, file))
   file
 }

@@ -86,7 +86,11 @@ pub fn Grid.totals(self) -> Totals {
 // Every cell, row by row, with no padding. If there's an odd number, the last has air beside it.
 pub fn Grid.packed(self) -> List<Pair> {
   Layout { width, height } = @layout
-  var packed = List.filled((width * height).ceil_div(2), pairs.of(air, air))
+
+  // With as much room as a grid has, the same memory serves for the next world that's loaded.
+  var packed = List<Pair>()
+  packed.reserve_exact(@pairs.size)
+  packed.grow_by((width * height).ceil_div(2), pairs.of(air, air))
   for y in 0..height { pairs.copy_cells(@row(y), 0, edit packed, y * width, width) }
   packed
 }

@@ -4,7 +4,8 @@
 import bytes { Bytes }
 import ./files { LoadError }
 import ./materials { Material, MaterialError }
-import ./shapes { Shape }
+import ./runs { Runs }
+import ./shapes { CompactShape, Shape }
 import ./snapshot { Snapshot }
 import ./world { World }
 
@@ -14,13 +15,26 @@ data Edit { step: Size, shape: Shape, material: Material, replacing: Material? }
 data Recording { start: Snapshot, edits: List<Edit>, last_step: Size }
 Recording is Bytes
 
+// A session holds its edits in this form, which takes half the memory.
+data CompactEdit { step: Size, shape: CompactShape, material: Material, replacing: Material? }
+
+// This is written in just the same bytes as a Recording, with no copy of the edits.
+data RecordingView { start: Snapshot, edits: [CompactEdit], last_step: Size }
+RecordingView is Bytes
+
 // A world that's being recorded. It can only be changed through the session, so no edit is missed.
-pub type Session { pub readonly world: World, start: Snapshot, edits: List<Edit> = [] }
+pub type Session {
+  pub readonly world: World,
+  // The steps and cells that it started from. Nothing else about a world ever changes.
+  first_step: Size,
+  first_cells: Runs,
+  edits: List<CompactEdit> = [],
+}
 
 // Starts recording from the world as it is now.
 pub fn Session.new(take world: World) -> Session {
-  start = world.snapshot()
-  Session { world, start }
+  (first_step, first_cells) = (world.steps, Runs.of(world.packed_cells()))
+  Session { world, first_step, first_cells }
 }
 
 // Does what World.paint does.
@@ -32,7 +46,7 @@ pub fn Session.paint(
 ) -> Size fails MaterialError {
   changed = @world.paint(shape, material, replacing)
   if changed > 0 {
-    @edits.push(Edit { step: @world.steps, shape, material, replacing })
+    @edits.push(CompactEdit { step: @world.steps, shape: shape.compact(), material, replacing })
   }
 
   changed
@@ -42,28 +56,37 @@ pub fn Session.step(edit self) { @world.step() }
 
 // The session so far, for Replay.load.
 pub fn Session.save(self) -> List<u8> {
-  files.wrap(:session, bytes.encode(Recording {
-    start: @start,
-    edits: @edits,
-    last_step: @world.steps,
-  }))
+  cells = @first_cells.bytes()
+  start = Snapshot { ..@world.snapshot(cells), steps: @first_step }
+  recording = RecordingView { start, edits: @edits, last_step: @world.steps }
+  size = start.size() + 20 * @edits.size
+  files.write(:session, size, (edit file) => bytes.encode_to(recording, edit file))
 }
 
 // Plays a saved session. At each step, it shows the world as it was after that step's edits.
 pub type Replay {
+  // Its edits are all of the file's. The first `kept` are those that have been played and changed
+  // something, and those from `next` on are still to come.
   session: Session,
-  // The edits still to come, with the next one last.
-  pending: List<Edit>,
+  kept: Size = 0,
+  next: Size = 0,
   // The world's count of steps when the session was saved.
   pub readonly last_step: Size,
 }
 
 // The whole file is checked here, so a replay can't fail partway through.
 pub fn Replay.load(file: [u8]) -> Replay fails LoadError {
-  recording = bytes.try_decode<Recording>(files.unwrap(:session, file)) else fail :damaged
+  var recording = bytes.try_decode<Recording>(files.unwrap(:session, file)) else fail :damaged
+  edits = recording.edits.take().map(made => CompactEdit {
+    step: made.step,
+    shape: made.shape.compact(),
+    material: made.material,
+    replacing: made.replacing,
+  })
+
   world = World.from_snapshot(recording.start)
   var step = world.steps
-  for made in recording.edits {
+  for made in edits {
     if made.step < step { fail :damaged }
     world.materials.check_defined([made.material, made.replacing else made.material]) catch _ {
       fail :damaged
@@ -73,12 +96,8 @@ pub fn Replay.load(file: [u8]) -> Replay fails LoadError {
   }
 
   if not step <= recording.last_step <= snapshot.max_saved_steps { fail :damaged }
-  var replay = Replay {
-    session: Session.new(world),
-    pending: recording.edits.reversed(),
-    last_step: recording.last_step,
-  }
-
+  var replay = Replay { session: Session.new(world), last_step: recording.last_step }
+  replay.session.edits = edits
   replay.make_due_edits()
   replay
 }
@@ -94,14 +113,25 @@ pub fn Replay.step(edit self) -> Bool {
 }
 
 // Lets the game take over from here. The session has all that's been played, and none of the rest.
-pub fn Replay.into_session(take self) -> Session { take @session }
+pub fn Replay.into_session(take self) -> Session {
+  var session = take @session
+  session.edits.truncate(@kept)
+  session
+}
 
 fn Replay.make_due_edits(edit self) {
-  while @pending.last()?.step == @session.world.steps and @pending.pop() is some(due) {
-    decreases @pending.size
+  while @next < @session.edits.size and @session.edits[@next].step == @session.world.steps {
+    decreases @session.edits.size - @next
 
-    _ = @session.paint(due.shape, due.material, due.replacing) catch _ {
+    due = @session.edits[@next]
+    changed = @session.world.paint(due.shape.expanded(), due.material, due.replacing) catch _ {
       panic("an edit's materials were checked when the replay was loaded")
+    }
+
+    @next += 1
+    if changed > 0 {
+      @session.edits[@kept] = due
+      @kept += 1
     }
   }
 }

@@ -1,7 +1,7 @@
 import crc
 import sim
 import ../classic { fire, oil, sand, water }
-import ../tests/generated { any_edit, any_materials, noisy_world }
+import ../tests/generated { any_edit, any_materials, noisy_world, wrap }
 import ./materials { Decay, Definition, Materials, Reaction, air }
 
 fn Session.edit_at_random(edit self) {
@@ -97,8 +97,9 @@ test "a recording whose edits are impossible is refused" {
   var world = World.new(classic.materials(), 2, 2, 1)
   world.step()
   good = Edit { step: 2, shape: :circle(0, 0, 1), material: sand, replacing: none }
-  recording = Recording { start: world.snapshot(), edits: [good], last_step: 3 }
-  expect Replay.load(files.wrap(:session, bytes.encode(recording))).last_step == 3
+  cells = world.packed_cells()
+  recording = Recording { start: world.snapshot(cells), edits: [good], last_step: 3 }
+  expect Replay.load(wrap(:session, bytes.encode(recording))).last_step == 3
   for bad in [
     Recording { ..recording, edits: [good, Edit { ..good, step: 1 }] },
     Recording { ..recording, edits: [Edit { ..good, step: 0 }] },
@@ -108,6 +109,17 @@ test "a recording whose edits are impossible is refused" {
     Recording { ..recording, edits: [], last_step: 0 },
     Recording { ..recording, last_step: 1 << 56 },
   ] {
-    expect Replay.load(files.wrap(:session, bytes.encode(bad))) fails :damaged
+    expect Replay.load(wrap(:session, bytes.encode(bad))) fails :damaged
   }
+}
+
+test "taking over from a replay leaves out the edits that changed nothing" {
+  world = World.new(classic.materials(), 2, 2, 1)
+  cells = world.packed_cells()
+  pour = Edit { step: 0, shape: :rectangle(0, 1, 1, 1), material: sand, replacing: none }
+  flood = Edit { ..pour, material: water }
+  edits: List<Edit> = [pour, pour, flood, Edit { ..pour, step: 1 }]
+  recording = Recording { start: world.snapshot(cells), edits, last_step: 1 }
+  expect Replay.load(wrap(:session, bytes.encode(recording))).into_session().save()
+    == wrap(:session, bytes.encode(Recording { ..recording, edits: [pour, flood], last_step: 0 }))
 }

@@ -10,6 +10,30 @@ pub type Shape =
   | rectangle(Coordinate, Coordinate, Length, Length)
   | circle(Coordinate, Coordinate, Length)
 
+type CompactCoordinate = i32 where -(1 << 30) <= it <= 1 << 30
+type CompactLength = i32 where 0 <= it <= 1 << 30
+
+// A shape in half the memory, for a session's edits. It's saved just as a Shape would be.
+pub type CompactShape =
+  | rectangle(CompactCoordinate, CompactCoordinate, CompactLength, CompactLength)
+  | circle(CompactCoordinate, CompactCoordinate, CompactLength)
+
+internal fn Shape.compact(self) -> CompactShape {
+  claim result.expanded() == self
+
+  match self {
+    :rectangle(left, top, width, height) => :rectangle(i32(left), i32(top), i32(width), i32(height))
+    :circle(x, y, radius) => :circle(i32(x), i32(y), i32(radius))
+  }
+}
+
+pub fn CompactShape.expanded(self) -> Shape {
+  match self {
+    :rectangle(left, top, width, height) => :rectangle(left, top, width, height)
+    :circle(x, y, radius) => :circle(x, y, radius)
+  }
+}
+
 // The shape's first row, and the one after its last.
 internal fn Shape.rows(self) -> (Int, Int) {
   match self {

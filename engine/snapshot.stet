@@ -19,10 +19,15 @@ pub data Snapshot {
   steps: Size,
   // Two to a byte, with the first in its low half. They aren't compressed further, so a small file
   // can't ask for a huge world.
-  cells: List<u8>,
+  cells: [u8],
 }
 
 pub Snapshot is Bytes
+
+// A guess at its size in a file.
+pub fn Snapshot.size(self) -> Size {
+  @cells.size + 128 + 32 * (@definitions.size + @reactions.size + @decays.size)
+}
 
 pub fn game_definitions(materials: Materials) -> List<Definition> {
   copy materials.definitions[Int(wall) + 1..]

@@ -111,13 +111,19 @@ pub fn World.is_asleep(self, x: Int, y: Int) -> Bool {
 pub fn World.is_settled(self) -> Bool { @sleep.is_all_asleep() }
 
 // The world as it is now, with its materials. Once it's loaded, it carries on as this one will.
-pub fn World.save(self) -> List<u8> { files.wrap(:world, bytes.encode(@snapshot())) }
+pub fn World.save(self) -> List<u8> {
+  cells = @packed_cells()
+  saved = @snapshot(cells)
+  files.write(:world, saved.size(), (edit file) => bytes.encode_to(saved, edit file))
+}
 
 pub fn World.load(file: [u8]) -> World fails LoadError {
   World.from_snapshot(bytes.try_decode<Snapshot>(files.unwrap(:world, file)) else fail :damaged)
 }
 
-internal fn World.snapshot(self) -> Snapshot {
+internal fn World.packed_cells(self) -> List<u8> { @grid.packed() }
+
+internal fn World.snapshot(self, cells: [u8]) -> Snapshot {
   Snapshot {
     definitions: snapshot.game_definitions(@materials),
     reactions: @materials.reactions,
@@ -126,7 +132,7 @@ internal fn World.snapshot(self) -> Snapshot {
     height: @height(),
     seed: @seed,
     steps: @steps,
-    cells: @grid.packed(),
+    cells,
   }
 }
 

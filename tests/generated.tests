@@ -3,6 +3,7 @@
 import random
 import sim
 import ../classic
+import ../engine/files
 import ../sandfall { Decay, Definition, Material, Materials, Reaction, Shape, Side, State, World }
 
 // These lie on both sides of the boundaries between blocks, spans, strips and regions.
@@ -74,4 +75,9 @@ pub fn noisy_world_of(materials: Materials, width: Side, height: Side, seed: u64
   var cells = List<Material>()
   for _ in 0..width * height { cells.push(u8(rng.below(materials.definitions.size))) }
   World.from_cells(materials, width, height, seed, cells)
+}
+
+// A file with a good checksum, whatever its contents.
+pub fn wrap(kind: files.Kind, contents: [u8]) -> List<u8> {
+  files.write(kind, contents.size, (edit file) => file.extend(contents))
 }

@@ -5,7 +5,7 @@ import ../classic { sand, water }
 import ../engine/files
 import ../engine/snapshot { Snapshot }
 import ../sandfall { Decay, World, air, wall }
-import ./generated { any_materials, noisy_world }
+import ./generated { any_materials, noisy_world, wrap }
 
 fn small_file() -> List<u8> {
   World.from_cells(classic.materials(), 3, 1, 9, [sand, air, water]).save()
@@ -48,8 +48,8 @@ test "a file from another version of the engine is refused" {
 }
 
 test "a file with a good checksum and impossible contents is refused" {
-  good =
-    bytes.try_decode<Snapshot>(files.unwrap(:world, small_file())) else panic("it was just saved")
+  file = small_file()
+  good = bytes.try_decode<Snapshot>(files.unwrap(:world, file)) else panic("it was just saved")
   for bad in [
     Snapshot { ..good, width: 1 << 20, height: 1 << 20 },
     Snapshot { ..good, cells: [0xff, 0] },
@@ -58,7 +58,7 @@ test "a file with a good checksum and impossible contents is refused" {
     Snapshot { ..good, definitions: [] },
     Snapshot { ..good, decays: [Decay { of: wall, into: air, chance: 1 }] },
   ] {
-    expect World.load(files.wrap(:world, bytes.encode(bad))) fails :damaged
+    expect World.load(wrap(:world, bytes.encode(bad))) fails :damaged
   }
 }
 
@@ -66,7 +66,7 @@ test "a file with a good checksum and impossible contents is refused" {
 test "whatever a file holds, it's refused or it runs" (changes: List<(u16, u8)>) {
   var contents = copy files.unwrap(:world, small_file())
   for (at, byte) in changes.first_items(3) { contents[at % contents.size] = byte }
-  var world = World.load(files.wrap(:world, contents)) catch :damaged { return }
+  var world = World.load(wrap(:world, contents)) catch :damaged { return }
   world.step()
   expect world.cells().all(material => world.materials.has(material))
 }
