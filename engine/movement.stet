@@ -5,7 +5,7 @@
 
 import ./block { Block }
 import ./materials { Material, Materials, max_materials }
-import ./pairs { joined }
+import ./pairs { joined, left_of, right_of }
 import ./table { Entries, Table }
 
 // One addition compares two densities, and checks the states too. A material has a byte for when
@@ -103,10 +103,10 @@ pub data Rolls { first: u8, second: u8, surge: u8 }
 // The rules are the same for a block that's held mirrored, once its dice have changed sides.
 pub inline fn Movement.moved(self, block: Block, rolls: Rolls, is_mirrored: Bool = false) -> Block {
   // Moving never creates or destroys material.
-  tested claim every material: Material { result.count(material) == block.count(material) }
+  claim every material: Material { result.count(material) == block.count(material) }
 
   // It's safe to leave a block asleep, whatever the dice would have been.
-  tested claim @can_move(block) or result == block
+  claim @can_move(block) or result == block
 
   (top_left, top_right, bottom_left, bottom_right) = block.corners()
   swaps = @swaps(block)
@@ -137,17 +137,62 @@ pub inline fn Movement.moved(self, block: Block, rolls: Rolls, is_mirrored: Bool
   top = surges | (swaps.top_flows & is_supported & (rolls.first >= top_friction))
   bottom = surges | (swaps.bottom_flows & is_supported & (rolls.second >= bottom_friction))
 
-  // A surge overrides the slides, and otherwise no cell is in two swaps. A pair's left cell comes
-  // from a corner's byte, and its right cell from the byte of the corner beside that.
+  made(block, Moves { left, right, down_right, down_left, top, bottom })
+}
+
+// The swaps that the dice chose.
+data Moves { left: Bool, right: Bool, down_right: Bool, down_left: Bool, top: Bool, bottom: Bool }
+
+// Whether no cell is in two swaps. If both rows flow, they override the rest.
+spec fn Moves.are_apart(self) -> Bool {
+  falls = @left or @right
+  slides = @down_right or @down_left
+  (@top and @bottom) or not ((falls and slides) or ((falls or slides) and (@top or @bottom)))
+}
+
+inline fn made(block: Block, moves: Moves) -> Block {
+  claim if moves.are_apart() {
+    every material: Material { result.count(material) == block.count(material) }
+  }
+
+  claim moves.left
+    or moves.right
+    or moves.down_right
+    or moves.down_left
+    or moves.top
+    or moves.bottom
+    or result == block
+
+  (top_left, top_right, bottom_left, bottom_right) = block.corners()
+  Moves { left, right, down_right, down_left, top, bottom } = moves
+
+  // A pair's left cell comes from a corner's byte, and its right cell from the byte of the corner
+  // beside that.
   next_top = joined(
     pick(down_right, bottom_right, pick(left, bottom_left, top_left)),
     pick(down_left, bottom_right, pick(right, bottom_left, top_left)),
   )
+
   next_bottom = joined(
     pick(down_left, top_right, pick(left, top_left, bottom_left)),
     pick(down_right, top_right, pick(right, top_left, bottom_left)),
   )
-  Block { top: pick(top, top_right, next_top), bottom: pick(bottom, bottom_right, next_bottom) }
+
+  next = Block {
+    top: pick(top, top_right, next_top),
+    bottom: pick(bottom, bottom_right, next_bottom),
+  }
+
+  // This is where each cell came from.
+  spec a = left_of(block.top)
+  spec b = right_of(block.top)
+  spec c = left_of(block.bottom)
+  spec d = right_of(block.bottom)
+  prove left_of(next.top) == pick(top, b, pick(down_right, d, pick(left, c, a))) by bits
+  prove right_of(next.top) == pick(top, a, pick(down_left, c, pick(right, d, b))) by bits
+  prove left_of(next.bottom) == pick(bottom, d, pick(down_left, b, pick(left, a, c))) by bits
+  prove right_of(next.bottom) == pick(bottom, c, pick(down_right, a, pick(right, b, d))) by bits
+  next
 }
 
 inline fn pick(condition: Bool, then: u8, otherwise: u8) -> u8 {

@@ -99,8 +99,11 @@ inline fn Physics.step_regions(
     var later = if shift == 1 { awake & every_other_bit } else { 0 }
     var waiting = awake ^ later
     var queue = Queue.new()
-    while (waiting | later) != 0 {
+
+    // Each round takes at least one region.
+    for _ in 0..count {
       if waiting == 0 { swap(edit waiting, edit later) }
+      if waiting == 0 { break }
       while waiting != 0 and queue.has_room() {
         column = first + waiting.trailing_zeros()
         waiting &= waiting - 1
