@@ -32,6 +32,18 @@ fn check_busy_world() {
   }
 }
 
+// Sand and water fall at each end of the longest worlds that there can be.
+fn check_thin_worlds() {
+  for (width, height) in [(1 << 20, 3), (3, 1 << 20)] {
+    var session = Session.new(World.new(classic.materials(), width, height, 3))
+    for _ in 0..4 {
+      _ = session.paint(:circle(0, 0, 1), classic.sand)
+      _ = session.paint(:circle(width - 2, height - 3, 1), classic.water)
+      step_both(edit session)
+    }
+  }
+}
+
 fn check_demo() {
   kit = Kit.new()
   var session = Session.new(kit.landscape(1))
@@ -41,7 +53,12 @@ fn check_demo() {
   }
 }
 
-// With any argument, it checks the demo's whole run.
+// With any argument, it checks the demo's whole run and the thin worlds.
 fn main() {
-  if Env.args().is_empty() { check_busy_world() } else { check_demo() }
+  if Env.args().is_empty() {
+    check_busy_world()
+  } else {
+    check_demo()
+    check_thin_worlds()
+  }
 }
