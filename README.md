@@ -77,36 +77,53 @@ palette. The classic set adds stone, sand, water, oil, fire, smoke, steam and bu
 
 ## How it works
 The world advances in two-by-two Margolus blocks, which shift by one cell in every other step. In a
-block, cells react, then decay, and then trade places. The engine resolves a *strip* of 64 blocks at
-once, with vector lookups in sixteen-entry tables. A strip sleeps when no roll of the dice could
-change it. Rolls depend only on the seed, the step and the position, so neither sleep nor threads
-can affect them. A replay is just the starting world and the edits, with a version and a checksum.
+block, cells react, then decay, and then trade places. Cells are kept two to a byte. The engine
+resolves two *spans* of 32 blocks at once, with vector lookups in sixteen-entry tables. A span sleeps
+when no roll of the dice could change it, and `is_asleep` answers for a *strip* of two spans side by
+side. Rolls depend only on the seed, the step and the position, so neither sleep nor threads can
+affect them. A replay is just the starting world and the edits, with a version and a checksum.
 
-These are times for one step, on a Xeon with AVX-512. With only AVX2, they're about twice as long.
+## Speed
+These are times for one step, on a shared Xeon with AVX-512, where they can nearly double when the
+machine is busy. With only AVX2, they're a little over twice as long. In a game's plain `stet build`
+they're about a tenth longer, since Stet only lets a package ask for AVX-512's wider lookups in a
+build that checks its proofs, such as a release.
 
 | A million cells | 1 thread | 4 threads |
 |-|-|-|
-| Everything moving and burning | 0.24 ms | 0.09 ms |
-| Everything moving | 0.12 ms | 0.05 ms |
-| The demo, on average | 0.04 ms | 0.02 ms |
-| Everything asleep | 0.002 ms | 0.002 ms |
+| Everything moving and reacting | 0.23 ms | 0.09 ms |
+| Everything moving | 0.09 ms | 0.04 ms |
+| The demo, on average | 0.03 ms | 0.02 ms |
+| Everything asleep | 0.0005 ms | 0.0005 ms |
+
+bench/ plays 3,600 frames of a game in a world of 2048 by 1024 cells, about 30% of them awake. It
+paints, steps, reads a view, counts, saves and loads, and then replays the session. That takes 1.5 to
+2.5 s on one thread and 1 to 2 s on four, in 8.5 MB.
+
+    stet build bench/main.stet -o tmp/bench
+    STET_CORES=1 tmp/bench --rounds 3
 
 ## What's proved, and what's tested
 **Proved,** for any block, materials and dice:
 - Moving a block's cells leaves it with the same amount of each material.
 - If the test for sleep finds that a block can't move, then no roll moves it.
 
-It's also proved that a refused material, reaction, decay or `World.paint` changes nothing.
+It's also proved that a refused material, reaction, decay or `World.paint` changes nothing, that a
+table gives the same entry with and without AVX-512, and that a shape comes back unchanged from the
+smaller form in which a session keeps it.
 
 **Only tested:**
 - Every step matches, cell for cell, the plain version in tests/plain.stet, which visits each block
   with nothing asleep. That covers reactions, waking, edits and the layout of blocks in the world.
-  It's tried on generated materials and edits, on the demo's whole run, and on a busy million cells
-  with one to four threads. The two versions share their dice, which have tests of their own.
+  It's tried on generated materials and edits, on the demo's whole run, on the widest and tallest
+  worlds, and on a busy million cells with one to four threads. The two versions share their dice,
+  which have tests of their own.
+- Cells read back as they were given, and `totals` counts them.
 - A whole world's totals stay the same when nothing reacts, and nothing leaves by its edges.
 - Settled regions fall asleep, and distant ones stay so.
 - A replay shows the same cells at every step, and the demo's does on one to four threads.
 - A loaded world carries on like the original, and a damaged file is refused.
+- The benchmark's views, totals and files have the checksums that they had before any tuning.
 
 **Checked at run time:** the ranges of sizes, coordinates and chances, that `from_cells` gets
 width × height cells, and the engine's own indexes. Breaking one of those panics.
