@@ -3,7 +3,6 @@
 // Each table holds a change, which is the bits to flip in a cell. So a 0 means that nothing
 // happens. The change is made if the roll is at most the entry in the matching table of limits.
 
-import arrays
 import masks { bitmask_x64 }
 import ./block { Block }
 import ./dice { Die, strip_blocks }
@@ -37,10 +36,11 @@ pub type Chemistry {
 const zeros: Entries = [0; max_materials]
 
 pub fn Chemistry.new(materials: Materials) -> Chemistry {
-  var flags = zeros, decay_change = zeros, decay_limit = zeros
+  var flags = zeros, left_decay = zeros, right_decay = zeros, decay_limit = zeros
   for decay in materials.decays {
     flags[decay.of] = decays
-    decay_change[decay.of] = decay.of ^ decay.into
+    left_decay[decay.of] = decay.of ^ decay.into
+    right_decay[decay.of] = mirrored(decay.of ^ decay.into)
     decay_limit[decay.of] = u8(decay.chance - 1)
   }
 
@@ -70,8 +70,8 @@ pub fn Chemistry.new(materials: Materials) -> Chemistry {
     reactants,
     low_partners: Table.of(low_partners),
     high_partners: Table.of(high_partners),
-    left_decay: Table.of(decay_change),
-    right_decay: Table.of(arrays.map(decay_change, mirrored)),
+    left_decay: Table.of(left_decay),
+    right_decay: Table.of(right_decay),
     decay_limit: Table.of(decay_limit),
   }
 }

@@ -156,6 +156,8 @@ inline fn not_zero(word: u64) -> u64 {
 
 // The highest material among the first cells of a run.
 pub simd fn highest(pairs: [Pair], count: Size) -> Material {
+  require count <= 2 * pairs.size
+
   var found: Material = if count % 2 == 1 { get(pairs, count - 1) } else { 0 }
   for pair in pairs[..count / 2] { found = max(found, max(left_of(pair), right_of(pair))) }
   found
