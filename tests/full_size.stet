@@ -4,7 +4,7 @@
 import random
 import ../classic
 import ../demo/scene { Kit }
-import ../sandfall { Material, Session, World }
+import ../sandfall { Definition, Material, Materials, Reaction, Session, World }
 import ./plain { PlainWorld }
 
 data Mismatch { step: Int }
@@ -44,6 +44,30 @@ fn check_thin_worlds() {
   }
 }
 
+// Ash spreads through a sleeping world, from each cell around the corners where two bands meet two
+// batches or groups of regions.
+fn check_lone_changes() {
+  var materials = Materials.new()
+  fuse = materials.add(Definition { name: "fuse", state: :solid })
+  ash = materials.add(Definition { name: "ash", state: :solid })
+  materials.add_reaction(Reaction { of: (ash, fuse), into: (ash, ash), chance: 256 })
+  var world = World.new(materials, 8198, 38, 1)
+  _ = world.paint(:rectangle(0, 0, 8198, 38), fuse)
+  world.step()
+  for _ in 0..2 {
+    world.step()
+    if not world.is_settled() { panic("the fuse didn't fall asleep") }
+    for corner in 0..16 {
+      var session = Session.new(world)
+      for x in [1024, 4096, 8192] {
+        _ = session.paint(:circle(x - 2 + corner % 4, 30 + corner / 4, 0), ash)
+      }
+
+      for _ in 0..5 { step_both(edit session) }
+    }
+  }
+}
+
 fn check_demo() {
   kit = Kit.new()
   var session = Session.new(kit.landscape(1))
@@ -53,12 +77,13 @@ fn check_demo() {
   }
 }
 
-// With any argument, it checks the demo's whole run and the thin worlds.
+// With any argument, it checks the demo's whole run, the thin worlds and the lone changes.
 fn main() {
   if Env.args().is_empty() {
     check_busy_world()
   } else {
     check_demo()
     check_thin_worlds()
+    check_lone_changes()
   }
 }

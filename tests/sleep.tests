@@ -1,5 +1,5 @@
 import ../classic { sand, stone, water }
-import ../sandfall { Decay, Definition, Material, Materials, Reaction, World, air, wall }
+import ../sandfall { Decay, Definition, Material, Materials, Reaction, Side, World, air, wall }
 import ./plain { PlainWorld }
 
 fn settle(edit world: World) {
@@ -74,16 +74,15 @@ test "a cell that's only waiting for a lucky roll doesn't fall asleep" {
   expect world.cells() == after
 }
 
-// Busy worlds would hide a strip that wasn't woken, so here one thing moves in a sleeping world. It
-// starts at each cell around a corner of four regions, in an even step and in an odd one.
-test "a lone change spreads across the edges of sleeping regions" {
-  (x, y) = (each(64, 128) + each(-2..2), each(30..34))
+// Busy worlds would hide a strip that wasn't woken, so here one thing spreads in a sleeping world.
+// It starts in an even step and in an odd one.
+fn spread_from(x: Int, y: Int, width: Side, height: Side) {
   var materials = Materials.new()
   fuse = materials.add(Definition { name: "fuse", state: :solid })
   ash = materials.add(Definition { name: "ash", state: :solid })
   materials.add_reaction(Reaction { of: (ash, fuse), into: (ash, ash), chance: 256 })
-  var world = World.new(materials, 134, 38, 1)
-  _ = world.paint(:rectangle(0, 0, 134, 38), fuse)
+  var world = World.new(materials, width, height, 1)
+  _ = world.paint(:rectangle(0, 0, width, height), fuse)
   for _ in 0..each(2, 3) { world.step() }
   expect world.is_settled()
 
@@ -94,6 +93,17 @@ test "a lone change spreads across the edges of sleeping regions" {
     plain.step()
     expect world.cells() == plain.cells
   }
+}
+
+// It starts at each cell around a corner of four regions.
+test "a lone change spreads across the edges of sleeping regions" {
+  spread_from(each(64, 128) + each(-2..2), each(30..34), 134, 38)
+}
+
+// Regions are woken 16 at a time, and stepped in groups of 64. test/full_size.sh tries the same
+// places where two bands meet.
+test "a lone change spreads from one group of regions to the next" {
+  spread_from(each(1024, 4096) + each(-2..2), 1, 4102, 3)
 }
 
 test "when a dam breaks, the water doesn't stand in a cliff or heap up like sand" {
