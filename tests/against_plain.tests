@@ -1,9 +1,8 @@
 import sim
 import ../classic
 import ../sandfall { Materials, World }
-import ./generated {
-  any_edit, any_height, any_materials, any_width, inert_materials, noisy_world, noisy_world_of,
-}
+import ./generated { any_edit, any_height, any_materials, any_width, inert_materials, noisy_world }
+import ./made_up
 import ./plain { PlainWorld }
 
 // Makes the same edits and steps in both versions, and compares them after each.
@@ -45,7 +44,7 @@ test "without reactions, no step changes the totals" (seed: u64) {
 // The first is wider than the 64 regions that are woken at once, and the second overfills a queue.
 test "a wide world of noise matches the plain version" {
   (width, height) = each((4223, 3), (1030, 33))
-  var world = noisy_world_of(classic.materials(), width, height, 1)
+  var world = made_up.noisy_world(classic.materials(), width, height, 1)
   var plain = PlainWorld.of(world)
   for _ in 0..6 {
     world.step()
