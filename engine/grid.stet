@@ -23,14 +23,18 @@ pub type Side = Int where 1 <= it <= max_side
 
 pub type RowSize = Int where 2 * margin <= it <= max_side
 
+// A number of regions in a band, and of bands in a world.
+pub type Columns = Int where 1 <= it <= max_side / (2 * span_blocks) + 1
+pub type Bands = Int where 1 <= it <= max_side / (2 * region_spans) + 1
+
 pub data Layout { width: Side, height: Side }
 
 pub fn Layout.has(self, x: Int, y: Int) -> Bool { 0 <= x < @width and 0 <= y < @height }
 
 // The number of regions in a band. Blocks that are shifted by a cell need one more to cover a row.
-pub fn Layout.columns(self) -> Size { @width / (2 * span_blocks) + 1 }
+pub fn Layout.columns(self) -> Columns { @width / (2 * span_blocks) + 1 }
 
-pub fn Layout.bands(self) -> Size { @height / (2 * region_spans) + 1 }
+pub fn Layout.bands(self) -> Bands { @height / (2 * region_spans) + 1 }
 
 pub fn Layout.row_size(self) -> RowSize { margin + @columns() * span_blocks }
 
@@ -43,12 +47,21 @@ pub fn Layout.row_at(self, y: Int) -> Size {
   (y + 1) * @row_size()
 }
 
+// There's a row of wall above the bands, which the shifted ones start with.
+pub fn Layout.rows(self) -> Size { 2 * region_spans * @bands() + 1 }
+
 pub type Grid { pub readonly layout: Layout, pub pairs: List<Pair> }
+  where pairs.size == layout.rows() * layout.row_size()
 
 // A grid that's full of air.
 pub fn Grid.new(layout: Layout) -> Grid {
-  size = layout.bands() * layout.band_size() + layout.row_size()
-  var grid = Grid { layout, pairs: List.filled(size, pairs.of(wall, wall)) }
+  claim result.layout == layout
+
+  var grid = Grid {
+    layout,
+    pairs: List.filled(layout.rows() * layout.row_size(), pairs.of(wall, wall)),
+  }
+
   for y in 0..layout.height {
     grid.row(y)[..layout.width / 2].fill(pairs.of(air, air))
     pairs.set(edit grid.row(y), layout.width - 1, air)
@@ -61,7 +74,7 @@ pub fn Grid.new(layout: Layout) -> Grid {
 pub inline fn Grid.row(self, y: Size) -> edit [Pair] {
   require y < @layout.height
 
-  @pairs[@layout.row_at(y) + margin..@layout.row_at(y + 1)]
+  @pairs.chunk(y + 1, @layout.row_size())[margin..]
 }
 
 pub fn Grid.get(self, x: Int, y: Int) -> Material {
@@ -71,7 +84,7 @@ pub fn Grid.get(self, x: Int, y: Int) -> Material {
 // Copies part of a row. Its caller is likely to go on to the rows below, which other threads may
 // have just stepped, so those are fetched early.
 pub inline fn Grid.read(self, left: Size, y: Size, edit out: [Material]) {
-  require left + out.size <= @layout.width
+  require left + out.size <= @layout.width, y < @layout.height
 
   pairs.unpack(@row(y), left, edit out, ahead: 4 * @layout.row_size())
 }

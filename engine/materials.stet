@@ -59,7 +59,7 @@ pub MaterialError is Shown {
 
 pub type Materials {
   // A material's number is its position here.
-  pub readonly definitions: List<Definition> where it.size <= max_materials,
+  pub readonly definitions: List<Definition> where 2 <= it.size <= max_materials,
   pub readonly reactions: List<Reaction> = [],
   pub readonly decays: List<Decay> = [],
 }

@@ -18,10 +18,14 @@ pub inline fn mirrored(pair: Pair) -> Pair { pair.rotate_left(4) }
 pub inline fn joined(left: Pair, right: Pair) -> Pair { (left & 0x0f) | (right & 0xf0) }
 
 pub inline fn get(pairs: [Pair], at: Size) -> Material {
+  require at < 2 * pairs.size
+
   if at % 2 == 0 { left_of(pairs[at / 2]) } else { right_of(pairs[at / 2]) }
 }
 
 pub inline fn set(edit pairs: [Pair], at: Size, cell: Material) {
+  require at < 2 * pairs.size
+
   edit pair = pairs[at / 2]
   pair = if at % 2 == 0 { of(cell, right_of(pair)) } else { of(left_of(pair), cell) }
 }
@@ -99,6 +103,8 @@ pub simd fn pack(cells: [Material], edit pairs: [Pair]) {
 }
 
 pub simd fn copy_cells(from: [Pair], start: Size, edit to: [Pair], at: Size, count: Size) {
+  require start + count <= 2 * from.size, at + count <= 2 * to.size
+
   if count == 0 { return }
   set(edit to, at, get(from, start))
   set(edit to, at + count - 1, get(from, start + count - 1))
@@ -128,7 +134,7 @@ pub inline fn fill(
   material: Material,
   replacing: Material?,
 ) -> Size {
-  require left < right
+  require left < right <= 2 * pairs.size, pairs.size % 8 == 0
 
   (first, last) = (left / word_cells, (right - 1) / word_cells)
   var changed = 0, wanted = ones <<% (4 * (left % word_cells))

@@ -5,6 +5,7 @@
 // differs from the one before it. Only those words are kept, so noise grows by just one part in 64.
 
 pub type Runs { size: Size, is_new: List<u64>, words: List<u64> }
+  where is_new.size == size.ceil_div(8).ceil_div(64)
 
 pub fn Runs.of(bytes: [u8]) -> Runs {
   count = bytes.size.ceil_div(8)

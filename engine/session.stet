@@ -72,7 +72,7 @@ pub type Replay {
   next: Size = 0,
   // The world's count of steps when the session was saved.
   pub readonly last_step: Size,
-}
+} where kept <= next
 
 // The whole file is checked here, so a replay can't fail partway through.
 pub fn Replay.load(file: [u8]) -> Replay fails LoadError {

@@ -7,7 +7,7 @@
 
 import masks
 import ./dice { span_blocks }
-import ./grid { Layout, region_spans }
+import ./grid { Layout, max_side, region_spans }
 
 // A region's spans, with the top one in the lowest bit.
 pub type SpanSet = u16
@@ -28,23 +28,29 @@ pub inline fn marks(restless: u32, shift: Shift) -> Region {
 // Regions are examined this many at a time.
 const batch = 16
 
+pub type Stride = Int where batch <= it <= max_side and it % batch == 0
+
 // There's a list of regions for each shift, with `stride` of them for each band. The spare ones
 // stay empty, as do a band's worth above and below, so every region has neighbors.
 pub type Sleep {
-  columns: Size,
-  pub readonly stride: Size,
+  pub readonly layout: Layout,
+  pub readonly stride: Stride,
   pub regions: [List<Region>; 2],
   // Whether a lot was restless at the last count.
   pub is_busy: Bool = true,
 }
+  where layout.columns() < stride and regions[0].size == (layout.bands() + 2) * stride + 2 * batch,
+    regions[1].size == regions[0].size
 
 // Everything starts awake, since even air may react.
 pub fn Sleep.new(layout: Layout) -> Sleep {
+  claim result.layout == layout
+
   columns = layout.columns()
   stride = (columns + 1).round_up(batch)
-  var all = List<Region>.filled(stride * (layout.bands() + 2) + 2 * batch, 0)
+  var all = List<Region>.filled((layout.bands() + 2) * stride + 2 * batch, 0)
   for band in 0..layout.bands() { all[place_of(0, band, stride)..][..columns].fill(0xffff) }
-  Sleep { columns, stride, regions: [all, all] }
+  Sleep { layout, stride, regions: [all, all] }
 }
 
 pub inline fn place_of(column: Size, band: Size, stride: Size) -> Size {
@@ -53,7 +59,7 @@ pub inline fn place_of(column: Size, band: Size, stride: Size) -> Size {
 
 // Wakes the spans that hold the cells of one row, from left up to right.
 pub fn Sleep.wake(edit self, left: Size, right: Size, y: Size) {
-  require left < right
+  require left < right <= @layout.width, y < @layout.height
 
   for shift in 0..2 {
     (first, band, bit) = span_of(left, y, shift)
@@ -101,14 +107,15 @@ pub inline fn rouse(
   count: Size,
   shift: Shift,
 ) -> u64 {
-  require count <= 64
+  require count <= 64, first + count.round_up(batch) <= regions.size
+  require (band + 3) * regions.size + 2 * batch <= others.size
 
   stride = regions.size
   var found: u64 = 0
   for start in 0..count by batch {
     at = place_of(first + start, band, stride) - shift
     level = others[at..][..batch + 1]
-    beyond = others[at + toward(shift) * stride..][..batch + 1]
+    beyond = others[if shift == 0 { at + stride } else { at - stride }..][..batch + 1]
     edit own = regions[first + start..][..batch]
     remaining = u32(count - start)
     var row = [u32(0); batch]
@@ -132,19 +139,25 @@ pub inline fn rouse(
 
 // A cell counts as asleep only if both halves of its strip are.
 pub fn Sleep.is_asleep(self, x: Size, y: Size) -> Bool {
+  require @layout.has(x, y)
+
   for shift in 0..2 {
     (column, band, bit) = span_of(x, y, shift)
     if (@awake_in(shift, column, band) & bit) != 0 { return false }
-    if (column ^ 1) < @columns and (@awake_in(shift, column ^ 1, band) & bit) != 0 { return false }
+    if (column ^ 1) < @layout.columns() and (@awake_in(shift, column ^ 1, band) & bit) != 0 {
+      return false
+    }
   }
 
   true
 }
 
 inline fn Sleep.awake_in(self, shift: Shift, column: Size, band: Size) -> u32 {
+  require column < @layout.columns(), band < @layout.bands()
+
   others = @regions[1 - shift]
   at = place_of(column, band, @stride)
-  beyond = at + toward(shift) * @stride
+  beyond = if shift == 0 { at + @stride } else { at - @stride }
   awake(
     @regions[shift][at],
     shift,

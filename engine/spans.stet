@@ -46,7 +46,7 @@ pub inline fn Spans.mirror(edit self) {
 }
 
 // Each span's top row starts at one of these pairs, or at the cell before it if it's shifted.
-pub type Places = (Int, Int)
+pub type Places = (Size, Size)
 
 // How a step finds the rows of its spans.
 pub data Rows { size: RowSize, is_shifted: Bool }

@@ -5,7 +5,7 @@ import parallel
 import cpu/simd512
 import ./chemistry { Chemistry }
 import ./dice { Die, StepDice, strip_blocks }
-import ./grid { Grid, RowSize }
+import ./grid { Columns, Grid, RowSize, max_side }
 import ./materials { Materials }
 import ./movement { Movement, Rolls }
 import ./pairs { Pair }
@@ -27,10 +27,12 @@ pub fn Physics.new(materials: Materials) -> Physics {
 }
 
 // What every band of a step has in common. The others are the regions of the other shift.
-data Pass { shift: Shift, columns: Size, row_size: RowSize, dice: StepDice, others: [Region] }
+data Pass { shift: Shift, columns: Columns, row_size: RowSize, dice: StepDice, others: [Region] }
 
 // In odd steps, the blocks are shifted up and to the left by one cell.
 pub fn Physics.step(self, edit grid: Grid, edit sleep: Sleep, seed: u64, step: Size) {
+  require sleep.layout == grid.layout
+
   layout = grid.layout
   shift = step % 2
   (bands, band_size, stride) = (layout.bands(), layout.band_size(), sleep.stride)
@@ -72,6 +74,9 @@ simd fn Physics.step_band(
   edit cells: [Pair],
   edit regions: [Region],
 ) {
+  require pass.columns.round_up(16) <= regions.size, band < max_side
+  require (band + 3) * regions.size + 32 <= pass.others.size
+
   simd512.enable()
 
   // Each shift gets its own copy of the code.
@@ -107,7 +112,7 @@ inline fn Physics.step_regions(
       while waiting != 0 and queue.has_room() {
         column = first + waiting.trailing_zeros()
         waiting &= waiting - 1
-        queue.add(column, u16(replace(edit regions[column], 0)))
+        queue.add(column, u16.wrap(replace(edit regions[column], 0)))
       }
 
       queue.prepare(pass.dice, band, pass.row_size)

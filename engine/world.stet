@@ -19,10 +19,12 @@ pub type World {
   physics: Physics,
   grid: Grid,
   sleep: Sleep,
-}
+} where sleep.layout == grid.layout
 
 // A world that's full of air. The seed decides every random choice that it will make.
 pub fn World.new(take materials: Materials, width: Side, height: Side, seed: u64) -> World {
+  claim result.width() == width and result.height() == height
+
   physics = Physics.new(materials)
   layout = Layout { width, height }
   World { materials, seed, physics, grid: Grid.new(layout), sleep: Sleep.new(layout) }
