@@ -2,6 +2,7 @@
 
 import ./materials { Material }
 import ./pairs { Pair, left_of, mirrored, right_of }
+import ./rules { Quad }
 
 pub data Block { top: Pair, bottom: Pair }
 
@@ -11,9 +12,23 @@ pub inline fn Block.corners(self) -> (u8, u8, u8, u8) {
   (@top, mirrored(@top), @bottom, mirrored(@bottom))
 }
 
+// Its cells, the right way round.
+pub spec fn Block.quad(self, is_mirrored: Bool) -> Quad {
+  held = Quad.of(left_of(@top), right_of(@top), left_of(@bottom), right_of(@bottom))
+  if is_mirrored { held.mirrored() } else { held }
+}
+
 pub spec fn Block.count(self, material: Material) -> Int {
   Int(left_of(@top) == material)
     + Int(right_of(@top) == material)
     + Int(left_of(@bottom) == material)
     + Int(right_of(@bottom) == material)
+}
+
+// A table finds each corner's own entry.
+pub proof fn corners_are_cells(block: Block) {
+  claim block.corners().0 % 16 == block.quad(false).top_left
+  claim block.corners().1 % 16 == block.quad(false).top_right
+  claim block.corners().2 % 16 == block.quad(false).bottom_left
+  claim block.corners().3 % 16 == block.quad(false).bottom_right
 }

@@ -63,6 +63,10 @@ pub type Materials {
   pub readonly reactions: List<Reaction> = [],
   pub readonly decays: List<Decay> = [],
 }
+  // Wall is a solid that nothing changes.
+  claim @definitions[wall].state is :solid
+  claim every reaction in @reactions { reaction.of.0 != wall and reaction.of.1 != wall }
+  claim every decay in @decays { decay.of != wall }
 
 // Starts with just air and wall.
 pub fn Materials.new() -> Materials {

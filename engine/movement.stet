@@ -3,9 +3,12 @@
 // This is written for one block, and the compiler runs it on a vector of them. That's why it uses
 // `&` and `|` on Bools, and never skips any work.
 
-import ./block { Block }
-import ./materials { Material, Materials, max_materials }
+part proofs/movement
+
+import ./block { Block, corners_are_cells }
+import ./materials { Definition, Material, Materials, max_materials }
 import ./pairs { joined, left_of, right_of }
+import ./rules { Quad, Rolls }
 import ./table { Entries, Table }
 
 // One addition compares two densities, and checks the states too. A material has a byte for when
@@ -18,13 +21,64 @@ const powder: u8 = 0x20
 // The flags of two powders also add up to this.
 const solid: u8 = 0x40
 
-pub type Movement { upper: Table, lower: Table, drag: Table, friction: Table }
+pub type Movement {
+  pub readonly materials: ProofOnly<Materials>,
+  upper: Table,
+  lower: Table,
+  drag: Table,
+  friction: Table,
+}
+  claim every cell: Material {
+    @upper.entries[cell] == upper_byte(@materials, cell)
+      and @lower.entries[cell] == lower_byte(@materials, cell)
+      and @drag.entries[cell] == rules.drag(@materials, cell)
+      and @friction.entries[cell] == rules.friction(@materials, cell)
+  }
+
+// How many of the materials that move are lighter than this.
+spec fn lighter_than(definitions: [Definition], density: Int) -> Int {
+  definitions.count(other => other.state is not :solid and other.density < density)
+}
+
+spec fn rank_of(all: Materials, cell: Material) -> Int {
+  lighter_than(all.definitions, rules.density(all, cell))
+}
+
+spec fn upper_byte(all: Materials, cell: Material) -> Int {
+  match rules.state(all, cell) {
+    :solid => solid | rank_bits
+    :powder => powder + 15 - rank_of(all, cell)
+    :fluid => 15 - rank_of(all, cell)
+  }
+}
+
+spec fn lower_byte(all: Materials, cell: Material) -> Int {
+  match rules.state(all, cell) {
+    :solid => solid | rank_bits
+    :powder => powder + rank_of(all, cell) + 1
+    :fluid => rank_of(all, cell) + 1
+  }
+}
 
 pub fn Movement.new(materials: Materials) -> Movement {
+  claim identical(result.materials, materials)
+
   var upper: Entries = [solid | rank_bits; max_materials], lower = copy upper
   var drag: Entries = [0; max_materials], friction = copy drag
   for material, definition in materials.definitions {
+    invariant every cell: Material {
+      if cell < material {
+        upper[cell] == upper_byte(materials, cell)
+          and lower[cell] == lower_byte(materials, cell)
+          and drag[cell] == rules.drag(materials, cell)
+          and friction[cell] == rules.friction(materials, cell)
+      } else {
+        upper[cell] == 0x4f and lower[cell] == 0x4f and drag[cell] == 0 and friction[cell] == 0
+      }
+    }
+
     if definition.state is :solid { continue }
+    proof rank_is_small(materials, u8(material))
 
     // Wall is left out, so the rank is at most 14.
     rank = u8(
@@ -41,6 +95,7 @@ pub fn Movement.new(materials: Materials) -> Movement {
   }
 
   Movement {
+    materials: proof_only(materials),
     upper: Table.of(upper),
     lower: Table.of(lower),
     drag: Table.of(drag),
@@ -61,12 +116,33 @@ data Swaps {
 }
 
 inline fn Movement.swaps(self, block: Block) -> Swaps {
+  spec quad = block.quad(false)
+
+  claim result.left_falls == rules.sinks(@materials, quad.top_left, quad.bottom_left)
+  claim result.right_falls == rules.sinks(@materials, quad.top_right, quad.bottom_right)
+  claim result.left_slides == rules.slides(@materials, quad)
+  claim result.right_slides == rules.slides(@materials, quad.mirrored())
+  claim result.top_flows == rules.flows(@materials, quad.top_left, quad.top_right)
+  claim result.bottom_flows == rules.flows(@materials, quad.bottom_left, quad.bottom_right)
+  claim result.both_flow == (result.top_flows and result.bottom_flows)
+  claim result.either_flows == (result.top_flows or result.bottom_flows)
+
+  proof corners_are_cells(block)
+  proof @bytes_compare(quad.top_left, quad.bottom_left)
+  proof @bytes_compare(quad.top_right, quad.bottom_right)
+  proof @bytes_compare(quad.top_left, quad.bottom_right)
+  proof @bytes_compare(quad.top_right, quad.bottom_left)
+  proof @bytes_compare(quad.top_left, quad.top_right)
+  proof @bytes_compare(quad.bottom_left, quad.bottom_right)
+
   (a, b, c, d) = block.corners()
   (top_left, top_right) = (@upper.at(a), @upper.at(b))
   (bottom_left, bottom_right) = (@lower.at(c), @lower.at(d))
   left_falls = sinks(top_left +% bottom_left)
   right_falls = sinks(top_right +% bottom_right)
   (top, bottom) = (stiffness(top_left, top_right), stiffness(bottom_left, bottom_right))
+  proof either_stops(top_left +% bottom_right, top_right & bottom_left)
+  proof either_stops(top_right +% bottom_left, top_left & bottom_right)
 
   // Nothing slides between two solids, or it would leak through a diagonal wall.
   Swaps {
@@ -90,15 +166,14 @@ inline fn stiffness(left: u8, right: u8) -> u8 {
 
 // Whether some roll of the dice would move a cell.
 pub inline fn Movement.can_move(self, block: Block) -> Bool {
+  claim result == rules.can_move(@materials, block.quad(false))
+  claim result == rules.can_move(@materials, block.quad(true))
+
   swaps = @swaps(block)
   (swaps.left_falls | swaps.right_falls)
     | (swaps.left_slides | swaps.right_slides)
     | swaps.either_flows
 }
-
-// A block's dice. The first is for the top left cell, and the second for the top right cell or the
-// bottom row.
-pub data Rolls { first: u8, second: u8, surge: u8 }
 
 // The rules are the same for a block that's held mirrored, once its dice have changed sides.
 pub inline fn Movement.moved(self, block: Block, rolls: Rolls, is_mirrored: Bool = false) -> Block {
@@ -108,6 +183,10 @@ pub inline fn Movement.moved(self, block: Block, rolls: Rolls, is_mirrored: Bool
   // It's safe to leave a block asleep, whatever the dice would have been.
   claim @can_move(block) or result == block
 
+  // The tables give just what the game's definitions call for.
+  claim result.quad(is_mirrored) == rules.moved(@materials, block.quad(is_mirrored), rolls)
+
+  proof corners_are_cells(block)
   (top_left, top_right, bottom_left, bottom_right) = block.corners()
   swaps = @swaps(block)
   falls = swaps.left_falls | swaps.right_falls
@@ -150,7 +229,19 @@ spec fn Moves.are_apart(self) -> Bool {
   (@top and @bottom) or not ((falls and slides) or ((falls or slides) and (@top or @bottom)))
 }
 
+// Where each cell comes from.
+spec fn Moves.applied(self, quad: Quad) -> Quad {
+  Quad { top_left: a, top_right: b, bottom_left: c, bottom_right: d } = quad
+  Quad.of(
+    pick(@top, b, pick(@down_right, d, pick(@left, c, a))),
+    pick(@top, a, pick(@down_left, c, pick(@right, d, b))),
+    pick(@bottom, d, pick(@down_left, b, pick(@left, a, c))),
+    pick(@bottom, c, pick(@down_right, a, pick(@right, b, d))),
+  )
+}
+
 inline fn made(block: Block, moves: Moves) -> Block {
+  claim result.quad(false) == moves.applied(block.quad(false))
   claim if moves.are_apart() {
     every material: Material { result.count(material) == block.count(material) }
   }

@@ -7,9 +7,10 @@ import ./chemistry { Chemistry }
 import ./dice { Die, StepDice, strip_blocks }
 import ./grid { Columns, Grid, RowSize, max_side }
 import ./materials { Materials }
-import ./movement { Movement, Rolls }
+import ./movement { Movement }
 import ./pairs { Pair }
 import ./queue { Queue }
+import ./rules { Rolls }
 import ./sleep { Region, Shift, Sleep, place_of }
 import ./spans { Row, Rows, Spans }
 
