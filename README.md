@@ -105,8 +105,11 @@ paints, steps, reads a view, counts, saves and loads, and then replays the sessi
 
 ## What's proved, and what's tested
 **Proved,** for any block, materials and dice:
-- Moving a block's cells leaves it with the same amount of each material.
-- If the test for sleep finds that a block can't move, then no roll moves it.
+- The engine's tables move, react and decay a block just as the rules in engine/rules.stet say, which
+  read the game's own definitions.
+- Moving a block's cells leaves it with the same amount of each material, and its solids in place.
+  No reaction or decay changes wall.
+- If a block is judged unable to move or to react, or is skipped for its flags, no roll changes it.
 
 It's also proved that a refused material, reaction, decay or `World.paint` changes nothing, that a
 table gives the same entry with and without AVX-512, and that a shape comes back unchanged from the

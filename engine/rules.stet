@@ -1,7 +1,8 @@
 // What a step does to one block, in terms of the game's own definitions. The engine's claims say
 // that it does just this. Nothing here is ever run, and it uses none of the engine's tables.
 
-import ./materials { Material, Materials, State }
+import ./dice { Die }
+import ./materials { Decay, Material, Materials, Reaction, State, wall }
 
 // The cells of a block.
 pub data Quad {
@@ -126,4 +127,125 @@ pub spec fn moved(all: Materials, quad: Quad, rolls: Rolls) -> Quad {
   left = if sinks(all, a, c) and rolls.first >= drag(all, c) { (c, a) } else { (a, c) }
   right = if sinks(all, b, d) and rolls.second >= drag(all, d) { (d, b) } else { (b, d) }
   Quad.of(left.0, right.0, left.1, right.1)
+}
+
+// The reaction of two cells that touch, turned so that it names them in this order.
+pub spec fn reaction_of(reactions: [Reaction], cell: Material, partner: Material) -> Reaction? {
+  claim (result is not none) == any reaction in reactions {
+    reaction.of == (cell, partner) or reaction.of == (partner, cell)
+  }
+
+  last = reactions.last() else return none
+  if last.of == (cell, partner) { return last }
+  if last.of != (partner, cell) {
+    return reaction_of(reactions[..reactions.size - 1], cell, partner)
+  }
+
+  Reaction { of: (cell, partner), into: (last.into.1, last.into.0), chance: last.chance }
+}
+
+pub spec fn decay_of(decays: [Decay], cell: Material) -> Decay? {
+  claim (result is not none) == any decay in decays { decay.of == cell }
+
+  last = decays.last() else return none
+  if last.of == cell { last } else { decay_of(decays[..decays.size - 1], cell) }
+}
+
+pub spec fn react_together(all: Materials, cell: Material, partner: Material) -> Bool {
+  reaction_of(all.reactions, cell, partner) is not none
+}
+
+pub spec fn decays(all: Materials, cell: Material) -> Bool {
+  decay_of(all.decays, cell) is not none
+}
+
+// Cells touch along a side, and not at a corner.
+pub spec fn has_reaction(all: Materials, quad: Quad) -> Bool {
+  react_together(all, quad.top_left, quad.top_right)
+    or react_together(all, quad.top_left, quad.bottom_left)
+    or react_together(all, quad.bottom_right, quad.top_right)
+    or react_together(all, quad.bottom_right, quad.bottom_left)
+}
+
+pub spec fn has_decay(all: Materials, quad: Quad) -> Bool {
+  decays(all, quad.top_left)
+    or decays(all, quad.top_right)
+    or decays(all, quad.bottom_left)
+    or decays(all, quad.bottom_right)
+}
+
+pub spec fn can_react(all: Materials, quad: Quad) -> Bool {
+  has_reaction(all, quad) or has_decay(all, quad)
+}
+
+// The dice that change a block. The first is for the top left cell and its partner, and the second
+// for the bottom right one. Each corner has its own die for decay.
+pub data ChemistryRolls { pairing: u8, first: u8, second: u8, decay: (u8, u8, u8, u8) }
+
+pub spec fn chemistry_rolls(roll: fn(Die) -> u8) -> ChemistryRolls {
+  ChemistryRolls {
+    pairing: roll(:pairing),
+    first: roll(:first_reaction),
+    second: roll(:second_reaction),
+    decay: (
+      roll(:top_left_decay),
+      roll(:top_right_decay),
+      roll(:bottom_left_decay),
+      roll(:bottom_right_decay),
+    ),
+  }
+}
+
+pub spec fn after_reaction(
+  all: Materials,
+  cell: Material,
+  partner: Material,
+  roll: u8,
+) -> (Material, Material) {
+  reaction = reaction_of(all.reactions, cell, partner) else return (cell, partner)
+  if roll < reaction.chance { reaction.into } else { (cell, partner) }
+}
+
+pub spec fn after_decay(all: Materials, cell: Material, roll: u8) -> Material {
+  decay = decay_of(all.decays, cell) else return cell
+  if roll < decay.chance { decay.into } else { cell }
+}
+
+// The cells are paired along the rows or along the columns.
+pub spec fn after_reactions(all: Materials, quad: Quad, rolls: ChemistryRolls) -> Quad {
+  Quad { top_left: a, top_right: b, bottom_left: c, bottom_right: d } = quad
+  by_rows = rolls.pairing < 128
+  first = after_reaction(all, a, if by_rows { b } else { c }, rolls.first)
+  second = after_reaction(all, d, if by_rows { c } else { b }, rolls.second)
+  if by_rows {
+    Quad.of(first.0, first.1, second.1, second.0)
+  } else {
+    Quad.of(first.0, second.1, first.1, second.0)
+  }
+}
+
+// A cell that no reaction has changed may decay.
+pub spec fn reacted(all: Materials, quad: Quad, rolls: ChemistryRolls) -> Quad {
+  opaque
+
+  // Wall never changes.
+  claim if quad.top_left == wall { result.top_left == wall }
+  claim if quad.top_right == wall { result.top_right == wall }
+  claim if quad.bottom_left == wall { result.bottom_left == wall }
+  claim if quad.bottom_right == wall { result.bottom_right == wall }
+
+  // It's safe to skip a block that can't react, whatever the dice would have been.
+  claim can_react(all, quad) or result == quad
+
+  next = after_reactions(all, quad, rolls)
+  Quad.of(
+    unless_changed(all, quad.top_left, next.top_left, rolls.decay.0),
+    unless_changed(all, quad.top_right, next.top_right, rolls.decay.1),
+    unless_changed(all, quad.bottom_left, next.bottom_left, rolls.decay.2),
+    unless_changed(all, quad.bottom_right, next.bottom_right, rolls.decay.3),
+  )
+}
+
+pub spec fn unless_changed(all: Materials, was: Material, is_now: Material, roll: u8) -> Material {
+  if is_now == was { after_decay(all, was, roll) } else { is_now }
 }

@@ -8,6 +8,7 @@ import ./block { Block }
 import ./dice { Lane, span_blocks, strip_blocks }
 import ./grid { RowSize }
 import ./pairs { Pair, joined }
+import ./rules { Quad }
 
 // A byte for each block of two spans.
 pub type Row = [u8; strip_blocks]
@@ -33,6 +34,10 @@ pub data Spans { top: Row = [0; strip_blocks], bottom: Row = [0; strip_blocks] }
 
 pub inline fn Spans.block(self, lane: Lane) -> Block {
   Block { top: @top[lane], bottom: @bottom[lane] }
+}
+
+pub spec fn Spans.quad(self, lane: Lane, is_mirrored: Bool) -> Quad {
+  @block(lane).quad(is_mirrored)
 }
 
 pub inline fn Spans.set_block(edit self, lane: Lane, block: Block) {
