@@ -110,6 +110,7 @@ paints, steps, reads a view, counts, saves and loads, and then replays the sessi
 - Moving a block's cells leaves it with the same amount of each material, and its solids in place.
   No reaction or decay changes wall.
 - If a block is judged unable to move or to react, or is skipped for its flags, no roll changes it.
+- `World.paint` changes the cells of its shape as asked, and no others.
 
 It's also proved that a refused material, reaction, decay or `World.paint` changes nothing, that a
 table gives the same entry with and without AVX-512, and that a shape comes back unchanged from the

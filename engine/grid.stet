@@ -77,7 +77,36 @@ pub inline fn Grid.row(self, y: Size) -> edit [Pair] {
   @pairs.chunk(y + 1, @layout.row_size())[margin..]
 }
 
+// Where the cell at (x, y) is kept, which for some of those outside the world is in the padding.
+pub spec fn Grid.cell(self, x: Int, y: Int) -> Material {
+  opaque
+
+  pairs.cell(@pairs, 2 * ((y + 1) * @layout.row_size() + margin) + x)
+}
+
+pub proof fn rows_are_apart(size: Int, one: Int, other: Int) {
+  require size > 0
+  claim if one < other { one * size + size <= other * size }
+  claim if other < one { other * size + size <= one * size }
+}
+
+proof fn Grid.row_holds_cell(self, x: Int, y: Int) {
+  spec at = (y + 1) * @layout.row_size() + margin + x / 2
+
+  require @layout.has(x, y)
+
+  claim at < @pairs.size and x / 2 < @row(y).size and @row(y)[x / 2] == @pairs[at]
+  claim @cell(x, y) == pairs.cell(@row(y), x)
+  claim @cell(x, y)
+    == if x % 2 == 0 { pairs.left_of(@pairs[at]) } else { pairs.right_of(@pairs[at]) }
+
+  rows_are_apart(@layout.row_size(), y + 1, @layout.rows())
+}
+
 pub fn Grid.get(self, x: Int, y: Int) -> Material {
+  claim result == if @layout.has(x, y) { @cell(x, y) } else { wall }
+
+  prove if @layout.has(x, y) { @cell(x, y) == pairs.cell(@row(y), x) } by { @row_holds_cell(x, y) }
   if @layout.has(x, y) { pairs.get(@row(y), x) } else { wall }
 }
 
@@ -87,6 +116,48 @@ pub inline fn Grid.read(self, left: Size, y: Size, edit out: [Material]) {
   require left + out.size <= @layout.width, y < @layout.height
 
   pairs.unpack(@row(y), left, edit out, ahead: 4 * @layout.row_size())
+}
+
+// Paints part of a row, and returns how many cells that changed.
+pub inline fn Grid.fill(
+  edit self,
+  left: Size,
+  right: Size,
+  row: Size,
+  material: Material,
+  replacing: Material?,
+) -> Size {
+  require left < right <= @layout.width, row < @layout.height
+  claim every y in 0..@layout.height {
+    every x in 0..@layout.width {
+      @cell(x, y)
+        == if y == row and left <= x < right {
+          pairs.painted((old self).cell(x, y), material, replacing)
+        } else {
+          (old self).cell(x, y)
+        }
+    }
+  }
+
+  claim result <= 5 * max_side
+
+  changed = pairs.fill(edit @row(row), left, right, material, replacing)
+  prove every y in 0..@layout.height {
+    every x in 0..@layout.width {
+      @cell(x, y)
+        == if y == row and left <= x < right {
+          pairs.painted((old self).cell(x, y), material, replacing)
+        } else {
+          (old self).cell(x, y)
+        }
+    }
+  } by {
+    rows_are_apart(@layout.row_size(), y + 1, row + 1)
+    @row_holds_cell(x, y)
+    (old self).row_holds_cell(x, y)
+  }
+
+  changed
 }
 
 pub fn Grid.totals(self) -> Totals {

@@ -1,7 +1,9 @@
 // Runs of cells that are packed two to a byte. Positions here count cells.
 
+part proofs/pairs
+
 import cpu/simd512
-import ./materials { Material }
+import ./materials { Material, wall }
 
 // The left cell is in the low half.
 pub type Pair = u8
@@ -17,8 +19,22 @@ pub inline fn mirrored(pair: Pair) -> Pair { pair.rotate_left(4) }
 // The left cell of one pair, and the right cell of another.
 pub inline fn joined(left: Pair, right: Pair) -> Pair { (left & 0x0f) | (right & 0xf0) }
 
+// The cell at a position. Anything outside the run counts as wall.
+pub spec fn cell(pairs: [Pair], at: Int) -> Material {
+  opaque
+
+  if not 0 <= at < 2 * pairs.size { return wall }
+  if at % 2 == 0 { left_of(pairs[at / 2]) } else { right_of(pairs[at / 2]) }
+}
+
+// What painting over a cell leaves there.
+pub spec fn painted(was: Material, material: Material, replacing: Material?) -> Material {
+  if replacing is none or replacing == was { material } else { was }
+}
+
 pub inline fn get(pairs: [Pair], at: Size) -> Material {
   require at < 2 * pairs.size
+  claim result == cell(pairs, at)
 
   if at % 2 == 0 { left_of(pairs[at / 2]) } else { right_of(pairs[at / 2]) }
 }
@@ -135,23 +151,93 @@ pub inline fn fill(
   replacing: Material?,
 ) -> Size {
   require left < right <= 2 * pairs.size, pairs.size % 8 == 0
+  claim every at in 0..2 * pairs.size {
+    cell(pairs, at)
+      == if left <= at < right {
+        painted(cell(old pairs, at), material, replacing)
+      } else {
+        cell(old pairs, at)
+      }
+  }
+
+  claim result > 0 or every at in 0..2 * pairs.size { cell(pairs, at) == cell(old pairs, at) }
+  claim result <= 4 * right + 64
 
   (first, last) = (left / word_cells, (right - 1) / word_cells)
   var changed = 0, wanted = ones <<% (4 * (left % word_cells))
+  proof cells_from(left % word_cells)
   for at in first..=last {
+    invariant every i in 0..2 * pairs.size {
+      cell(pairs, i)
+        == if left <= i < min(right, word_cells * at) {
+          painted(cell(old pairs, i), material, replacing)
+        } else {
+          cell(old pairs, i)
+        }
+    }
+
+    invariant 0 <= changed <= 64 * (at - first)
+    invariant changed > 0 or every i in 0..2 * pairs.size { cell(pairs, i) == cell(old pairs, i) }
+    invariant every k in 0..word_cells { cell_of(wanted, k) == Int(word_cells * at + k >= left) }
+
+    proof cells_up_to(wanted, (right - 1) % word_cells)
     if at == last {
       wanted &= ones >> (4 * (word_cells - 1 - (right - 1) % word_cells))
     }
 
-    word = pairs.load_le64(8 * at)
-    if replacing is some(only) { wanted &= ~not_zero(word ^ (ones * only)) }
-    change = (word ^ (ones * material)) & (wanted *% 15)
-    pairs.store_le64(8 * at, word ^ change)
-    changed += not_zero(change).count_ones()
+    prove every k in 0..word_cells {
+      cell_of(wanted, k) == Int(left <= word_cells * at + k < right)
+    }
+
+    changed += fill_word(edit pairs, at, wanted, material, replacing)
     wanted = ones
+    proof cells_from(0)
   }
 
   changed
+}
+
+// Paints the cells of one word for which wanted has a 1, and returns how many that changed.
+inline fn fill_word(
+  edit pairs: [Pair],
+  at: Size,
+  wanted: u64,
+  material: Material,
+  replacing: Material?,
+) -> Int {
+  require 8 * at + 8 <= pairs.size
+  proved require every k in 0..word_cells { cell_of(wanted, k) <= 1 }
+  claim 0 <= result <= 64
+  claim every i in 0..2 * pairs.size {
+    cell(pairs, i)
+      == if i / word_cells == at and cell_of(wanted, i % word_cells) == 1 {
+        painted(cell(old pairs, i), material, replacing)
+      } else {
+        cell(old pairs, i)
+      }
+  }
+
+  claim result > 0 or every i in 0..2 * pairs.size { cell(pairs, i) == cell(old pairs, i) }
+
+  proof word_holds_cells(pairs, at)
+  word = pairs.load_le64(8 * at)
+  change = change_of(word, wanted, material, replacing)
+  pairs.store_le64(8 * at, word ^ change)
+  prove pairs.load_le64(8 * at) == word ^ change
+  proof word_holds_cells(pairs, at)
+  proof word_is_painted(word, wanted, material, replacing)
+  proof counts_any_change(word, change)
+  prove every i in 0..2 * pairs.size {
+    i / word_cells == at or cell(pairs, i) == cell(old pairs, i)
+  }
+
+  not_zero(change).count_ones()
+}
+
+// The bits of a word to flip.
+inline fn change_of(word: u64, wanted: u64, material: Material, replacing: Material?) -> u64 {
+  chosen = if replacing is some(only) { wanted & ~not_zero(word ^ (ones * only)) } else { wanted }
+  (word ^ (ones * material)) & (chosen *% 15)
 }
 
 // A 1 in each cell of a word that isn't 0.

@@ -34,6 +34,34 @@ pub fn CompactShape.expanded(self) -> Shape {
   }
 }
 
+pub spec fn covers(shape: Shape, x: Int, y: Int) -> Bool {
+  opaque
+
+  match shape {
+    :rectangle(left, top, width, height) => left <= x < left + width and top <= y < top + height
+    :circle(center_x, center_y, radius) =>
+      (x - center_x) * (x - center_x) + (y - center_y) * (y - center_y) <= radius * radius
+  }
+}
+
+proof fn squares_rise(n: Int, limit: Int) {
+  require limit >= 0
+  claim if -limit <= n <= limit {
+    n * n <= limit * limit
+  } else {
+    n * n >= (limit + 1) * (limit + 1)
+  }
+}
+
+pub proof fn rows_cover(shape: Shape, x: Int, y: Int) {
+  claim if covers(shape, x, y) { shape.rows().0 <= y < shape.rows().1 }
+
+  if shape is :circle(center_x, center_y, radius) {
+    squares_rise(y - center_y, radius)
+    squares_rise(x - center_x, 0)
+  }
+}
+
 // The shape's first row, and the one after its last.
 internal fn Shape.rows(self) -> (Int, Int) {
   match self {
@@ -45,11 +73,16 @@ internal fn Shape.rows(self) -> (Int, Int) {
 // The shape's first column in one of its rows, and the one after its last.
 internal fn Shape.columns(self, row: Int) -> (Int, Int) {
   require @rows().0 <= row < @rows().1
+  claim every x in 0..1 << 20 { covers(self, x, row) == (result.0 <= x < result.1) }
 
   match self {
     :rectangle(left, _, width, _) => (left, left + width)
     :circle(x, y, radius) => {
       reach = (radius * radius - (row - y) * (row - y)).isqrt()
+      prove every at in 0..1 << 20 { covers(self, at, row) == (x - reach <= at <= x + reach) } by {
+        squares_rise(at - x, reach)
+      }
+
       (x - reach, x + reach + 1)
     }
   }

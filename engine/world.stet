@@ -2,7 +2,7 @@
 
 import bytes
 import ./files { LoadError }
-import ./grid { Grid, Layout, Side }
+import ./grid { Grid, Layout, Side, max_side }
 import ./materials { Material, MaterialError, Materials, max_materials, wall }
 import ./pairs
 import ./shapes { Coordinate, Shape }
@@ -82,15 +82,48 @@ pub fn World.totals(self) -> [Int; max_materials] { @grid.totals() }
 pub fn World.paint(edit self, shape: Shape, material: Material, replacing: Material? = none) -> Size
     fails MaterialError {
   claim if fails { identical(self, old self) }
+  claim succeeds == (@materials.has(material) and @materials.has(replacing else material))
+
+  // The cells that were asked for change, and no others.
+  claim if succeeds {
+    every y in 0..@height() {
+      every x in 0..@width() {
+        @get(x, y)
+          == if shapes.covers(shape, x, y) {
+            pairs.painted((old self).get(x, y), material, replacing)
+          } else {
+            (old self).get(x, y)
+          }
+      }
+    }
+  }
 
   @materials.check_defined([material, replacing else material])
   (top, bottom) = shape.rows()
+  prove every y in 0..@height() {
+    every x in 0..@width() { top <= y < bottom or not shapes.covers(shape, x, y) }
+  } by {
+    shapes.rows_cover(shape, x, y)
+  }
+
   var changed = 0
   for y in max(top, 0)..min(bottom, @height()) {
+    invariant changed <= y * 5 * max_side
+    invariant every row in 0..@height() {
+      every x in 0..@width() {
+        @grid.cell(x, row)
+          == if row < y and shapes.covers(shape, x, row) {
+            pairs.painted((old @grid).cell(x, row), material, replacing)
+          } else {
+            (old @grid).cell(x, row)
+          }
+      }
+    }
+
     (start, end) = shape.columns(y)
     (left, right) = (max(start, 0), min(end, @width()))
     if left >= right { continue }
-    changed_in_row = pairs.fill(edit @grid.row(y), left, right, material, replacing)
+    changed_in_row = @grid.fill(left, right, y, material, replacing)
     if changed_in_row > 0 { @sleep.wake(left, right, y) }
     changed += changed_in_row
   }
