@@ -112,6 +112,7 @@ paints, steps, reads a view, counts, saves and loads, and then replays the sessi
 - If a block is judged unable to move or to react, or is skipped for its flags, no roll changes it.
 - `World.paint` changes the cells of its shape as asked, and no others.
 - Loading a span gives its blocks' cells, and storing one changes no others, even in a shared byte.
+- A block that's marked as restless wakes each span that shares a cell with it.
 
 It's also proved that a refused material, reaction, decay or `World.paint` changes nothing, that a
 table gives the same entry with and without AVX-512, and that a shape comes back unchanged from the

@@ -5,6 +5,8 @@
 // overlapping span of the other shift. So it sleeps until one of those happens, and skipping it
 // loses nothing.
 
+part proofs/sleep
+
 import masks
 import ./dice { span_blocks }
 import ./grid { Layout, max_side, region_spans }
@@ -19,8 +21,37 @@ pub type Shift = Int where 0 <= it <= 1
 // high half has those that were restless in the one block that overlaps the next column of regions.
 pub type Region = u32
 
+// Whether a region has the marks that one of its blocks leaves when it's restless.
+pub spec fn has_mark(region: Region, shift: Shift, row: Int, lane: Int) -> Bool {
+  has_bit(region, row)
+    and (lane != (if shift == 0 { span_blocks - 1 } else { 0 }) or has_bit(region, 16 + row))
+}
+
+// A region in the list for one shift.
+pub spec fn region_at(regions: [Region], stride: Int, column: Int, band: Int) -> Region {
+  regions.get(batch + (band + 1) * stride + column) else 0
+}
+
+// Whether the block that holds a cell has been marked as restless.
+pub spec fn is_marked(regions: [Region], stride: Int, shift: Shift, x: Int, y: Int) -> Bool {
+  (i, j) = ((x + shift) / 2, (y + shift) / 2)
+  has_mark(
+    region_at(regions, stride, i / span_blocks, j / region_spans),
+    shift,
+    j % region_spans,
+    i % span_blocks,
+  )
+}
+
 // What to add to a region for its top span, given a bit for each of the span's restless blocks.
 pub inline fn marks(restless: u32, shift: Shift) -> Region {
+  claim result <= 0x1_0001 and (result == 0) == (restless == 0)
+  claim every row in 0..region_spans {
+    every lane in 0..span_blocks {
+      not has_bit(restless, lane) or has_mark(result <<% row, shift, row, lane)
+    }
+  } by bits
+
   at_edge = if shift == 0 { restless >> (span_blocks - 1) } else { restless & 1 }
   u32(Int(restless != 0)) | (at_edge << 16)
 }
@@ -110,9 +141,52 @@ pub inline fn rouse(
   require count <= 64, first + count.round_up(batch) <= regions.size
   require (band + 3) * regions.size + 2 * batch <= others.size
 
+  // What was awake stays so, and a restless block wakes each span that shares a cell with it.
+  claim every column in first..first + count {
+    every row in 0..region_spans {
+      has_bit(regions[column], row) or not has_bit((old regions)[column], row)
+    }
+  }
+
+  claim every y: Size {
+    every x: Size {
+      if first <= (x + shift) / 64 < first + count
+          and (y + shift) / 32 == band
+          and is_marked(others, regions.size, 1 - shift, x, y) {
+        has_bit(regions[(x + shift) / 64], (y + shift) / 2 % region_spans)
+      }
+    }
+  }
+
+  // No region that's awake is left out of the result, and other groups aren't touched.
+  claim every k in 0..64 {
+    has_bit(result, k) == (k < count and regions[first + k] != 0)
+  }
+
+  claim every column in 0..regions.size {
+    first <= column < first + count.round_up(batch) or regions[column] == (old regions)[column]
+  }
+
   stride = regions.size
   var found: u64 = 0
-  for start in 0..count by batch {
+  proof zero_has_no_bits()
+  for at_batch in 0..count.ceil_div(batch) {
+    invariant every column in 0..stride {
+      regions[column]
+        == if not first <= column < first + batch * at_batch {
+          (old regions)[column]
+        } else if column < first + count {
+          roused((old regions)[column], others, stride, column, band, shift)
+        } else {
+          0
+        }
+    }
+
+    invariant every k in 0..64 {
+      has_bit(found, k) == (k < min(batch * at_batch, count) and regions[first + k] != 0)
+    }
+
+    start = batch * at_batch
     at = place_of(first + start, band, stride) - shift
     level = others[at..][..batch + 1]
     beyond = others[if shift == 0 { at + stride } else { at - stride }..][..batch + 1]
@@ -120,6 +194,15 @@ pub inline fn rouse(
     remaining = u32(count - start)
     var row = [u32(0); batch]
     for k in 0..batch {
+      invariant every done in 0..k {
+        row[done]
+          == if start + done < count {
+            roused(own[done], others, stride, first + start + done, band, shift)
+          } else {
+            0
+          }
+      }
+
       (over, beside) = (k + shift, k + 1 - shift)
       spans = awake(
         own[k],
@@ -127,11 +210,37 @@ pub inline fn rouse(
         restless_over(level[over], level[beside]),
         restless_over(beyond[over], beyond[beside]),
       )
+      prove spans == roused(own[k], others, stride, first + start + k, band, shift) by {
+        cases shift
+      }
+
       row[k] = if u32(k) < remaining { spans } else { 0 }
     }
 
     for k in 0..batch { own[k] = row[k] }
-    found |= u64(masks.bitmask_x16(k => row[k] != 0)) <<% start
+    bits = masks.bitmask_x16(k => row[k] != 0)
+    proof bits_are_placed(found, bits, start)
+    found |= u64(bits) <<% start
+  }
+
+  prove every column in first..first + count {
+    every row in 0..region_spans {
+      has_bit(regions[column], row) or not has_bit((old regions)[column], row)
+    }
+  } by {
+    rousing_spreads((old regions)[column], others, stride, column, band, shift, row)
+  }
+
+  prove every y: Size {
+    every x: Size {
+      if first <= (x + shift) / 64 < first + count
+          and (y + shift) / 32 == band
+          and is_marked(others, regions.size, 1 - shift, x, y) {
+        has_bit(regions[(x + shift) / 64], (y + shift) / 2 % region_spans)
+      }
+    }
+  } by {
+    marks_wake_neighbors((old regions)[(x + shift) / 64], others, stride, shift, x, y)
   }
 
   found
