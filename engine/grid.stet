@@ -6,6 +6,8 @@
 // The world is padded with wall, above and to the left, and to a whole number of regions below and
 // to the right. So no block is a special case.
 
+part proofs/grid
+
 import ./census { Totals }
 import ./dice { span_blocks }
 import ./materials { Material, air, wall }
@@ -56,15 +58,21 @@ pub type Grid { pub readonly layout: Layout, pub pairs: List<Pair> }
 // A grid that's full of air.
 pub fn Grid.new(layout: Layout) -> Grid {
   claim result.layout == layout
+  claim result.is_walled()
 
   var grid = Grid {
     layout,
     pairs: List.filled(layout.rows() * layout.row_size(), pairs.of(wall, wall)),
   }
 
+  proof grid.wall_is_walled()
   for y in 0..layout.height {
+    invariant grid.is_walled()
+
+    spec before = grid
     grid.row(y)[..layout.width / 2].fill(pairs.of(air, air))
     pairs.set(edit grid.row(y), layout.width - 1, air)
+    proof padding_is_kept(before, grid, y)
   }
 
   grid
@@ -84,23 +92,11 @@ pub spec fn Grid.cell(self, x: Int, y: Int) -> Material {
   pairs.cell(@pairs, 2 * ((y + 1) * @layout.row_size() + margin) + x)
 }
 
-pub proof fn rows_are_apart(size: Int, one: Int, other: Int) {
-  require size > 0
-  claim if one < other { one * size + size <= other * size }
-  claim if other < one { other * size + size <= one * size }
-}
-
-proof fn Grid.row_holds_cell(self, x: Int, y: Int) {
-  spec at = (y + 1) * @layout.row_size() + margin + x / 2
-
-  require @layout.has(x, y)
-
-  claim at < @pairs.size and x / 2 < @row(y).size and @row(y)[x / 2] == @pairs[at]
-  claim @cell(x, y) == pairs.cell(@row(y), x)
-  claim @cell(x, y)
-    == if x % 2 == 0 { pairs.left_of(@pairs[at]) } else { pairs.right_of(@pairs[at]) }
-
-  rows_are_apart(@layout.row_size(), y + 1, @layout.rows())
+// Whether the padding that any block reaches is all wall.
+pub spec fn Grid.is_walled(self) -> Bool {
+  every y in -1..@layout.rows() - 1 {
+    every x in -1..2 * span_blocks * @layout.columns() { @layout.has(x, y) or @cell(x, y) == wall }
+  }
 }
 
 pub fn Grid.get(self, x: Int, y: Int) -> Material {
@@ -140,6 +136,7 @@ pub inline fn Grid.fill(
   }
 
   claim result <= 5 * max_side
+  claim if (old self).is_walled() { @is_walled() }
 
   changed = pairs.fill(edit @row(row), left, right, material, replacing)
   prove every y in 0..@layout.height {
@@ -157,7 +154,16 @@ pub inline fn Grid.fill(
     (old self).row_holds_cell(x, y)
   }
 
+  proof padding_is_kept(old self, self, row)
   changed
+}
+
+pub fn Grid.set_row(edit self, y: Size, cells: [Material]) {
+  require y < @layout.height, cells.size == @layout.width
+  claim if (old self).is_walled() { @is_walled() }
+
+  pairs.pack(cells, edit @row(y))
+  proof padding_is_kept(old self, self, y)
 }
 
 pub fn Grid.totals(self) -> Totals {
@@ -181,7 +187,14 @@ pub fn Grid.packed(self) -> List<Pair> {
 
 pub fn Grid.set_packed(edit self, packed: [Pair]) {
   require packed.size == (@layout.width * @layout.height).ceil_div(2)
+  claim if (old self).is_walled() { @is_walled() }
 
   Layout { width, height } = @layout
-  for y in 0..height { pairs.copy_cells(packed, y * width, edit @row(y), 0, width) }
+  for y in 0..height {
+    invariant if (old self).is_walled() { @is_walled() }
+
+    spec before = self
+    pairs.copy_cells(packed, y * width, edit @row(y), 0, width)
+    proof padding_is_kept(before, self, y)
+  }
 }

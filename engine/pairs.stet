@@ -39,11 +39,14 @@ pub inline fn get(pairs: [Pair], at: Size) -> Material {
   if at % 2 == 0 { left_of(pairs[at / 2]) } else { right_of(pairs[at / 2]) }
 }
 
-pub inline fn set(edit pairs: [Pair], at: Size, cell: Material) {
+pub inline fn set(edit pairs: [Pair], at: Size, material: Material) {
   require at < 2 * pairs.size
+  claim every i in 0..2 * pairs.size {
+    cell(pairs, i) == if i == at { material } else { cell(old pairs, i) }
+  }
 
   edit pair = pairs[at / 2]
-  pair = if at % 2 == 0 { of(cell, right_of(pair)) } else { of(left_of(pair), cell) }
+  pair = if at % 2 == 0 { of(material, right_of(pair)) } else { of(left_of(pair), material) }
 }
 
 // Fills out with the cells from start on. It prefetches the pairs that are `ahead` bytes further.
@@ -113,6 +116,7 @@ inline fn unpack_vector<n>(
 // Sets the first cells of a run.
 pub simd fn pack(cells: [Material], edit pairs: [Pair]) {
   require cells.size <= 2 * pairs.size
+  claim every i in cells.size..2 * pairs.size { cell(pairs, i) == cell(old pairs, i) }
 
   for i in 0..cells.size / 2 { pairs[i] = of(cells[2 * i], cells[2 * i + 1]) }
   if cells.size % 2 == 1 { set(edit pairs, cells.size - 1, cells[cells.size - 1]) }
@@ -120,6 +124,7 @@ pub simd fn pack(cells: [Material], edit pairs: [Pair]) {
 
 pub simd fn copy_cells(from: [Pair], start: Size, edit to: [Pair], at: Size, count: Size) {
   require start + count <= 2 * from.size, at + count <= 2 * to.size
+  claim every i in at + count..2 * to.size { cell(to, i) == cell(old to, i) }
 
   if count == 0 { return }
   set(edit to, at, get(from, start))

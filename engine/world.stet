@@ -42,7 +42,7 @@ pub fn World.from_cells(
 
   materials.check_defined(cells)
   var world = World.new(materials, width, height, seed)
-  for y in 0..height { pairs.pack(cells.chunk(y, width), edit world.grid.row(y)) }
+  for y in 0..height { world.grid.set_row(y, cells.chunk(y, width)) }
   world
 }
 
