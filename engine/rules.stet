@@ -1,7 +1,7 @@
 // What a step does to one block, in terms of the game's own definitions. The engine's claims say
 // that it does just this. Nothing here is ever run, and it uses none of the engine's tables.
 
-import ./dice { Die }
+import ./dice { Die, StepDice }
 import ./materials { Decay, Material, Materials, Reaction, State, wall }
 
 // The cells of a block.
@@ -182,16 +182,16 @@ pub spec fn can_react(all: Materials, quad: Quad) -> Bool {
 // for the bottom right one. Each corner has its own die for decay.
 pub data ChemistryRolls { pairing: u8, first: u8, second: u8, decay: (u8, u8, u8, u8) }
 
-pub spec fn chemistry_rolls(roll: fn(Die) -> u8) -> ChemistryRolls {
+pub spec fn chemistry_rolls(rolled: fn(Die) -> u8) -> ChemistryRolls {
   ChemistryRolls {
-    pairing: roll(:pairing),
-    first: roll(:first_reaction),
-    second: roll(:second_reaction),
+    pairing: rolled(:pairing),
+    first: rolled(:first_reaction),
+    second: rolled(:second_reaction),
     decay: (
-      roll(:top_left_decay),
-      roll(:top_right_decay),
-      roll(:bottom_left_decay),
-      roll(:bottom_right_decay),
+      rolled(:top_left_decay),
+      rolled(:top_right_decay),
+      rolled(:bottom_left_decay),
+      rolled(:bottom_right_decay),
     ),
   }
 }
@@ -248,4 +248,40 @@ pub spec fn reacted(all: Materials, quad: Quad, rolls: ChemistryRolls) -> Quad {
 
 pub spec fn unless_changed(all: Materials, was: Material, is_now: Material, roll: u8) -> Material {
   if is_now == was { after_decay(all, was, roll) } else { is_now }
+}
+
+// Whether a block has to be visited.
+pub spec fn can_change(all: Materials, quad: Quad) -> Bool {
+  opaque
+
+  can_react(all, quad) or can_move(all, quad)
+}
+
+// A roll for block (i, j).
+pub spec fn roll_for(dice: StepDice, i: Int, j: Int, die: Die) -> u8 {
+  opaque
+
+  if 0 <= i < 1 << 32 and 0 <= j < 1 << 32 {
+    dice.for_strip(i / 64, j).roll(die, i % 64)
+  } else {
+    0
+  }
+}
+
+pub spec fn move_rolls(rolled: fn(Die) -> u8) -> Rolls {
+  Rolls { first: rolled(:first_move), second: rolled(:second_move), surge: rolled(:surge) }
+}
+
+// What a step makes of block (i, j). Its cells react, then decay, and then trade places.
+pub spec fn stepped(all: Materials, quad: Quad, dice: StepDice, i: Int, j: Int) -> Quad {
+  opaque
+
+  claim can_change(all, quad) or result == quad
+  claim if quad.top_left == wall { result.top_left == wall }
+  claim if quad.top_right == wall { result.top_right == wall }
+  claim if quad.bottom_left == wall { result.bottom_left == wall }
+  claim if quad.bottom_right == wall { result.bottom_right == wall }
+
+  changed = reacted(all, quad, chemistry_rolls(die => roll_for(dice, i, j, die)))
+  moved(all, changed, move_rolls(die => roll_for(dice, i, j, die)))
 }

@@ -34,6 +34,7 @@ pub spec fn region_at(regions: [Region], stride: Int, column: Int, band: Int) ->
 
 // Whether the block that holds a cell has been marked as restless.
 pub spec fn is_marked(regions: [Region], stride: Int, shift: Shift, x: Int, y: Int) -> Bool {
+  if x < 0 or y < 0 { return false }
   (i, j) = ((x + shift) / 2, (y + shift) / 2)
   has_mark(
     region_at(regions, stride, i / span_blocks, j / region_spans),
@@ -41,6 +42,26 @@ pub spec fn is_marked(regions: [Region], stride: Int, shift: Shift, x: Int, y: I
     j % region_spans,
     i % span_blocks,
   )
+}
+
+// Whether block (i, j) has to be visited: its span is awake in its own region, or one of its cells
+// is in a restless block of the other shift.
+pub spec fn is_due(
+  own: Region,
+  others: [Region],
+  stride: Int,
+  shift: Shift,
+  i: Int,
+  j: Int,
+) -> Bool {
+  opaque
+
+  (x, y) = (2 * i - shift, 2 * j - shift)
+  has_bit(own, j % region_spans)
+    or is_marked(others, stride, 1 - shift, x, y)
+    or is_marked(others, stride, 1 - shift, x + 1, y)
+    or is_marked(others, stride, 1 - shift, x, y + 1)
+    or is_marked(others, stride, 1 - shift, x + 1, y + 1)
 }
 
 // What to add to a region for its top span, given a bit for each of the span's restless blocks.
@@ -142,18 +163,17 @@ pub inline fn rouse(
   require (band + 3) * regions.size + 2 * batch <= others.size
 
   // What was awake stays so, and a restless block wakes each span that shares a cell with it.
-  claim every column in first..first + count {
-    every row in 0..region_spans {
-      has_bit(regions[column], row) or not has_bit((old regions)[column], row)
-    }
-  }
-
-  claim every y: Size {
-    every x: Size {
-      if first <= (x + shift) / 64 < first + count
-          and (y + shift) / 32 == band
-          and is_marked(others, regions.size, 1 - shift, x, y) {
-        has_bit(regions[(x + shift) / 64], (y + shift) / 2 % region_spans)
+  claim every id in first * region_spans..(first + count) * region_spans {
+    every k in 0..span_blocks {
+      if is_due(
+        (old regions)[id / region_spans],
+        others,
+        regions.size,
+        shift,
+        id / region_spans * span_blocks + k,
+        band * region_spans + id % region_spans,
+      ) {
+        has_bit(regions[id / region_spans], id % region_spans)
       }
     }
   }
@@ -223,24 +243,28 @@ pub inline fn rouse(
     found |= u64(bits) <<% start
   }
 
-  prove every column in first..first + count {
-    every row in 0..region_spans {
-      has_bit(regions[column], row) or not has_bit((old regions)[column], row)
-    }
-  } by {
-    rousing_spreads((old regions)[column], others, stride, column, band, shift, row)
-  }
-
-  prove every y: Size {
-    every x: Size {
-      if first <= (x + shift) / 64 < first + count
-          and (y + shift) / 32 == band
-          and is_marked(others, regions.size, 1 - shift, x, y) {
-        has_bit(regions[(x + shift) / 64], (y + shift) / 2 % region_spans)
+  prove every id in first * region_spans..(first + count) * region_spans {
+    every k in 0..span_blocks {
+      if is_due(
+        (old regions)[id / region_spans],
+        others,
+        stride,
+        shift,
+        id / region_spans * span_blocks + k,
+        band * region_spans + id % region_spans,
+      ) {
+        has_bit(regions[id / region_spans], id % region_spans)
       }
     }
   } by {
-    marks_wake_neighbors((old regions)[(x + shift) / 64], others, stride, shift, x, y)
+    due_is_roused(
+      (old regions)[id / region_spans],
+      others,
+      stride,
+      shift,
+      id / region_spans * span_blocks + k,
+      band * region_spans + id % region_spans,
+    )
   }
 
   found

@@ -1,18 +1,20 @@
 // One step of the whole grid.
 
-import masks { bitmask_x64 }
+part proofs/band
+
+import masks { bitmask_x64, clear_first_set_bit, first_set_bit }
 import parallel
 import cpu/simd512
-import ./chemistry { Chemistry }
-import ./dice { Die, StepDice, strip_blocks }
-import ./grid { Columns, Grid, RowSize, max_side }
-import ./materials { Materials }
+import ./chemistry { Chemistry, are_flags }
+import ./dice { Die, Lane, StepDice, span_blocks, strip_blocks }
+import ./grid { Columns, Grid, RowSize, margin, max_side, region_spans }
+import ./materials { Materials, wall }
 import ./movement { Movement }
-import ./pairs { Pair }
-import ./queue { Queue }
-import ./rules { Rolls }
+import ./pairs { Pair, cell, left_of, right_of }
+import ./queue { Queue, Turn, span_place }
+import ./rules { Quad, Rolls }
 import ./sleep { Region, Shift, Sleep, place_of }
-import ./spans { Row, Rows, Spans }
+import ./spans { Places, Row, Rows, Spans, place_in }
 
 // With fewer regions restless than this, handing them to other threads costs more than it saves.
 const regions_worth_sharing = 64
@@ -21,10 +23,21 @@ const regions_worth_sharing = 64
 const steps_between_counts = 8
 
 // A game's materials, as the tables that a step reads.
-pub type Physics { chemistry: Chemistry, movement: Movement }
+pub type Physics {
+  pub readonly materials: ProofOnly<Materials>,
+  chemistry: Chemistry,
+  movement: Movement,
+}
+  claim identical(@chemistry.materials, @materials) and identical(@movement.materials, @materials)
 
 pub fn Physics.new(materials: Materials) -> Physics {
-  Physics { chemistry: Chemistry.new(materials), movement: Movement.new(materials) }
+  claim identical(result.materials, materials)
+
+  Physics {
+    materials: proof_only(materials),
+    chemistry: Chemistry.new(materials),
+    movement: Movement.new(materials),
+  }
 }
 
 // What every band of a step has in common. The others are the regions of the other shift.
@@ -77,6 +90,10 @@ simd fn Physics.step_band(
 ) {
   require pass.columns.round_up(16) <= regions.size, band < max_side
   require (band + 3) * regions.size + 32 <= pass.others.size
+  proved require pass.fits(cells)
+  claim if band_is_due(@materials, pass, band, old cells, old regions) {
+    band_is_stepped(@materials, pass, band, old cells, cells, regions)
+  }
 
   simd512.enable()
 
@@ -96,68 +113,374 @@ inline fn Physics.step_regions(
   edit cells: [Pair],
   edit regions: [Region],
 ) {
-  for first in 0..pass.columns by 64 {
+  proved require shift == pass.shift, band < max_side, pass.columns <= regions.size
+  proved require pass.fits(cells)
+  claim if band_is_due(@materials, pass, band, old cells, old regions) {
+    band_is_stepped(@materials, pass, band, old cells, cells, regions)
+  }
+
+  spec is_due = band_is_due(@materials, pass, band, cells, regions)
+  for group in 0..pass.columns.ceil_div(64) {
+    invariant keeps_walls(old cells, cells)
+    invariant every column in 64 * group..regions.size { regions[column] == (old regions)[column] }
+    invariant every id in 0..pass.span_count() {
+      if id < 64 * region_spans * group {
+        not is_due
+          or is_done(@materials, pass, band, id, old cells, cells, regions[id / region_spans])
+      } else {
+        is_untouched(pass, id, old cells, cells)
+      }
+    }
+
+    first = 64 * group
     count = min(64, pass.columns - first)
     awake = sleep.rouse(edit regions, pass.others, band, first, count, shift)
-    if awake == 0 { continue }
+    prove every id in first * region_spans..(first + count) * region_spans {
+      not is_due
+        or has_bit(regions[id / region_spans], id % region_spans)
+        or is_at_rest(@materials, pass, id, cells)
+    }
 
-    // Shifted spans that are side by side share a byte, so they can't be in the queue together.
-    var later = if shift == 1 { awake & every_other_bit } else { 0 }
-    var waiting = awake ^ later
-    var queue = Queue.new()
-
-    // Each round takes at least one region.
-    for _ in 0..count {
-      if waiting == 0 { swap(edit waiting, edit later) }
-      if waiting == 0 { break }
-      while waiting != 0 and queue.has_room() {
-        column = first + waiting.trailing_zeros()
-        waiting &= waiting - 1
-        queue.add(column, u16.wrap(replace(edit regions[column], 0)))
+    spec cells_were = cells
+    @step_group(pass, shift, band, first, awake, edit cells, edit regions)
+    prove every id in 0..pass.span_count() {
+      if id < 64 * region_spans * (group + 1) {
+        not is_due
+          or is_done(@materials, pass, band, id, old cells, cells, regions[id / region_spans])
+      } else {
+        is_untouched(pass, id, old cells, cells)
       }
+    } by {
+      parts_add_up(
+        @materials,
+        pass,
+        band,
+        id,
+        old cells,
+        cells_were,
+        cells,
+        regions[id / region_spans],
+      )
+      rest_is_done(@materials, pass, band, id, cells_were, cells, regions[id / region_spans])
+    }
+  }
+}
 
-      queue.prepare(pass.dice, band, pass.row_size)
-      @step_queue(edit queue, edit cells, Rows { size: pass.row_size, is_shifted: shift == 1 })
-      queue.finish(shift, edit regions)
+// Steps the regions that have a bit in `awake`, counting from the first.
+inline fn Physics.step_group(
+  self,
+  pass: Pass,
+  shift: Shift,
+  band: Size,
+  first: Size,
+  awake: u64,
+  edit cells: [Pair],
+  edit regions: [Region],
+) {
+  proved require shift == pass.shift,
+    band < max_side,
+    pass.columns <= regions.size,
+    pass.fits(cells)
+  proved require every k in 0..64 { not has_bit(awake, k) or first + k < pass.columns }
+  claim keeps_walls(old cells, cells)
+  claim every column in 0..regions.size {
+    has_bit(awake, column - first) or regions[column] == (old regions)[column]
+  }
+
+  claim every id in 0..pass.span_count() {
+    if has_bit(awake, id / region_spans - first) {
+      not is_awake_or_at_rest(@materials, pass, id, old cells, (old regions)[id / region_spans])
+        or is_done(@materials, pass, band, id, old cells, cells, regions[id / region_spans])
+    } else {
+      is_untouched(pass, id, old cells, cells)
+    }
+  }
+
+  proof zero_has_no_bits()
+  proof nothing_is_touched(pass, cells)
+  if awake == 0 { return }
+
+  // Shifted spans that are side by side share a byte, so they can't be in the queue together.
+  var later = if shift == 1 { awake & every_other_bit } else { 0 }
+  var waiting = awake ^ later
+  var queue = Queue.new()
+  proof bits_are_split(awake, shift)
+  while waiting != 0 or later != 0 {
+    decreases waiting + later
+    invariant queue.size == 0 and keeps_walls(old cells, cells)
+    invariant are_split(awake, shift, waiting, later)
+    invariant every column in 0..regions.size {
+      was_taken(awake, waiting, later, column - first) or regions[column] == (old regions)[column]
+    }
+
+    invariant every id in 0..pass.span_count() {
+      if was_taken(awake, waiting, later, id / region_spans - first) {
+        not is_awake_or_at_rest(@materials, pass, id, old cells, (old regions)[id / region_spans])
+          or is_done(@materials, pass, band, id, old cells, cells, regions[id / region_spans])
+      } else {
+        is_untouched(pass, id, old cells, cells)
+      }
+    }
+
+    if waiting == 0 { swap(edit waiting, edit later) }
+    spec (cells_were, regions_were, waiting_was) = (cells, regions, waiting)
+    waiting = enqueue(edit queue, first, waiting, edit regions)
+    spec listed = queue
+    @step_queue(pass, shift, band, edit queue, edit cells)
+    queue.finish(shift, edit regions)
+    prove every column in 0..regions.size {
+      was_taken(waiting_was, waiting, 0, column - first) or regions[column] == regions_were[column]
+    }
+
+    prove every i in 0..listed.size {
+      is_done(
+        @materials,
+        pass,
+        band,
+        listed.ids[i],
+        cells_were,
+        cells,
+        regions[listed.ids[i] / region_spans],
+      )
+    }
+
+    prove every id in 0..pass.span_count() {
+      if was_taken(awake, waiting, later, id / region_spans - first) {
+        not is_awake_or_at_rest(@materials, pass, id, old cells, (old regions)[id / region_spans])
+          or is_done(@materials, pass, band, id, old cells, cells, regions[id / region_spans])
+      } else {
+        is_untouched(pass, id, old cells, cells)
+      }
+    } by {
+      parts_add_up(
+        @materials,
+        pass,
+        band,
+        id,
+        old cells,
+        cells_were,
+        cells,
+        regions[id / region_spans],
+      )
+      rest_is_done(@materials, pass, band, id, old cells, cells, regions[id / region_spans])
+      prove not listed.has(id) or was_taken(waiting_was, waiting, 0, id / region_spans - first)
+      prove not listed.has(id)
+        or is_done(@materials, pass, band, id, cells_were, cells, regions[id / region_spans])
+      prove listed.has(id)
+        or not was_taken(waiting_was, waiting, 0, id / region_spans - first)
+        or not has_bit(regions_were[id / region_spans], id % region_spans)
     }
   }
 }
 
 const every_other_bit: u64 = 0xaaaa_aaaa_aaaa_aaaa
 
+// Moves the awake spans of the first waiting regions into the queue, and returns those that are
+// left.
+inline fn enqueue(edit queue: Queue, first: Size, waiting: u64, edit regions: [Region]) -> u64 {
+  proved require queue.size == 0, waiting != 0
+  claim result < waiting and every k in 0..64 { has_bit(waiting, k) or not has_bit(result, k) }
+  claim has_taken(queue, first, waiting, result, old regions, regions)
+
+  var left = waiting
+  spec var from = 0
+  while left != 0 and queue.has_room() {
+    decreases left
+    invariant left < waiting or (left == waiting and queue.size == 0)
+    invariant 0 <= from <= 64
+      and every k in 0..64 { has_bit(left, k) == (k >= from and has_bit(waiting, k)) }
+    invariant every i in 0..queue.size { queue.ids[i] < (first + from) * region_spans }
+    invariant has_taken(queue, first, waiting, left, old regions, regions)
+
+    column = first + first_set_bit(left)
+    spec from = first_set_bit(left) + 1
+    left = clear_first_set_bit(left)
+    proof low_half_has_bits(regions.get(column) else 0)
+    spec before = queue
+    queue.add(column, u16.wrap(replace(edit regions[column], 0)))
+    proof queue_only_grows(before, queue)
+  }
+
+  left
+}
+
 // A turn is one long chain of instructions, each waiting for the last. So the next turn's spans are
 // loaded first, which gives the processor something else to do.
-inline fn Physics.step_queue(self, edit queue: Queue, edit cells: [Pair], rows: Rows) {
+inline fn Physics.step_queue(
+  self,
+  pass: Pass,
+  shift: Shift,
+  band: Size,
+  edit queue: Queue,
+  edit cells: [Pair],
+) {
+  proved require shift == pass.shift, band < max_side, pass.fits(cells), can_be_stepped(pass, queue)
+  claim queue.size == old queue.size
+    and every i in 0..queue.size { queue.ids[i] == (old queue.ids)[i] }
+  claim keeps_walls(old cells, cells)
+  claim every i in 0..queue.size {
+    is_stepped(@materials, pass, band, queue.ids[i], old cells, cells)
+  }
+
+  claim every i in 0..queue.size { is_noted(@materials, pass, queue, i, old cells) }
+  claim every id in 0..pass.span_count() {
+    (old queue).has(id) or is_untouched(pass, id, old cells, cells)
+  }
+
+  queue.prepare(pass.dice, band, pass.row_size)
+  spec prepared = queue
+  prove is_ready(pass, band, prepared)
+  proof nothing_is_touched(pass, cells)
+  rows = Rows { size: pass.row_size, is_shifted: shift == 1 }
   last = queue.turns() - 1
   var places = queue.places(0)
   var spans = rows.load(cells, places)
   var flags = @chemistry.flags_in(spans)
-  for turn in 0..=last {
+  proof turn_is_loaded(pass, band, prepared, 0, cells, cells, spans)
+  for turn in 0..last + 1 {
+    invariant identical(queue, prepared.with_notes_of(queue))
+    invariant keeps_walls(old cells, cells)
+    invariant turn > last
+      or (places == prepared.places(turn) and holds_turn(pass, prepared, turn, old cells, spans))
+    invariant every lane: Lane {
+      are_flags(@materials, flags[lane], spans.quad(lane, rows.is_shifted))
+    }
+
+    invariant has_had_turns(@materials, pass, band, prepared, turn, old cells, cells)
+    invariant every i in 0..2 * turn { is_noted(@materials, pass, queue, i, old cells) }
+
     rows.prefetch(cells, queue.places(min(turn + 3, last)))
     next_places = queue.places(min(turn + 1, last))
     next = rows.load(cells, next_places)
     next_flags = @chemistry.flags_in(next)
-
-    var reactive: u64 = 0
-    if bitmask_x64(lane => flags[lane] != 0) != 0 {
-      if rows.is_shifted { spans.mirror() }
-      reactive = @chemistry.react(edit spans, flags, die => queue.rolls(turn, die))
-      if rows.is_shifted { spans.mirror() }
+    prove if turn < last { holds_turn(pass, prepared, turn + 1, old cells, next) } by {
+      later_turn_is_untouched(@materials, pass, band, prepared, turn, turn + 1, old cells, cells)
+      turn_is_loaded(pass, band, prepared, turn + 1, old cells, cells, next)
     }
 
-    queue.reactive[turn] = reactive
-    queue.still[turn] = @move(edit spans, rows.is_shifted, die => queue.rolls(turn, die))
+    spec (held, queue_was, cells_were) = (spans, queue, cells)
+    (reactive, still) = @change(edit spans, flags, rows.is_shifted, die => queue.rolls(turn, die))
+    prove every lane: Lane {
+      spans.quad(lane, rows.is_shifted) == stepped_in_span(
+        @materials,
+        pass,
+        band,
+        queue.ids[2 * turn + lane / span_blocks],
+        lane % span_blocks,
+        held.quad(lane, rows.is_shifted),
+      )
+    } by {
+      rolls_step_a_lane(@materials, pass, band, queue, turn, lane, held.quad(lane, rows.is_shifted))
+    }
+
+    (queue.reactive[turn], queue.still[turn]) = (reactive, still)
+    proof turn_is_noted(@materials, pass, queue_was, queue, turn, old cells, held)
+    proof turn_can_be_stored(@materials, pass, band, prepared, turn, old cells, held, spans)
     rows.store(edit cells, places, spans)
+    proof turn_is_stored(
+      @materials,
+      pass,
+      band,
+      prepared,
+      turn,
+      old cells,
+      cells_were,
+      cells,
+      held,
+      spans,
+    )
     (places, spans, flags) = (next_places, copy next, copy next_flags)
   }
 }
 
+// Steps the blocks of two spans. Returns a bit for each block that some roll would have made react,
+// and one for each that no roll would have moved.
+inline fn Physics.change(
+  self,
+  edit spans: Spans,
+  flags: Row,
+  is_mirrored: Bool,
+  rolls: fn(Die) -> Row,
+) -> (u64, u64) {
+  proved require every lane: Lane {
+    are_flags(@materials, flags[lane], spans.quad(lane, is_mirrored))
+  }
+
+  claim every lane: Lane {
+    spans.quad(lane, is_mirrored) == rules.moved(
+      @materials,
+      rules.reacted(
+        @materials,
+        (old spans).quad(lane, is_mirrored),
+        chemistry.rolls_at(rolls, lane),
+      ),
+      rules.move_rolls(die => rolls(die)[lane]),
+    )
+  }
+
+  claim every lane: Lane {
+    rules.can_change(@materials, (old spans).quad(lane, is_mirrored))
+      == (has_bit(result.0, lane) or not has_bit(result.1, lane))
+  }
+
+  var reactive: u64 = 0
+  proof zero_has_no_bits()
+  if bitmask_x64(lane => flags[lane] != 0) != 0 {
+    if is_mirrored { spans.mirror() }
+    reactive = @chemistry.react(edit spans, flags, rolls)
+    if is_mirrored { spans.mirror() }
+  }
+
+  prove every lane: Lane {
+    has_bit(reactive, lane) == rules.can_react(@materials, (old spans).quad(lane, is_mirrored))
+  }
+
+  prove every lane: Lane {
+    spans.quad(lane, is_mirrored) == rules.reacted(
+      @materials,
+      (old spans).quad(lane, is_mirrored),
+      chemistry.rolls_at(rolls, lane),
+    )
+  }
+
+  (reactive, @move(edit spans, is_mirrored, rolls))
+}
+
 // Returns a bit for each block that no roll would have moved.
 inline fn Physics.move(self, edit spans: Spans, is_mirrored: Bool, rolls: fn(Die) -> Row) -> u64 {
+  claim every lane: Lane {
+    spans.quad(lane, is_mirrored) == rules.moved(
+      @materials,
+      (old spans).quad(lane, is_mirrored),
+      rules.move_rolls(die => rolls(die)[lane]),
+    )
+  }
+
+  claim every lane: Lane {
+    has_bit(result, lane) != rules.can_move(@materials, (old spans).quad(lane, is_mirrored))
+  }
+
   (first, second, surge) = (rolls(:first_move), rolls(:second_move), rolls(:surge))
   var still: u64 = 0
+  proof zero_has_no_bits()
   for lane in 0..strip_blocks {
+    invariant every k in lane..strip_blocks { spans.block(k) == (old spans).block(k) }
+    invariant every k in 0..lane {
+      spans.quad(k, is_mirrored)
+        == rules.moved(@materials, (old spans).quad(k, is_mirrored), Rolls {
+          first: first[k],
+          second: second[k],
+          surge: surge[k],
+        })
+    }
+
+    invariant every k: Lane {
+      has_bit(still, k)
+        == (k < lane and not rules.can_move(@materials, (old spans).quad(k, is_mirrored)))
+    }
+
     block = spans.block(lane)
+    proof set_bit_if(still, lane, not @movement.can_move(block))
     still |= if @movement.can_move(block) { 0 } else { u64(1) << lane }
     rolled = Rolls { first: first[lane], second: second[lane], surge: surge[lane] }
     spans.set_block(lane, @movement.moved(block, rolled, is_mirrored))

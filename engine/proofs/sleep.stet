@@ -117,3 +117,28 @@ proof fn marks_wake_neighbors(
 
   rousing_spreads(own, others, stride, column, band, shift, row)
 }
+
+proof fn due_is_roused(own: Region, others: [Region], stride: Int, shift: Shift, i: Int, j: Int) {
+  require 0 <= i < 1 << 32, 0 <= j < 1 << 32
+  claim if is_due(own, others, stride, shift, i, j) {
+    has_bit(roused(own, others, stride, i / span_blocks, j / region_spans, shift), j % region_spans)
+  }
+
+  rousing_spreads(own, others, stride, i / span_blocks, j / region_spans, shift, j % region_spans)
+  (x, y) = (2 * i - shift, 2 * j - shift)
+  if is_marked(others, stride, 1 - shift, x, y) {
+    marks_wake_neighbors(own, others, stride, shift, x, y)
+  }
+
+  if is_marked(others, stride, 1 - shift, x + 1, y) {
+    marks_wake_neighbors(own, others, stride, shift, x + 1, y)
+  }
+
+  if is_marked(others, stride, 1 - shift, x, y + 1) {
+    marks_wake_neighbors(own, others, stride, shift, x, y + 1)
+  }
+
+  if is_marked(others, stride, 1 - shift, x + 1, y + 1) {
+    marks_wake_neighbors(own, others, stride, shift, x + 1, y + 1)
+  }
+}
