@@ -12,6 +12,7 @@ import ./census { Totals }
 import ./dice { span_blocks }
 import ./materials { Material, air, wall }
 import ./pairs { Pair }
+import ./rules { Quad }
 
 // A region is a stack of this many spans, and a band is a row of regions.
 pub const region_spans = 16
@@ -90,6 +91,14 @@ pub spec fn Grid.cell(self, x: Int, y: Int) -> Material {
   opaque
 
   pairs.cell(@pairs, 2 * ((y + 1) * @layout.row_size() + margin) + x)
+}
+
+// The cells of block (i, j), whose top left one is at (2i - shift, 2j - shift).
+pub spec fn Grid.quad(self, shift: Int, i: Int, j: Int) -> Quad {
+  opaque
+
+  (x, y) = (2 * i - shift, 2 * j - shift)
+  Quad.of(@cell(x, y), @cell(x + 1, y), @cell(x, y + 1), @cell(x + 1, y + 1))
 }
 
 // Whether the padding that any block reaches is all wall.

@@ -1,19 +1,19 @@
 // One step of the whole grid.
 
-part proofs/band
+part proofs/band, proofs/step
 
 import masks { bitmask_x64, clear_first_set_bit, first_set_bit }
 import parallel
 import cpu/simd512
 import ./chemistry { Chemistry, are_flags }
 import ./dice { Die, Lane, StepDice, span_blocks, strip_blocks }
-import ./grid { Columns, Grid, RowSize, margin, max_side, region_spans }
+import ./grid { Bands, Columns, Grid, RowSize, margin, max_side, region_spans }
 import ./materials { Materials, wall }
 import ./movement { Movement }
 import ./pairs { Pair, cell, left_of, right_of }
 import ./queue { Queue, Turn, span_place }
 import ./rules { Quad, Rolls }
-import ./sleep { Region, Shift, Sleep, place_of }
+import ./sleep { Region, Shift, Sleep, Stride, place_of, region_at }
 import ./spans { Places, Row, Rows, Spans, place_in }
 
 // With fewer regions restless than this, handing them to other threads costs more than it saves.
@@ -43,41 +43,112 @@ pub fn Physics.new(materials: Materials) -> Physics {
 // What every band of a step has in common. The others are the regions of the other shift.
 data Pass { shift: Shift, columns: Columns, row_size: RowSize, dice: StepDice, others: [Region] }
 
+// Whether it's safe to skip what's asleep, when the next step has this shift. Each of its blocks
+// that could change is due for a visit, and each of the other shift's is awake in its own region.
+pub spec fn is_sleep_safe(all: Materials, grid: Grid, sleep: Sleep, shift: Shift) -> Bool {
+  opaque
+
+  every j in 0..grid.layout.bands() * region_spans {
+    every i in 0..grid.layout.columns() * span_blocks {
+      is_block_safe(all, grid, sleep, shift, i, j)
+    }
+  }
+}
+
+// Whether every block has been stepped by the rules, whether or not it was asleep.
+pub spec fn is_grid_stepped(
+  all: Materials,
+  before: Grid,
+  after: Grid,
+  dice: StepDice,
+  shift: Shift,
+) -> Bool {
+  every j in 0..before.layout.bands() * region_spans {
+    every i in 0..before.layout.columns() * span_blocks {
+      after.quad(shift, i, j) == rules.stepped(all, before.quad(shift, i, j), dice, i, j)
+    }
+  }
+}
+
 // In odd steps, the blocks are shifted up and to the left by one cell.
 pub fn Physics.step(self, edit grid: Grid, edit sleep: Sleep, seed: u64, step: Size) {
   require sleep.layout == grid.layout
+  claim if (old grid).is_walled() and is_sleep_safe(@materials, old grid, old sleep, step % 2) {
+    is_grid_stepped(@materials, old grid, grid, dice.for_step(seed, step), step % 2)
+      and grid.is_walled()
+      and is_sleep_safe(@materials, grid, sleep, 1 - step % 2)
+  }
 
   layout = grid.layout
   shift = step % 2
-  (bands, band_size, stride) = (layout.bands(), layout.band_size(), sleep.stride)
+  (bands, stride) = (layout.bands(), sleep.stride)
   if step % steps_between_counts == 0 {
     sleep.is_busy = sleep.restless_count() >= regions_worth_sharing
   }
 
   is_busy = sleep.is_busy
+  step_dice = dice.for_step(seed, step)
   edit rows = grid.pairs[layout.row_at(-shift)..]
   sleep.regions.edit_two(shift, 1 - shift, (edit own, edit others) => {
     pass = Pass {
       shift,
       columns: layout.columns(),
       row_size: layout.row_size(),
-      dice: dice.for_step(seed, step),
+      dice: step_dice,
       others,
     }
 
-    edit regions = own[place_of(0, 0, stride)..]
-
-    // Bands share no cells within a step, so the order in which they run can't matter.
-    if is_busy {
-      parallel.each_index(bands, band => {
-        @step_band(pass, band, edit rows.chunk(band, band_size), edit regions.chunk(band, stride))
-      })
-    } else {
-      for band in 0..bands {
-        @step_band(pass, band, edit rows.chunk(band, band_size), edit regions.chunk(band, stride))
-      }
-    }
+    @step_bands(pass, bands, stride, is_busy, edit rows, edit own[place_of(0, 0, stride)..])
   })
+
+  proof bands_make_a_step(@materials, old grid, grid, old sleep, sleep, step_dice, shift)
+}
+
+// Bands share no cells within a step, so the order in which they run can't matter.
+inline fn Physics.step_bands(
+  self,
+  pass: Pass,
+  bands: Bands,
+  stride: Stride,
+  is_busy: Bool,
+  edit rows: [Pair],
+  edit regions: [Region],
+) {
+  proved require pass.row_size == margin + pass.columns * span_blocks
+  claim has_stepped_bands(@materials, pass, bands, stride, old rows, rows, old regions, regions)
+
+  band_size = 2 * region_spans * pass.row_size
+  if is_busy {
+    parallel.each_index(bands, band => {
+      invariant has_stepped_bands(
+        @materials,
+        pass,
+        band,
+        stride,
+        old rows,
+        rows,
+        old regions,
+        regions,
+      )
+
+      @step_band(pass, band, edit rows.chunk(band, band_size), edit regions.chunk(band, stride))
+    })
+  } else {
+    for band in 0..bands {
+      invariant has_stepped_bands(
+        @materials,
+        pass,
+        band,
+        stride,
+        old rows,
+        rows,
+        old regions,
+        regions,
+      )
+
+      @step_band(pass, band, edit rows.chunk(band, band_size), edit regions.chunk(band, stride))
+    }
+  }
 }
 
 // Steps the awake spans of each region, and leaves awake those that were restless.
