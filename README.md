@@ -104,29 +104,34 @@ paints, steps, reads a view, counts, saves and loads, and then replays the sessi
     STET_CORES=1 tmp/bench --rounds 3
 
 ## What's proved, and what's tested
-**Proved,** for any block, materials and dice:
-- The engine's tables move, react and decay a block just as the rules in engine/rules.stet say, which
-  read the game's own definitions.
-- Moving a block's cells leaves it with the same amount of each material, and its solids in place.
-  No reaction or decay changes wall.
-- If a block is judged unable to move or to react, or is skipped for its flags, no roll changes it.
-- `World.paint` changes the cells of its shape as asked, and no others.
-- Loading a span gives its blocks' cells, and storing one changes no others, even in a shared byte.
-- A block that's marked as restless wakes each span that shares a cell with it.
+engine/rules.stet says what a step does to one block, in terms of the game's own definitions.
 
-It's also proved that a refused material, reaction, decay or `World.paint` changes nothing, that a
-table gives the same entry with and without AVX-512, and that a shape comes back unchanged from the
-smaller form in which a session keeps it.
+**Proved,** for any materials, seed and size, and after any edits and steps:
+- A step gives every block just the cells that those rules give it, as if nothing were asleep. That
+  covers the tables, the dice that each block gets, spans that share a byte, waking, and running the
+  bands on several threads.
+- By those rules, moving keeps a block's amount of each material, and leaves its solids in place.
+  No reaction or decay changes wall, and so nothing leaves the world.
+- A block that's judged unable to move or to react, or is skipped for its flags, is changed by no roll.
+- `World.paint` changes the cells of its shape as asked, and no others. It's refused only for a
+  material that wasn't defined, and then changes nothing.
+
+It's also proved that a refused material, reaction or decay changes nothing, that a table gives the
+same entry with and without AVX-512, and that a shape comes back unchanged from the smaller form in
+which a session keeps it.
+
+The proofs are about calls that return, and about the cells that `get` reads. They take the dice as
+given, and they stop short of the other ways to read a world, of files and of replays.
 
 **Only tested:**
-- Every step matches, cell for cell, the plain version in tests/plain.stet, which visits each block
-  with nothing asleep. That covers reactions, waking, edits and the layout of blocks in the world.
-  It's tried on generated materials and edits, on the demo's whole run, on the widest and tallest
-  worlds, and on a busy million cells with one to four threads. The two versions share their dice,
-  which have tests of their own.
-- Cells read back as they were given, and `totals` counts them.
-- A whole world's totals stay the same when nothing reacts, and nothing leaves by its edges.
-- Settled regions fall asleep, and distant ones stay so.
+- The engine matches a second plain version, tests/plain.stet, cell for cell, which checks the rules
+  and the compiled vector code. It's tried on generated materials and edits, also with one to four
+  threads at both widths of vector, on the demo's whole run, on the widest and tallest worlds, and on
+  lone changes where regions meet. The two versions share their dice, which have tests of their own.
+- A new world has the cells that it was given, `read_row` and `cells` read them back, `totals`
+  counts them, and `paint` returns how many it changed.
+- A whole world's totals stay the same when nothing reacts.
+- Settled regions fall asleep, distant ones stay so, and `is_asleep` and `is_settled` say which.
 - A replay shows the same cells at every step, and the demo's does on one to four threads.
 - A loaded world carries on like the original, and a damaged file is refused.
 - The benchmark's views, totals and files have the checksums that they had before any tuning.

@@ -144,6 +144,10 @@ pub inline fn Grid.fill(
     }
   }
 
+  claim result > 0 or every y in 0..@layout.height {
+    every x in 0..@layout.width { @cell(x, y) == (old self).cell(x, y) }
+  }
+
   claim result <= 5 * max_side
   claim if (old self).is_walled() { @is_walled() }
 
@@ -161,6 +165,11 @@ pub inline fn Grid.fill(
     rows_are_apart(@layout.row_size(), y + 1, row + 1)
     @row_holds_cell(x, y)
     (old self).row_holds_cell(x, y)
+  }
+
+  prove every x in 0..@layout.width { changed > 0 or @cell(x, row) == (old self).cell(x, row) } by {
+    @row_holds_cell(x, row)
+    (old self).row_holds_cell(x, row)
   }
 
   proof padding_is_kept(old self, self, row)

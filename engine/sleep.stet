@@ -97,11 +97,26 @@ pub type Sleep {
 // Everything starts awake, since even air may react.
 pub fn Sleep.new(layout: Layout) -> Sleep {
   claim result.layout == layout
+  claim every band in 0..layout.bands() {
+    every column in 0..layout.columns() {
+      region_at(result.regions[0], result.stride, column, band) == 0xffff
+        and region_at(result.regions[1], result.stride, column, band) == 0xffff
+    }
+  }
 
   columns = layout.columns()
   stride = (columns + 1).round_up(batch)
   var all = List<Region>.filled((layout.bands() + 2) * stride + 2 * batch, 0)
-  for band in 0..layout.bands() { all[place_of(0, band, stride)..][..columns].fill(0xffff) }
+  for band in 0..layout.bands() {
+    invariant every done in 0..band {
+      every column in 0..columns { region_at(all, stride, column, done) == 0xffff }
+    }
+
+    spec before = all
+    all[place_of(0, band, stride)..][..columns].fill(0xffff)
+    prove every at in 0..all.size { all[at] == 0xffff or all[at] == before[at] }
+  }
+
   Sleep { layout, stride, regions: [all, all] }
 }
 
@@ -112,11 +127,60 @@ pub inline fn place_of(column: Size, band: Size, stride: Size) -> Size {
 // Wakes the spans that hold the cells of one row, from left up to right.
 pub fn Sleep.wake(edit self, left: Size, right: Size, y: Size) {
   require left < right <= @layout.width, y < @layout.height
+  claim has_marks_of(@regions[0], (old @regions)[0])
+    and has_marks_of(@regions[1], (old @regions)[1])
+  claim is_row_awake(@regions[0], @stride, 0, left, right, y)
+    and is_row_awake(@regions[1], @stride, 1, left, right, y)
 
-  for shift in 0..2 {
-    (first, band, bit) = span_of(left, y, shift)
-    (last, _, _) = span_of(right - 1, y, shift)
-    for column in first..=last { @regions[shift][place_of(column, band, @stride)] |= bit }
+  wake_row(edit @regions[0], @stride, 0, left, right, y)
+  wake_row(edit @regions[1], @stride, 1, left, right, y)
+}
+
+inline fn wake_row(
+  edit regions: [Region],
+  stride: Stride,
+  shift: Shift,
+  left: Size,
+  right: Size,
+  y: Size,
+) {
+  claim has_marks_of(regions, old regions) and is_row_awake(regions, stride, shift, left, right, y)
+
+  (first, band, bit) = span_of(left, y, shift)
+  (last, _, _) = span_of(right - 1, y, shift)
+  for column in first..last + 1 {
+    invariant has_marks_of(regions, old regions)
+    invariant every done in first..column {
+      has_bit(region_at(regions, stride, done, band), (y + shift) / 2 % region_spans)
+    }
+
+    proof waking_adds_a_bit(
+      region_at(regions, stride, column, band),
+      (y + shift) / 2 % region_spans,
+    )
+    regions[place_of(column, band, stride)] |= bit
+  }
+}
+
+pub spec fn has_marks_of(regions: [Region], before: [Region]) -> Bool {
+  regions.size == before.size and every at in 0..regions.size {
+    every k in 0..32 { has_bit(regions[at], k) or not has_bit(before[at], k) }
+  }
+}
+
+pub spec fn is_row_awake(
+  regions: [Region],
+  stride: Int,
+  shift: Shift,
+  left: Int,
+  right: Int,
+  y: Int,
+) -> Bool {
+  every column in (left + shift) / 2 / span_blocks..(right - 1 + shift) / 2 / span_blocks + 1 {
+    has_bit(
+      region_at(regions, stride, column, (y + shift) / 2 / region_spans),
+      (y + shift) / 2 % region_spans,
+    )
   }
 }
 

@@ -1,14 +1,18 @@
 // A world of cells, which a game edits, steps and reads.
 
+part proofs/world
+
 import bytes
+import ./dice
 import ./files { LoadError }
 import ./grid { Grid, Layout, Side, max_side }
 import ./materials { Material, MaterialError, Materials, max_materials, wall }
 import ./pairs
+import ./rules { Quad }
 import ./shapes { Coordinate, Shape }
-import ./sleep { Sleep }
+import ./sleep { Shift, Sleep }
 import ./snapshot { Snapshot }
-import ./stepping { Physics }
+import ./stepping { Physics, is_sleep_safe }
 
 // x runs to the right and y runs down, from (0, 0) at the top left.
 pub type World {
@@ -20,14 +24,24 @@ pub type World {
   grid: Grid,
   sleep: Sleep,
 } where sleep.layout == grid.layout
+  claim identical(@physics.materials, @materials)
+  // The padding is all wall, and whatever could change in the next step is awake for it.
+  claim @grid.is_walled() and is_sleep_safe(@materials, @grid, @sleep, @steps % 2)
 
 // A world that's full of air. The seed decides every random choice that it will make.
 pub fn World.new(take materials: Materials, width: Side, height: Side, seed: u64) -> World {
   claim result.width() == width and result.height() == height
 
-  physics = Physics.new(materials)
-  layout = Layout { width, height }
-  World { materials, seed, physics, grid: Grid.new(layout), sleep: Sleep.new(layout) }
+  World.of(materials, seed, 0, Grid.new(Layout { width, height }))
+}
+
+fn World.of(take materials: Materials, seed: u64, steps: Size, take grid: Grid) -> World {
+  proved require grid.is_walled()
+  claim result.grid.layout == grid.layout
+
+  (physics, sleep) = (Physics.new(materials), Sleep.new(grid.layout))
+  proof stepping.all_awake_is_safe(materials, grid, sleep, steps % 2)
+  World { materials, seed, steps, physics, grid, sleep }
 }
 
 // A world with the given cells, row by row, as a level editor or a picture would have them.
@@ -41,9 +55,14 @@ pub fn World.from_cells(
   require cells.size == width * height
 
   materials.check_defined(cells)
-  var world = World.new(materials, width, height, seed)
-  for y in 0..height { world.grid.set_row(y, cells.chunk(y, width)) }
-  world
+  var grid = Grid.new(Layout { width, height })
+  for y in 0..height {
+    invariant grid.is_walled()
+
+    grid.set_row(y, cells.chunk(y, width))
+  }
+
+  World.of(materials, seed, 0, grid)
 }
 
 pub fn World.width(self) -> Side { @grid.layout.width }
@@ -109,6 +128,7 @@ pub fn World.paint(edit self, shape: Shape, material: Material, replacing: Mater
   var changed = 0
   for y in max(top, 0)..min(bottom, @height()) {
     invariant changed <= y * 5 * max_side
+    invariant @grid.is_walled() and is_sleep_safe(@materials, @grid, @sleep, @steps % 2)
     invariant every row in 0..@height() {
       every x in 0..@width() {
         @grid.cell(x, row)
@@ -123,18 +143,45 @@ pub fn World.paint(edit self, shape: Shape, material: Material, replacing: Mater
     (start, end) = shape.columns(y)
     (left, right) = (max(start, 0), min(end, @width()))
     if left >= right { continue }
+    spec (grid_was, sleep_was) = (@grid, @sleep)
     changed_in_row = @grid.fill(left, right, y, material, replacing)
     if changed_in_row > 0 { @sleep.wake(left, right, y) }
+    proof stepping.edit_keeps_sleep_safe(@materials, grid_was, @grid, sleep_was, @sleep, @steps % 2)
     changed += changed_in_row
   }
 
   changed
 }
 
+// The cells of block (i, j). In odd steps, the blocks are shifted up and to the left by one cell.
+spec fn World.quad(self, shift: Shift, i: Size, j: Size) -> Quad {
+  (x, y) = (2 * i - shift, 2 * j - shift)
+  Quad.of(@get(x, y), @get(x + 1, y), @get(x, y + 1), @get(x + 1, y + 1))
+}
+
+// The plain version of a step.
+spec fn is_step(before: World, after: World) -> Bool {
+  (shift, rolls) = (before.steps % 2, dice.for_step(before.seed, before.steps))
+  after.width() == before.width()
+    and after.height() == before.height()
+    and every j in 0..before.height() / 2 + 1 {
+      every i in 0..before.width() / 2 + 1 {
+        after.quad(shift, i, j)
+          == rules.stepped(before.materials, before.quad(shift, i, j), rolls, i, j)
+      }
+    }
+}
+
 // Advances the world by one step, in which a cell moves by at most one row and one column.
 pub fn World.step(edit self) {
+  // Every block follows the rules, as if nothing were asleep. That includes those on the edges,
+  // whose cells outside the world are wall before and after.
+  claim is_step(old self, self)
+  claim @steps == old @steps + 1
+
   @physics.step(edit @grid, edit @sleep, @seed, @steps)
   @steps += 1
+  proof grid_step_is_step(old self, self)
 }
 
 // Whether steps will skip this cell until something disturbs it.
@@ -177,8 +224,7 @@ internal fn World.from_snapshot(saved: Snapshot) -> World fails LoadError {
   if saved.cells.size != count.ceil_div(2) { fail :damaged }
   materials = saved.materials() catch _ { fail :damaged }
   if not materials.has(pairs.highest(saved.cells, count)) { fail :damaged }
-  var world = World.new(materials, saved.width, saved.height, saved.seed)
-  world.grid.set_packed(saved.cells)
-  world.steps = saved.steps
-  world
+  var grid = Grid.new(Layout { width: saved.width, height: saved.height })
+  grid.set_packed(saved.cells)
+  World.of(materials, saved.seed, saved.steps, grid)
 }

@@ -142,3 +142,10 @@ proof fn due_is_roused(own: Region, others: [Region], stride: Int, shift: Shift,
     marks_wake_neighbors(own, others, stride, shift, x + 1, y + 1)
   }
 }
+
+proof fn waking_adds_a_bit(region: Region, row: Int) {
+  require 0 <= row < region_spans
+  claim every k in 0..32 {
+    has_bit(region | (u16(1) << row), k) == (has_bit(region, k) or k == row)
+  } by bits
+}

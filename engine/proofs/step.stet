@@ -457,3 +457,121 @@ proof fn bands_make_a_step(
     }
   }
 }
+
+pub proof fn all_awake_is_safe(all: Materials, whole: Grid, state: Sleep, shift: Shift) {
+  require every band in 0..whole.layout.bands() {
+    every column in 0..whole.layout.columns() {
+      region_at(state.regions[0], state.stride, column, band) == 0xffff
+        and region_at(state.regions[1], state.stride, column, band) == 0xffff
+    }
+  }
+
+  claim is_sleep_safe(all, whole, state, shift)
+
+  prove every row in 0..region_spans { has_bit(0xffff, row) }
+  prove every j in 0..whole.layout.bands() * region_spans {
+    every i in 0..whole.layout.columns() * span_blocks {
+      is_block_safe(all, whole, state, shift, i, j)
+    }
+  } by {
+    prove is_awake(state, 0, i, j) and is_awake(state, 1, i, j)
+  }
+}
+
+// Whether a cell is as it was, or else awake in both shifts.
+spec fn is_edit_awake(before: Grid, after: Grid, state: Sleep, x: Int, y: Int) -> Bool {
+  after.cell(x, y) == before.cell(x, y)
+    or (x >= 0
+      and y >= 0
+      and is_awake(state, 0, x / 2, y / 2)
+      and is_awake(state, 1, (x + 1) / 2, (y + 1) / 2))
+}
+
+// Whether an edit woke each cell that it changed, and put nothing to sleep.
+pub spec fn wakes_its_changes(before: Grid, after: Grid, was: Sleep, state: Sleep) -> Bool {
+  after.layout == before.layout
+    and before.is_walled()
+    and after.is_walled()
+    and state.stride == was.stride
+    and sleep.has_marks_of(state.regions[0], was.regions[0])
+    and sleep.has_marks_of(state.regions[1], was.regions[1])
+    and every y in 0..before.layout.height {
+      every x in 0..before.layout.width { is_edit_awake(before, after, state, x, y) }
+    }
+}
+
+proof fn edited_block_is_awake(
+  before: Grid,
+  after: Grid,
+  was: Sleep,
+  state: Sleep,
+  shift: Shift,
+  i: Int,
+  j: Int,
+) {
+  require wakes_its_changes(before, after, was, state)
+  require 0 <= j < before.layout.bands() * region_spans,
+    0 <= i < before.layout.columns() * span_blocks
+  claim after.quad(shift, i, j) == before.quad(shift, i, j) or is_awake(state, shift, i, j)
+
+  (x, y) = (2 * i - shift, 2 * j - shift)
+  prove is_edit_awake(before, after, state, x, y) and is_edit_awake(before, after, state, x + 1, y)
+  prove is_edit_awake(before, after, state, x, y + 1)
+    and is_edit_awake(before, after, state, x + 1, y + 1)
+  prove after.quad(shift, i, j) == before.quad(shift, i, j) or is_awake(state, shift, i, j) by {
+    cases shift
+  }
+}
+
+proof fn mark_stays(was: [Region], regions: [Region], stride: Int, shift: Shift, x: Int, y: Int) {
+  require sleep.has_marks_of(regions, was)
+  claim if sleep.is_marked(was, stride, shift, x, y) {
+    sleep.is_marked(regions, stride, shift, x, y)
+  }
+}
+
+proof fn edited_block_is_safe(
+  all: Materials,
+  before: Grid,
+  after: Grid,
+  was: Sleep,
+  state: Sleep,
+  shift: Shift,
+  i: Int,
+  j: Int,
+) {
+  require wakes_its_changes(before, after, was, state), is_block_safe(all, before, was, shift, i, j)
+  require 0 <= j < before.layout.bands() * region_spans,
+    0 <= i < before.layout.columns() * span_blocks
+  claim is_block_safe(all, after, state, shift, i, j)
+
+  edited_block_is_awake(before, after, was, state, shift, i, j)
+  edited_block_is_awake(before, after, was, state, 1 - shift, i, j)
+  prove is_awake(state, 0, i, j) or not is_awake(was, 0, i, j)
+  prove is_awake(state, 1, i, j) or not is_awake(was, 1, i, j)
+  (x, y) = (2 * i - shift, 2 * j - shift)
+  mark_stays(was.regions[1 - shift], state.regions[1 - shift], was.stride, 1 - shift, x, y)
+  mark_stays(was.regions[1 - shift], state.regions[1 - shift], was.stride, 1 - shift, x + 1, y)
+  mark_stays(was.regions[1 - shift], state.regions[1 - shift], was.stride, 1 - shift, x, y + 1)
+  mark_stays(was.regions[1 - shift], state.regions[1 - shift], was.stride, 1 - shift, x + 1, y + 1)
+}
+
+pub proof fn edit_keeps_sleep_safe(
+  all: Materials,
+  before: Grid,
+  after: Grid,
+  was: Sleep,
+  state: Sleep,
+  shift: Shift,
+) {
+  require wakes_its_changes(before, after, was, state), is_sleep_safe(all, before, was, shift)
+  claim is_sleep_safe(all, after, state, shift)
+
+  prove every j in 0..before.layout.bands() * region_spans {
+    every i in 0..before.layout.columns() * span_blocks {
+      is_block_safe(all, after, state, shift, i, j)
+    }
+  } by {
+    edited_block_is_safe(all, before, after, was, state, shift, i, j)
+  }
+}
