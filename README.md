@@ -112,6 +112,7 @@ engine/rules.stet says what a step does to one block, in terms of the game's own
   bands on several threads.
 - By those rules, moving keeps a block's amount of each material, and leaves its solids in place.
   No reaction or decay changes wall, and so nothing leaves the world.
+- If a world has no reactions or decays, a step keeps its whole amount of each material.
 - A block that's judged unable to move or to react, or is skipped for its flags, is changed by no roll.
 - `World.paint` changes the cells of its shape as asked, and no others. It's refused only for a
   material that wasn't defined, and then changes nothing.
@@ -130,7 +131,6 @@ given, and they stop short of the other ways to read a world, of files and of re
   lone changes where regions meet. The two versions share their dice, which have tests of their own.
 - A new world has the cells that it was given, `read_row` and `cells` read them back, `totals`
   counts them, and `paint` returns how many it changed.
-- A whole world's totals stay the same when nothing reacts.
 - Settled regions fall asleep, distant ones stay so, and `is_asleep` and `is_settled` say which.
 - A replay shows the same cells at every step, and the demo's does on one to four threads.
 - A loaded world carries on like the original, and a damaged file is refused.

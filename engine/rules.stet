@@ -277,6 +277,8 @@ pub spec fn stepped(all: Materials, quad: Quad, dice: StepDice, i: Int, j: Int) 
   opaque
 
   claim can_change(all, quad) or result == quad
+  claim can_react(all, quad)
+    or every material: Material { result.count(material) == quad.count(material) }
   claim if quad.top_left == wall { result.top_left == wall }
   claim if quad.top_right == wall { result.top_right == wall }
   claim if quad.bottom_left == wall { result.bottom_left == wall }

@@ -159,6 +159,25 @@ spec fn World.quad(self, shift: Shift, i: Size, j: Size) -> Quad {
   Quad.of(@get(x, y), @get(x + 1, y), @get(x, y + 1), @get(x + 1, y + 1))
 }
 
+// How many of the world's cells are of a material.
+spec fn World.amount(self, material: Material) -> Int { @amount_above(@height(), material) }
+
+spec fn World.amount_above(self, y: Int, material: Material) -> Int {
+  if y <= 0 { return 0 }
+  @amount_above(y - 1, material) + @amount_left_of(@width(), y - 1, material)
+}
+
+spec fn World.amount_left_of(self, x: Int, y: Int, material: Material) -> Int {
+  if x <= 0 { return 0 }
+  @amount_left_of(x - 1, y, material) + @amount_at(x - 1, y, material)
+}
+
+spec fn World.amount_at(self, x: Int, y: Int, material: Material) -> Int {
+  opaque
+
+  Int(0 <= x < @width() and 0 <= y < @height() and @get(x, y) == material)
+}
+
 // The plain version of a step.
 spec fn is_step(before: World, after: World) -> Bool {
   (shift, rolls) = (before.steps % 2, dice.for_step(before.seed, before.steps))
@@ -179,9 +198,15 @@ pub fn World.step(edit self) {
   claim is_step(old self, self)
   claim @steps == old @steps + 1
 
+  // Moving never creates or destroys material.
+  claim if @materials.reactions.is_empty() and @materials.decays.is_empty() {
+    every material: Material { @amount(material) == (old self).amount(material) }
+  }
+
   @physics.step(edit @grid, edit @sleep, @seed, @steps)
   @steps += 1
   proof grid_step_is_step(old self, self)
+  proof step_keeps_amounts(old self, self)
 }
 
 // Whether steps will skip this cell until something disturbs it.
