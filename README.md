@@ -136,5 +136,9 @@ given, and they stop short of the other ways to read a world, of files and of re
 - A loaded world carries on like the original, and a damaged file is refused.
 - The benchmark's views, totals and files have the checksums that they had before any tuning.
 
-**Checked at run time:** the ranges of sizes, coordinates and chances, that `from_cells` gets
-width × height cells, and the engine's own indexes. Breaking one of those panics.
+**Checked at run time:** the ranges of sizes, coordinates and chances, and that `from_cells` gets
+width × height cells. Breaking one of those panics.
+
+`stet add` also tells a game of 16 unproved guards, since it doesn't use the claims. It's proved that
+none in `World.paint` or `World.step` can fail, apart from the count of steps overflowing. The rest,
+in counting totals, loading and sessions, are checked at run time.

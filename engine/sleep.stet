@@ -242,6 +242,9 @@ pub inline fn rouse(
     }
   }
 
+  // The marks for the other shift are cleared.
+  claim every column in first..first + count { regions[column] <= 0xffff }
+
   // No region that's awake is left out of the result, and other groups aren't touched.
   claim every k in 0..64 {
     has_bit(result, k) == (k < count and regions[first + k] != 0)

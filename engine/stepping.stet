@@ -73,6 +73,7 @@ pub spec fn is_grid_stepped(
 // In odd steps, the blocks are shifted up and to the left by one cell.
 pub fn Physics.step(self, edit grid: Grid, edit sleep: Sleep, seed: u64, step: Size) {
   require sleep.layout == grid.layout
+  claim never panics
   claim if (old grid).is_walled() and is_sleep_safe(@materials, old grid, old sleep, step % 2) {
     is_grid_stepped(@materials, old grid, grid, dice.for_step(seed, step), step % 2)
       and grid.is_walled()
@@ -114,7 +115,10 @@ inline fn Physics.step_bands(
   edit rows: [Pair],
   edit regions: [Region],
 ) {
-  proved require pass.row_size == margin + pass.columns * span_blocks
+  proved require pass.row_size == margin + pass.columns * span_blocks, pass.columns < stride
+  proved require bands * (2 * region_spans * pass.row_size) <= rows.size,
+    bands * stride <= regions.size
+  proved require (bands + 2) * stride + 32 <= pass.others.size
   claim has_stepped_bands(@materials, pass, bands, stride, old rows, rows, old regions, regions)
 
   band_size = 2 * region_spans * pass.row_size
@@ -184,8 +188,8 @@ inline fn Physics.step_regions(
   edit cells: [Pair],
   edit regions: [Region],
 ) {
-  proved require shift == pass.shift, band < max_side, pass.columns <= regions.size
-  proved require pass.fits(cells)
+  proved require shift == pass.shift, band < max_side, pass.columns.round_up(16) <= regions.size
+  proved require pass.fits(cells), (band + 3) * regions.size + 32 <= pass.others.size
   claim if band_is_due(@materials, pass, band, old cells, old regions) {
     band_is_stepped(@materials, pass, band, old cells, cells, regions)
   }
@@ -252,7 +256,7 @@ inline fn Physics.step_group(
     band < max_side,
     pass.columns <= regions.size,
     pass.fits(cells)
-  proved require every k in 0..64 { not has_bit(awake, k) or first + k < pass.columns }
+  proved require are_awake(awake, first, pass.columns, regions)
   claim keeps_walls(old cells, cells)
   claim every column in 0..regions.size {
     has_bit(awake, column - first) or regions[column] == (old regions)[column]
@@ -349,7 +353,10 @@ const every_other_bit: u64 = 0xaaaa_aaaa_aaaa_aaaa
 // Moves the awake spans of the first waiting regions into the queue, and returns those that are
 // left.
 inline fn enqueue(edit queue: Queue, first: Size, waiting: u64, edit regions: [Region]) -> u64 {
-  proved require queue.size == 0, waiting != 0
+  proved require queue.size == 0,
+    waiting != 0,
+    are_awake(waiting, first, 1 + max_side / 64, regions)
+  claim queue.size > 0
   claim result < waiting and every k in 0..64 { has_bit(waiting, k) or not has_bit(result, k) }
   claim has_taken(queue, first, waiting, result, old regions, regions)
 
@@ -357,7 +364,7 @@ inline fn enqueue(edit queue: Queue, first: Size, waiting: u64, edit regions: [R
   spec var from = 0
   while left != 0 and queue.has_room() {
     decreases left
-    invariant left < waiting or (left == waiting and queue.size == 0)
+    invariant if queue.size == 0 { left == waiting } else { left < waiting }
     invariant 0 <= from <= 64
       and every k in 0..64 { has_bit(left, k) == (k >= from and has_bit(waiting, k)) }
     invariant every i in 0..queue.size { queue.ids[i] < (first + from) * region_spans }
@@ -367,6 +374,8 @@ inline fn enqueue(edit queue: Queue, first: Size, waiting: u64, edit regions: [R
     spec from = first_set_bit(left) + 1
     left = clear_first_set_bit(left)
     proof low_half_has_bits(regions.get(column) else 0)
+    prove has_bit(waiting, column - first) and regions[column] == (old regions)[column]
+    proof some_row_is_awake(regions[column])
     spec before = queue
     queue.add(column, u16.wrap(replace(edit regions[column], 0)))
     proof queue_only_grows(before, queue)
@@ -386,6 +395,7 @@ inline fn Physics.step_queue(
   edit cells: [Pair],
 ) {
   proved require shift == pass.shift, band < max_side, pass.fits(cells), can_be_stepped(pass, queue)
+  proved require queue.size > 0
   claim queue.size == old queue.size
     and every i in 0..queue.size { queue.ids[i] == (old queue.ids)[i] }
   claim keeps_walls(old cells, cells)
@@ -401,6 +411,7 @@ inline fn Physics.step_queue(
   queue.prepare(pass.dice, band, pass.row_size)
   spec prepared = queue
   prove is_ready(pass, band, prepared)
+  proof turns_fit(pass, band, prepared)
   proof nothing_is_touched(pass, cells)
   rows = Rows { size: pass.row_size, is_shifted: shift == 1 }
   last = queue.turns() - 1

@@ -100,6 +100,7 @@ pub fn World.totals(self) -> [Int; max_materials] { @grid.totals() }
 // dig, paint air. If `replacing` is given, only cells of that material change.
 pub fn World.paint(edit self, shape: Shape, material: Material, replacing: Material? = none) -> Size
     fails MaterialError {
+  claim never panics
   claim if fails { identical(self, old self) }
   claim succeeds == (@materials.has(material) and @materials.has(replacing else material))
 

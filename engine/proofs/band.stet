@@ -214,6 +214,19 @@ proof fn bits_are_split(awake: u64, shift: Shift) {
   } by bits
 }
 
+// Whether each bit stands for a region that has some spans awake, and no other marks.
+spec fn are_awake(bits: u64, first: Size, columns: Int, regions: [Region]) -> Bool {
+  every k in 0..64 {
+    not has_bit(bits, k)
+      or (first + k < min(columns, regions.size) and 0 < regions[first + k] <= 0xffff)
+  }
+}
+
+proof fn some_row_is_awake(region: Region) {
+  require 0 < region <= 0xffff
+  claim first_set_bit(region) < region_spans and has_bit(region, first_set_bit(region))
+}
+
 proof fn low_half_has_bits(region: Region) {
   claim every row in 0..region_spans {
     has_bit(u16.wrap(region), row) == has_bit(region, row)
@@ -264,6 +277,21 @@ spec fn is_ready(pass: Pass, band: Int, queue: Queue) -> Bool {
     and queue.size > 0
     and queue.ids[queue.size] == queue.ids[queue.size - 1]
     and every i in 0..2 * queue.turns() { queue.is_prepared(i, pass.dice, band, pass.row_size) }
+}
+
+// Both rows of each span are within its band, and so is the byte before them.
+proof fn turns_fit(pass: Pass, band: Int, queue: Queue) {
+  spec limit = (2 * region_spans - 1) * pass.row_size - span_blocks
+
+  require pass.row_size == margin + pass.columns * span_blocks, is_ready(pass, band, queue)
+
+  claim every turn in 0..queue.turns() {
+    1 <= queue.places(turn).0 <= limit and 1 <= queue.places(turn).1 <= limit
+  } by {
+    queue.rolls_are_the_dice(turn, pass.dice, band, pass.row_size)
+    grid.rows_are_apart(2 * pass.row_size, queue.ids[2 * turn] % region_spans, region_spans)
+    grid.rows_are_apart(2 * pass.row_size, queue.ids[2 * turn + 1] % region_spans, region_spans)
+  }
 }
 
 spec fn id_at(queue: Queue, turn: Int, lane: Lane) -> Int {

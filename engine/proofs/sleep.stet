@@ -20,6 +20,8 @@ spec fn roused(
 ) -> u32 {
   opaque
 
+  claim result <= 0xffff
+
   awake(
     own,
     shift,
