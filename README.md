@@ -122,7 +122,8 @@ same entry with and without AVX-512, and that a shape comes back unchanged from 
 which a session keeps it.
 
 The proofs are about calls that return, and about the cells that `get` reads. They take the dice as
-given, and they stop short of the other ways to read a world, of files and of replays.
+given, and rely on Stet's promise that a parallel loop has a plain loop's result. They stop short of
+the other ways to read a world, of files and of replays. Their lemmas are in engine/proofs/.
 
 **Only tested:**
 - The engine matches a second plain version, tests/plain.stet, cell for cell, which checks the rules

@@ -163,9 +163,6 @@ pub inline fn Chemistry.flags_in(self, spans: Spans) -> Row {
 
   var flags: Row = [0; strip_blocks]
   for lane in 0..strip_blocks {
-    invariant every k in 0..lane { are_flags(@materials, flags[k], spans.quad(k, false)) }
-    invariant every k in 0..lane { are_flags(@materials, flags[k], spans.quad(k, true)) }
-
     proof @flags_cover(spans.block(lane))
     (a, b, c, d) = spans.block(lane).corners()
     flags[lane] = @flags.at(a) | @flags.at(b) | @flags.at(c) | @flags.at(d)
@@ -192,7 +189,6 @@ pub inline fn Chemistry.react(self, edit spans: Spans, flags: Row, rolls: fn(Die
   if bitmask_x64(lane => (flags[lane] & may_react) != 0) != 0 {
     reactive = bitmask_x64(lane => @has_reaction(spans.block(lane)))
     if reactive != 0 { @put_reactions(spans, rolls, edit change) }
-    proof bits_of_either(restless, reactive)
     restless |= reactive
   }
 
@@ -205,7 +201,6 @@ pub inline fn Chemistry.react(self, edit spans: Spans, flags: Row, rolls: fn(Die
   }
 
   for lane in 0..strip_blocks {
-    invariant every k in lane..strip_blocks { spans.block(k) == (old spans).block(k) }
     invariant every k in 0..lane {
       spans.quad(k, false)
         == rules.reacted(@materials, (old spans).quad(k, false), rolls_at(rolls, k))
@@ -267,7 +262,6 @@ inline fn when(happens: Bool, change: u8) -> u8 {
 inline fn Chemistry.has_reaction(self, block: Block) -> Bool {
   claim result == rules.has_reaction(@materials, block.quad(false))
 
-  proof corners_are_cells(block)
   proof @partners_meet(block.quad(false))
   (a, b, c, d) = block.corners()
   low = (@low_partners.at(a) | @low_partners.at(d)) & (low_bit.at(b) | low_bit.at(c))
@@ -310,7 +304,6 @@ inline fn Chemistry.put_reactions(self, spans: Spans, rolls: fn(Die) -> Row, edi
     }
 
     invariant first.has_found(@materials.reactions, @reactants[..at])
-    invariant second.has_found(@materials.reactions, @reactants[..at])
 
     reactant.look_up(edit first)
     reactant.look_up(edit second)
@@ -380,11 +373,6 @@ inline fn Reactant.look_up(self, edit trial: Trial) {
   claim every k: Lane { @has_filled(trial, old trial, k) }
 
   for lane in 0..strip_blocks {
-    invariant every k in 0..lane { @has_filled(trial, old trial, k) }
-    invariant every k in lane..strip_blocks {
-      trial.change[k] == old trial.change[k] and trial.limit[k] == old trial.limit[k]
-    }
-
     (change, limit) = (@change.at(trial.partner[lane]), @limit.at(trial.partner[lane]))
     is_mine = trial.cell[lane] == @material
     trial.change[lane] = if is_mine { change } else { trial.change[lane] }

@@ -66,10 +66,7 @@ pub fn Grid.new(layout: Layout) -> Grid {
     pairs: List.filled(layout.rows() * layout.row_size(), pairs.of(wall, wall)),
   }
 
-  proof grid.wall_is_walled()
   for y in 0..layout.height {
-    invariant grid.is_walled()
-
     spec before = grid
     grid.row(y)[..layout.width / 2].fill(pairs.of(air, air))
     pairs.set(edit grid.row(y), layout.width - 1, air)
@@ -111,7 +108,6 @@ pub spec fn Grid.is_walled(self) -> Bool {
 pub fn Grid.get(self, x: Int, y: Int) -> Material {
   claim result == if @layout.has(x, y) { @cell(x, y) } else { wall }
 
-  prove if @layout.has(x, y) { @cell(x, y) == pairs.cell(@row(y), x) } by { @row_holds_cell(x, y) }
   if @layout.has(x, y) { pairs.get(@row(y), x) } else { wall }
 }
 
@@ -152,27 +148,7 @@ pub inline fn Grid.fill(
   claim if (old self).is_walled() { @is_walled() }
 
   changed = pairs.fill(edit @row(row), left, right, material, replacing)
-  prove every y in 0..@layout.height {
-    every x in 0..@layout.width {
-      @cell(x, y)
-        == if y == row and left <= x < right {
-          pairs.painted((old self).cell(x, y), material, replacing)
-        } else {
-          (old self).cell(x, y)
-        }
-    }
-  } by {
-    rows_are_apart(@layout.row_size(), y + 1, row + 1)
-    @row_holds_cell(x, y)
-    (old self).row_holds_cell(x, y)
-  }
 
-  prove every x in 0..@layout.width { changed > 0 or @cell(x, row) == (old self).cell(x, row) } by {
-    @row_holds_cell(x, row)
-    (old self).row_holds_cell(x, row)
-  }
-
-  proof padding_is_kept(old self, self, row)
   changed
 }
 
@@ -209,8 +185,6 @@ pub fn Grid.set_packed(edit self, packed: [Pair]) {
 
   Layout { width, height } = @layout
   for y in 0..height {
-    invariant if (old self).is_walled() { @is_walled() }
-
     spec before = self
     pairs.copy_cells(packed, y * width, edit @row(y), 0, width)
     proof padding_is_kept(before, self, y)

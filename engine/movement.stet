@@ -78,7 +78,6 @@ pub fn Movement.new(materials: Materials) -> Movement {
     }
 
     if definition.state is :solid { continue }
-    proof rank_is_small(materials, u8(material))
 
     // Wall is left out, so the rank is at most 14.
     rank = u8(

@@ -170,7 +170,6 @@ pub inline fn fill(
 
   (first, last) = (left / word_cells, (right - 1) / word_cells)
   var changed = 0, wanted = ones <<% (4 * (left % word_cells))
-  proof cells_from(left % word_cells)
   for at in first..=last {
     invariant every i in 0..2 * pairs.size {
       cell(pairs, i)
@@ -182,7 +181,6 @@ pub inline fn fill(
     }
 
     invariant 0 <= changed <= 64 * (at - first)
-    invariant changed > 0 or every i in 0..2 * pairs.size { cell(pairs, i) == cell(old pairs, i) }
     invariant every k in 0..word_cells { cell_of(wanted, k) == Int(word_cells * at + k >= left) }
 
     proof cells_up_to(wanted, (right - 1) % word_cells)
@@ -190,13 +188,8 @@ pub inline fn fill(
       wanted &= ones >> (4 * (word_cells - 1 - (right - 1) % word_cells))
     }
 
-    prove every k in 0..word_cells {
-      cell_of(wanted, k) == Int(left <= word_cells * at + k < right)
-    }
-
     changed += fill_word(edit pairs, at, wanted, material, replacing)
     wanted = ones
-    proof cells_from(0)
   }
 
   changed
@@ -228,13 +221,9 @@ inline fn fill_word(
   word = pairs.load_le64(8 * at)
   change = change_of(word, wanted, material, replacing)
   pairs.store_le64(8 * at, word ^ change)
-  prove pairs.load_le64(8 * at) == word ^ change
   proof word_holds_cells(pairs, at)
   proof word_is_painted(word, wanted, material, replacing)
   proof counts_any_change(word, change)
-  prove every i in 0..2 * pairs.size {
-    i / word_cells == at or cell(pairs, i) == cell(old pairs, i)
-  }
 
   not_zero(change).count_ones()
 }

@@ -97,19 +97,8 @@ pub inline fn Queue.add(edit self, column: Int, spans: SpanSet) {
     not has_bit(spans, row) or @has(column * region_spans + row)
   }
 
-  proof halves_have_bits(spans)
   @add_eight(u32(column * region_spans), u8.wrap(spans))
-  spec middle = self
   @add_eight(u32(column * region_spans + 8), u8.wrap(spans >> 8))
-  prove every row in 0..8 {
-    not has_bit(spans, row) or middle.has(column * region_spans + row)
-  }
-
-  prove every row in 8..region_spans {
-    not has_bit(spans, row) or @has(column * region_spans + row)
-  } by {
-    prove has_bit(u8.wrap(spans >> 8), row - 8) == has_bit(spans, row)
-  }
 }
 
 inline fn Queue.add_eight(edit self, first: u32, byte: u8) {
@@ -124,7 +113,6 @@ inline fn Queue.add_eight(edit self, first: u32, byte: u8) {
 
   proof set_bits_are_listed(byte)
   for k in 0..8 { @ids[@size + k] = first + u32(set_bits[byte][k]) }
-  prove every i in @size..@size + 8 { @ids[i] == first + set_bits[byte][i - @size] }
   prove every bit in 0..8 {
     not has_bit(byte, bit) or @ids[@size + bits_below(byte, bit)] == first + bit
   }
@@ -141,8 +129,6 @@ pub inline fn Queue.prepare(edit self, dice: StepDice, band: Int, row_size: RowS
   // A span that's left over takes both halves of its turn.
   @ids[@size] = @ids[@size - 1]
   for start in 0..@size.ceil_div(batch) {
-    invariant every i in 0..start * batch { @is_prepared(i, dice, band, row_size) }
-
     for k in 0..batch {
       invariant every i in 0..start * batch + k { @is_prepared(i, dice, band, row_size) }
 
@@ -206,10 +192,7 @@ pub inline fn Queue.finish(edit self, shift: Shift, edit regions: [Region]) {
     }
 
     for k in 0..batch {
-      invariant every i in 0..start * batch + k { @places[i] == (old self).marks_at(i, shift) }
-
       i = start * batch + k
-      prove restless[k] == half_of(@reactive[i / 2], @still[i / 2], i % 2)
       @places[i] = sleep.marks(restless[k], shift) <<% Int(@ids[i] % region_spans)
     }
   }
@@ -219,10 +202,6 @@ pub inline fn Queue.finish(edit self, shift: Shift, edit regions: [Region]) {
   for i in 0..@size {
     invariant i == 0 or (last == @ids[i - 1] / region_spans and region == regions[last])
     invariant every done in 0..i { has_all(regions[@ids[done] / region_spans], @places[done]) }
-    invariant every column in 0..regions.size {
-      regions[column] == (old regions)[column]
-        or any done in 0..i { @ids[done] / region_spans == column }
-    }
 
     column = @ids[i] / region_spans
     proof marks_add_up(region, @places[i])

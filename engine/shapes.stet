@@ -56,10 +56,7 @@ proof fn squares_rise(n: Int, limit: Int) {
 pub proof fn rows_cover(shape: Shape, x: Int, y: Int) {
   claim if covers(shape, x, y) { shape.rows().0 <= y < shape.rows().1 }
 
-  if shape is :circle(center_x, center_y, radius) {
-    squares_rise(y - center_y, radius)
-    squares_rise(x - center_x, 0)
-  }
+  if shape is :circle(center_x, center_y, radius) { squares_rise(y - center_y, radius) }
 }
 
 // The shape's first row, and the one after its last.
@@ -79,9 +76,6 @@ internal fn Shape.columns(self, row: Int) -> (Int, Int) {
     :rectangle(left, _, width, _) => (left, left + width)
     :circle(x, y, radius) => {
       reach = (radius * radius - (row - y) * (row - y)).isqrt()
-      prove every at in 0..1 << 20 { covers(self, at, row) == (x - reach <= at <= x + reach) } by {
-        squares_rise(at - x, reach)
-      }
 
       (x - reach, x + reach + 1)
     }

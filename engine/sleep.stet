@@ -107,15 +107,7 @@ pub fn Sleep.new(layout: Layout) -> Sleep {
   columns = layout.columns()
   stride = (columns + 1).round_up(batch)
   var all = List<Region>.filled((layout.bands() + 2) * stride + 2 * batch, 0)
-  for band in 0..layout.bands() {
-    invariant every done in 0..band {
-      every column in 0..columns { region_at(all, stride, column, done) == 0xffff }
-    }
-
-    spec before = all
-    all[place_of(0, band, stride)..][..columns].fill(0xffff)
-    prove every at in 0..all.size { all[at] == 0xffff or all[at] == before[at] }
-  }
+  for band in 0..layout.bands() { all[place_of(0, band, stride)..][..columns].fill(0xffff) }
 
   Sleep { layout, stride, regions: [all, all] }
 }
@@ -148,18 +140,7 @@ inline fn wake_row(
 
   (first, band, bit) = span_of(left, y, shift)
   (last, _, _) = span_of(right - 1, y, shift)
-  for column in first..last + 1 {
-    invariant has_marks_of(regions, old regions)
-    invariant every done in first..column {
-      has_bit(region_at(regions, stride, done, band), (y + shift) / 2 % region_spans)
-    }
-
-    proof waking_adds_a_bit(
-      region_at(regions, stride, column, band),
-      (y + shift) / 2 % region_spans,
-    )
-    regions[place_of(column, band, stride)] |= bit
-  }
+  for column in first..last + 1 { regions[place_of(column, band, stride)] |= bit }
 }
 
 pub spec fn has_marks_of(regions: [Region], before: [Region]) -> Bool {
@@ -256,7 +237,6 @@ pub inline fn rouse(
 
   stride = regions.size
   var found: u64 = 0
-  proof zero_has_no_bits()
   for at_batch in 0..count.ceil_div(batch) {
     invariant every column in 0..stride {
       regions[column]
@@ -297,16 +277,12 @@ pub inline fn rouse(
         restless_over(level[over], level[beside]),
         restless_over(beyond[over], beyond[beside]),
       )
-      prove spans == roused(own[k], others, stride, first + start + k, band, shift) by {
-        cases shift
-      }
 
       row[k] = if u32(k) < remaining { spans } else { 0 }
     }
 
     for k in 0..batch { own[k] = row[k] }
     bits = masks.bitmask_x16(k => row[k] != 0)
-    proof bits_are_placed(found, bits, start)
     found |= u64(bits) <<% start
   }
 
@@ -323,15 +299,6 @@ pub inline fn rouse(
         has_bit(regions[id / region_spans], id % region_spans)
       }
     }
-  } by {
-    due_is_roused(
-      (old regions)[id / region_spans],
-      others,
-      stride,
-      shift,
-      id / region_spans * span_blocks + k,
-      band * region_spans + id % region_spans,
-    )
   }
 
   found

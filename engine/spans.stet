@@ -66,7 +66,6 @@ pub inline fn Spans.mirror(edit self) {
   claim every lane: Lane { @quad(lane, false) == (old self).quad(lane, true) }
   claim every lane: Lane { @quad(lane, true) == (old self).quad(lane, false) }
 
-  proof halves_trade_places()
   for lane in 0..strip_blocks {
     (@top[lane], @bottom[lane]) = (pairs.mirrored(@top[lane]), pairs.mirrored(@bottom[lane]))
   }
@@ -218,11 +217,9 @@ inline fn Rows.store_row(self, edit cells: [Pair], first: Int, second: Int, row:
     }
   }
 
-  proof halves_are_joined()
   proof bytes_hold_cells(cells)
   if not @is_shifted {
     scatter(edit cells, first, second, row)
-    proof bytes_hold_cells(cells)
     return
   }
 
@@ -261,12 +258,6 @@ inline fn Rows.store_row(self, edit cells: [Pair], first: Int, second: Int, row:
       left_of(cells[second + k - 32]) == left_of(row[k])
         and right_of(cells[second + k - 33]) == right_of(row[k])
     }
-  }
-
-  prove every lane: Lane {
-    not can_store or @kept(cells, place_in((first, second), lane)) == @held(row[lane])
-  } by {
-    @bytes_hold_block(cells, place_in((first, second), lane))
   }
 
   proof bytes_hold_cells(cells)

@@ -124,32 +124,10 @@ inline fn Physics.step_bands(
   band_size = 2 * region_spans * pass.row_size
   if is_busy {
     parallel.each_index(bands, band => {
-      invariant has_stepped_bands(
-        @materials,
-        pass,
-        band,
-        stride,
-        old rows,
-        rows,
-        old regions,
-        regions,
-      )
-
       @step_band(pass, band, edit rows.chunk(band, band_size), edit regions.chunk(band, stride))
     })
   } else {
     for band in 0..bands {
-      invariant has_stepped_bands(
-        @materials,
-        pass,
-        band,
-        stride,
-        old rows,
-        rows,
-        old regions,
-        regions,
-      )
-
       @step_band(pass, band, edit rows.chunk(band, band_size), edit regions.chunk(band, stride))
     }
   }
@@ -196,7 +174,6 @@ inline fn Physics.step_regions(
 
   spec is_due = band_is_due(@materials, pass, band, cells, regions)
   for group in 0..pass.columns.ceil_div(64) {
-    invariant keeps_walls(old cells, cells)
     invariant every column in 64 * group..regions.size { regions[column] == (old regions)[column] }
     invariant every id in 0..pass.span_count() {
       if id < 64 * region_spans * group {
@@ -271,18 +248,14 @@ inline fn Physics.step_group(
     }
   }
 
-  proof zero_has_no_bits()
-  proof nothing_is_touched(pass, cells)
   if awake == 0 { return }
 
   // Shifted spans that are side by side share a byte, so they can't be in the queue together.
   var later = if shift == 1 { awake & every_other_bit } else { 0 }
   var waiting = awake ^ later
   var queue = Queue.new()
-  proof bits_are_split(awake, shift)
   while waiting != 0 or later != 0 {
     decreases waiting + later
-    invariant queue.size == 0 and keeps_walls(old cells, cells)
     invariant are_split(awake, shift, waiting, later)
     invariant every column in 0..regions.size {
       was_taken(awake, waiting, later, column - first) or regions[column] == (old regions)[column]
@@ -303,9 +276,6 @@ inline fn Physics.step_group(
     spec listed = queue
     @step_queue(pass, shift, band, edit queue, edit cells)
     queue.finish(shift, edit regions)
-    prove every column in 0..regions.size {
-      was_taken(waiting_was, waiting, 0, column - first) or regions[column] == regions_were[column]
-    }
 
     prove every i in 0..listed.size {
       is_done(
@@ -338,12 +308,8 @@ inline fn Physics.step_group(
         regions[id / region_spans],
       )
       rest_is_done(@materials, pass, band, id, old cells, cells, regions[id / region_spans])
-      prove not listed.has(id) or was_taken(waiting_was, waiting, 0, id / region_spans - first)
       prove not listed.has(id)
         or is_done(@materials, pass, band, id, cells_were, cells, regions[id / region_spans])
-      prove listed.has(id)
-        or not was_taken(waiting_was, waiting, 0, id / region_spans - first)
-        or not has_bit(regions_were[id / region_spans], id % region_spans)
     }
   }
 }
@@ -420,16 +386,8 @@ inline fn Physics.step_queue(
   var flags = @chemistry.flags_in(spans)
   proof turn_is_loaded(pass, band, prepared, 0, cells, cells, spans)
   for turn in 0..last + 1 {
-    invariant identical(queue, prepared.with_notes_of(queue))
-    invariant keeps_walls(old cells, cells)
     invariant turn > last
       or (places == prepared.places(turn) and holds_turn(pass, prepared, turn, old cells, spans))
-    invariant every lane: Lane {
-      are_flags(@materials, flags[lane], spans.quad(lane, rows.is_shifted))
-    }
-
-    invariant has_had_turns(@materials, pass, band, prepared, turn, old cells, cells)
-    invariant every i in 0..2 * turn { is_noted(@materials, pass, queue, i, old cells) }
 
     rows.prefetch(cells, queue.places(min(turn + 3, last)))
     next_places = queue.places(min(turn + 1, last))
@@ -544,7 +502,6 @@ inline fn Physics.move(self, edit spans: Spans, is_mirrored: Bool, rolls: fn(Die
 
   (first, second, surge) = (rolls(:first_move), rolls(:second_move), rolls(:surge))
   var still: u64 = 0
-  proof zero_has_no_bits()
   for lane in 0..strip_blocks {
     invariant every k in lane..strip_blocks { spans.block(k) == (old spans).block(k) }
     invariant every k in 0..lane {
@@ -562,7 +519,6 @@ inline fn Physics.move(self, edit spans: Spans, is_mirrored: Bool, rolls: fn(Die
     }
 
     block = spans.block(lane)
-    proof set_bit_if(still, lane, not @movement.can_move(block))
     still |= if @movement.can_move(block) { 0 } else { u64(1) << lane }
     rolled = Rolls { first: first[lane], second: second[lane], surge: surge[lane] }
     spans.set_block(lane, @movement.moved(block, rolled, is_mirrored))

@@ -56,11 +56,7 @@ pub fn World.from_cells(
 
   materials.check_defined(cells)
   var grid = Grid.new(Layout { width, height })
-  for y in 0..height {
-    invariant grid.is_walled()
-
-    grid.set_row(y, cells.chunk(y, width))
-  }
+  for y in 0..height { grid.set_row(y, cells.chunk(y, width)) }
 
   World.of(materials, seed, 0, grid)
 }

@@ -202,18 +202,6 @@ spec fn are_split(awake: u64, shift: Shift, waiting: u64, later: u64) -> Bool {
   }
 }
 
-proof fn bits_are_split(awake: u64, shift: Shift) {
-  spec later = if shift == 1 { awake & every_other_bit } else { u64(0) }
-
-  claim every k in 0..64 {
-    has_bit(later, k) == (has_bit(awake, k) and shift == 1 and k % 2 == 1)
-  } by bits
-
-  claim every k in 0..64 {
-    has_bit(awake ^ later, k) == (has_bit(awake, k) and (shift == 0 or k % 2 == 0))
-  } by bits
-}
-
 // Whether each bit stands for a region that has some spans awake, and no other marks.
 spec fn are_awake(bits: u64, first: Size, columns: Int, regions: [Region]) -> Bool {
   every k in 0..64 {
@@ -391,12 +379,9 @@ proof fn turn_is_loaded(
 
   claim holds_turn(pass, queue, turn, before, spans)
 
-  queue.rolls_are_the_dice(turn, pass.dice, band, pass.row_size)
   prove every lane: Lane {
     spans.quad(lane, pass.shift == 1)
       == pass.block(cells, id_at(queue, turn, lane), lane % span_blocks)
-  } by {
-    cases lane < span_blocks
   }
 }
 
@@ -446,13 +431,6 @@ proof fn turn_is_noted(
   prove every k in 0..span_blocks {
     spans.quad(k, pass.shift == 1) == pass.block(cells, after.ids[2 * turn], k)
   }
-
-  prove every k in 0..span_blocks {
-    spans.quad(k + span_blocks, pass.shift == 1) == pass.block(cells, after.ids[2 * turn + 1], k)
-  }
-
-  prove is_noted(all, pass, after, 2 * turn, cells)
-    and is_noted(all, pass, after, 2 * turn + 1, cells)
 }
 
 // Two spans share no cell, and unless they're shifted and side by side, no byte.
@@ -484,13 +462,6 @@ proof fn turn_can_be_stored(
   claim pass.rows().can_store(queue.places(turn), spans)
 
   queue.rolls_are_the_dice(turn, pass.dice, band, pass.row_size)
-  if 2 * turn + 1 < queue.size {
-    spans_lie_apart(pass, queue.ids[2 * turn], queue.ids[2 * turn + 1])
-  } else {
-    prove every k in 0..span_blocks {
-      spans.quad(k, pass.shift == 1) == spans.quad(k + span_blocks, pass.shift == 1)
-    }
-  }
 }
 
 spec fn is_all_else_kept(pass: Pass, one: Int, other: Int, before: [Pair], after: [Pair]) -> Bool {
@@ -516,40 +487,6 @@ proof fn other_span_is_untouched(
 
   spans_lie_apart(pass, id, one)
   spans_lie_apart(pass, id, other)
-  prove every at in -(1 << 40)..1 << 40 {
-    if pass.rows().is_in_span(span_place(id, pass.row_size), at) {
-      cell(after, at) == cell(before, at)
-    }
-  }
-
-  grid.rows_are_apart(2 * pass.row_size, id % region_spans, region_spans)
-  prove 0 <= span_place(id, pass.row_size) < 1 << 30
-}
-
-proof fn span_keeps_wall(
-  all: Materials,
-  pass: Pass,
-  band: Int,
-  id: Int,
-  at: Int,
-  before: [Pair],
-  after: [Pair],
-) {
-  spec place = span_place(id, pass.row_size)
-
-  require is_stepped(all, pass, band, id, before, after)
-
-  claim if pass.rows().is_in_span(place, at) and cell(before, at) == wall {
-    cell(after, at) == wall
-  }
-
-  if pass.rows().is_in_span(place, at) {
-    offset = at
-      + pass.shift
-      - 2 * if pass.rows().is_in_row(place, at) { place } else { place + pass.row_size }
-    prove pass.block(after, id, offset / 2)
-      == stepped_in_span(all, pass, band, id, offset / 2, pass.block(before, id, offset / 2))
-  }
 }
 
 proof fn turn_keeps_walls(
@@ -566,16 +503,11 @@ proof fn turn_keeps_walls(
   require is_all_else_kept(pass, one, other, before, after)
   claim keeps_walls(before, after)
 
-  prove every at in 0..2 * before.size { cell(before, at) != wall or cell(after, at) == wall } by {
-    span_keeps_wall(all, pass, band, one, at, before, after)
-    span_keeps_wall(all, pass, band, other, at, before, after)
-  }
+  prove every at in 0..2 * before.size { cell(before, at) != wall or cell(after, at) == wall }
 
   prove every at in 0..before.size { keeps_wall(before[at], after[at]) } by {
     prove cell(before, 2 * at) == left_of(before[at])
       and cell(before, 2 * at + 1) == right_of(before[at])
-    prove cell(after, 2 * at) == left_of(after[at])
-      and cell(after, 2 * at + 1) == right_of(after[at])
   }
 }
 
@@ -611,7 +543,6 @@ proof fn turn_is_stored(
   claim keeps_walls(before, after)
 
   (one, other) = (queue.ids[2 * turn], queue.ids[2 * turn + 1])
-  queue.rolls_are_the_dice(turn, pass.dice, band, pass.row_size)
   later_turn_is_untouched(all, pass, band, queue, turn, turn, start, before)
   prove every k in 0..span_blocks {
     pass.block(after, one, k) == stepped_in_span(all, pass, band, one, k, pass.block(start, one, k))
@@ -626,10 +557,6 @@ proof fn turn_is_stored(
     prove pass.block(after, other, k) == spans.quad(k + span_blocks, pass.shift == 1)
   }
 
-  prove is_stepped(all, pass, band, one, start, after)
-    and is_stepped(all, pass, band, other, start, after)
-  prove is_stepped(all, pass, band, one, before, after)
-    and is_stepped(all, pass, band, other, before, after)
   turn_keeps_walls(all, pass, band, one, other, before, after)
   prove every id in 0..pass.span_count() {
     if id != one and id != other { is_untouched(pass, id, before, after) }

@@ -114,8 +114,6 @@ proof fn adding_member(low: u8, high: u8, added: Material) {
   claim every cell: Material {
     is_in(low | low_bit.entries[added], high | high_bit.entries[added], cell)
       == (is_in(low, high, cell) or cell == added)
-  } by {
-    cases added
   }
 }
 
@@ -156,12 +154,6 @@ proof fn Chemistry.flags_cover(self, block: Block) {
   corners_are_cells(block)
   flags_join(@flags.at(a), @flags.at(b), @flags.at(c), @flags.at(d), decays)
   flags_join(@flags.at(a), @flags.at(b), @flags.at(c), @flags.at(d), may_react)
-}
-
-proof fn bits_of_either(one: u64, other: u64) {
-  claim every k in 0..64 {
-    has_bit(one | other, k) == (has_bit(one, k) or has_bit(other, k))
-  }
 }
 
 // Whether these are the bits to flip, to turn one block into another.

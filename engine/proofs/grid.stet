@@ -8,19 +8,6 @@ pub proof fn rows_are_apart(size: Int, one: Int, other: Int) {
   claim if other < one { other * size + size <= one * size }
 }
 
-proof fn Grid.row_holds_cell(self, x: Int, y: Int) {
-  spec at = (y + 1) * @layout.row_size() + margin + x / 2
-
-  require @layout.has(x, y)
-
-  claim at < @pairs.size and x / 2 < @row(y).size and @row(y)[x / 2] == @pairs[at]
-  claim @cell(x, y) == pairs.cell(@row(y), x)
-  claim @cell(x, y)
-    == if x % 2 == 0 { pairs.left_of(@pairs[at]) } else { pairs.right_of(@pairs[at]) }
-
-  rows_are_apart(@layout.row_size(), y + 1, @layout.rows())
-}
-
 // Whether two grids differ only in one row's cells, and not in the wall after them.
 spec fn differ_in_row(before: Grid, after: Grid, row: Size) -> Bool {
   start = (row + 1) * before.layout.row_size() + margin
@@ -39,18 +26,6 @@ proof fn padding_cell_is_kept(before: Grid, after: Grid, row: Size, x: Int, y: I
   require differ_in_row(before, after, row), not before.layout.has(x, y)
   require -1 <= y < before.layout.rows() - 1, -1 <= x < 2 * span_blocks * before.layout.columns()
   claim after.cell(x, y) == before.cell(x, y)
-
-  size = before.layout.row_size()
-  rows_are_apart(size, y + 1, row + 1)
-  rows_are_apart(size, y + 1, before.layout.rows())
-  rows_are_apart(size, row + 1, before.layout.rows())
-  at = (2 * ((y + 1) * size + margin) + x) / 2
-  if y == row and x >= 0 {
-    prove pairs.cell(after.row(row), x) == pairs.cell(before.row(row), x)
-    prove after.row(row)[x / 2] == after.pairs[at] and before.row(row)[x / 2] == before.pairs[at]
-  } else {
-    prove after.pairs[at] == before.pairs[at]
-  }
 }
 
 proof fn padding_is_kept(before: Grid, after: Grid, row: Size) {
@@ -64,11 +39,4 @@ proof fn padding_is_kept(before: Grid, after: Grid, row: Size) {
   } by {
     padding_cell_is_kept(before, after, row, x, y)
   }
-}
-
-proof fn Grid.wall_is_walled(self) {
-  require every at in 0..@pairs.size { @pairs[at] == pairs.of(wall, wall) }
-  claim @is_walled()
-
-  prove every at: Int { pairs.cell(@pairs, at) == wall }
 }

@@ -8,11 +8,6 @@ spec fn cell_of(word: u64, k: Int) -> u64 {
   if 0 <= k < word_cells { (word >> (4 * k)) & 15 } else { 0 }
 }
 
-proof fn cells_from(first: Int) {
-  require 0 <= first < word_cells
-  claim every k in 0..16 { cell_of(ones <<% (4 * first), k) == Int(k >= first) } by { cases first }
-}
-
 proof fn cells_up_to(word: u64, last: Int) {
   require 0 <= last < word_cells
   claim every k in 0..16 {
@@ -25,8 +20,6 @@ proof fn word_holds_cells(pairs: [Pair], at: Int) {
   require 0 <= at, 8 * at + 8 <= pairs.size
   claim every i in 16 * at..16 * at + 16 {
     cell(pairs, i) == cell_of(pairs.load_le64(8 * at), i % 16)
-  } by {
-    cases i % 16
   }
 }
 
@@ -40,8 +33,6 @@ proof fn word_is_painted(word: u64, wanted: u64, material: Material, replacing: 
           } else {
             cell_of(word, k)
           }
-  } by {
-    cases k
   }
 
   prove wanted & ~ones == 0 by bits

@@ -2,13 +2,6 @@
 
 part of queue
 
-proof fn halves_have_bits(spans: SpanSet) {
-  claim every k in 0..8 {
-    has_bit(u8.wrap(spans), k) == has_bit(spans, k)
-      and has_bit(u8.wrap(spans >> 8), k) == has_bit(spans, k + 8)
-  } by bits
-}
-
 spec fn bits_below(byte: u8, bit: Int) -> Int {
   opaque
 
@@ -21,16 +14,12 @@ proof fn set_bits_are_listed(byte: u8) {
     every i in 0..8 {
       not i < j < byte.count_ones() or set_bits[byte][i] < set_bits[byte][j]
     }
-  } by {
-    cases byte
   }
 
   claim every bit in 0..8 {
     not has_bit(byte, bit)
       or (0 <= bits_below(byte, bit) < byte.count_ones()
         and set_bits[byte][bits_below(byte, bit)] == bit)
-  } by {
-    cases byte
   }
 }
 
@@ -62,14 +51,6 @@ pub spec fn roll_in_span(dice: StepDice, band: Int, id: Int, k: Int, die: Die) -
   )
 }
 
-proof fn span_has_its_rolls(dice: StepDice, band: Int, id: SpanId, k: Int, die: Die) {
-  require 0 <= band < max_side, 0 <= k < span_blocks
-  claim noise[dice_of(dice, band, id).start(die) + k] == roll_in_span(dice, band, id, k, die)
-
-  prove (id / region_spans * span_blocks + k) / 64 == id / region_spans / 2
-  prove (id / region_spans * span_blocks + k) % 64 == id / region_spans % 2 * span_blocks + k
-}
-
 pub proof fn Queue.rolls_are_the_dice(self, turn: Turn, dice: StepDice, band: Int, row_size: Int) {
   require 0 <= band < max_side
   require @is_prepared(2 * turn, dice, band, row_size),
@@ -81,10 +62,6 @@ pub proof fn Queue.rolls_are_the_dice(self, turn: Turn, dice: StepDice, band: In
       @rolls(turn, die)[lane]
         == roll_in_span(dice, band, @ids[2 * turn + lane / span_blocks], lane % span_blocks, die)
     }
-  } by {
-    i = 2 * turn + lane / span_blocks
-    prove @start(i, die) == dice_of(dice, band, @ids[i]).start(die)
-    span_has_its_rolls(dice, band, @ids[i], lane % span_blocks, die)
   }
 }
 
@@ -114,11 +91,6 @@ proof fn marks_add_up(region: Region, marks: Region) {
   }
 }
 
-proof fn bits_are_kept(region: Region, marks: Region, k: Int) {
-  require has_all(region, marks), 0 <= k < 32
-  claim if has_bit(marks, k) { has_bit(region, k) } by bits
-}
-
 proof fn half_has_bits(reactive: u64, still: u64, half: Int, k: Int) {
   require 0 <= half <= 1, 0 <= k < span_blocks
   claim has_bit(half_of(reactive, still, half), k)
@@ -130,8 +102,6 @@ proof fn Queue.marks_are_kept(self, i: Int, k: Int, shift: Shift, region: Region
   claim if @is_restless(i, k) { has_mark(region, shift, @ids[i] % region_spans, k) }
 
   half_has_bits(@reactive[i / 2], @still[i / 2], i % 2, k)
-  bits_are_kept(region, @marks_at(i, shift), @ids[i] % region_spans)
-  bits_are_kept(region, @marks_at(i, shift), 16 + @ids[i] % region_spans)
 }
 
 pub spec fn Queue.with_notes_of(self, other: Queue) -> Queue {

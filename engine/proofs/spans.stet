@@ -2,13 +2,6 @@
 
 part of spans
 
-proof fn halves_trade_places() {
-  claim every pair: Pair {
-    left_of(pairs.mirrored(pair)) == right_of(pair)
-      and right_of(pairs.mirrored(pair)) == left_of(pair)
-  }
-}
-
 proof fn halves_are_joined() {
   claim every left: Pair {
     every right: Pair {

@@ -134,27 +134,10 @@ spec fn band_regions(state: Sleep, shift: Shift, band: Int) -> [Region] {
   regions_of(state, shift).chunk(band, state.stride)
 }
 
-proof fn band_holds_cell(whole: Grid, shift: Shift, band: Int, at: Int) {
-  spec size = 2 * region_spans * whole.layout.row_size()
-
-  require 0 <= band < whole.layout.bands(), 0 <= at < 2 * size
-
-  claim band_cells(whole, shift, band).size == size
-  claim cell(band_cells(whole, shift, band), at)
-    == cell(whole.pairs, 2 * (whole.layout.row_at(-shift) + band * size) + at)
-
-  grid.rows_are_apart(size, band, whole.layout.bands())
-  prove band_cells(whole, shift, band)[at / 2]
-    == whole.pairs[whole.layout.row_at(-shift) + band * size + at / 2]
-}
-
 proof fn band_holds_row(whole: Grid, shift: Shift, band: Int, row: Int, x: Int) {
   require 0 <= band < whole.layout.bands(), 0 <= row < 32, -1 <= x < 64 * whole.layout.columns()
   claim cell(band_cells(whole, shift, band), 2 * (row * whole.layout.row_size() + margin) + x)
     == whole.cell(x, 32 * band + row - shift)
-
-  grid.rows_are_apart(whole.layout.row_size(), row, 32)
-  band_holds_cell(whole, shift, band, 2 * (row * whole.layout.row_size() + margin) + x)
 }
 
 proof fn band_holds_block(whole: Grid, pass: Pass, band: Int, id: Int, k: Int) {
@@ -177,8 +160,6 @@ proof fn band_holds_region(state: Sleep, shift: Shift, band: Int, column: Int) {
   claim band_regions(state, shift, band).size == state.stride
   claim band_regions(state, shift, band)[column]
     == region_at(state.regions[shift], state.stride, column, band)
-
-  grid.rows_are_apart(state.stride, band, state.layout.bands())
 }
 
 proof fn each_band_is_stepped(
@@ -232,18 +213,6 @@ proof fn each_band_is_stepped(
       band * region_spans + id % region_spans,
     )
   }
-
-  prove band_is_due(all, pass, band, cells, regions)
-  prove is_band_right(
-    all,
-    pass,
-    band,
-    woken.stride,
-    rows_of(before, shift),
-    rows_of(after, shift),
-    regions_of(woken, shift),
-    regions_of(left, shift),
-  )
 }
 
 // Whether a block has been stepped, and marked if it was restless.
@@ -285,8 +254,6 @@ proof fn each_block_is_done(
   each_band_is_stepped(all, before, after, woken, left, rolls, shift, band)
   band_holds_block(before, pass, band, id, k)
   band_holds_block(after, pass, band, id, k)
-  band_holds_region(left, shift, band, i / span_blocks)
-  prove id / region_spans == i / span_blocks and id % region_spans == j % region_spans
   (cells, next) = (band_cells(before, shift, band), band_cells(after, shift, band))
   prove is_done(all, pass, band, id, cells, next, own_region(left, shift, i, j))
   prove pass.block(next, id, k) == stepped_in_span(all, pass, band, id, k, pass.block(cells, id, k))
@@ -308,31 +275,11 @@ proof fn each_wall_stays(
   require -1 <= y < before.layout.rows() - 1, -1 <= x < 64 * before.layout.columns()
   claim if before.cell(x, y) == wall { after.cell(x, y) == wall }
 
-  size = before.layout.row_size()
   if 0 <= y + shift < 32 * before.layout.bands() {
     (band, row) = ((y + shift) / 32, (y + shift) % 32)
     each_band_is_stepped(all, before, after, woken, left, rolls, shift, band)
-    band_holds_row(before, shift, band, row, x)
     band_holds_row(after, shift, band, row, x)
-    cell_keeps_wall(
-      band_cells(before, shift, band),
-      band_cells(after, shift, band),
-      2 * (row * size + margin) + x,
-    )
-  } else if y == -1 {
-    prove after.pairs[(2 * margin + x) / 2] == before.pairs[(2 * margin + x) / 2]
-  } else {
-    at = before.layout.bands() * (2 * region_spans * size) + (2 * margin + x) / 2
-    prove shift == 1 and y + 1 == 32 * before.layout.bands()
-    prove (y + 1) * size == before.layout.bands() * (2 * region_spans * size)
-    prove rows_of(after, shift)[at] == rows_of(before, shift)[at]
-    prove after.pairs[at] == before.pairs[at]
-  }
-}
-
-proof fn cell_keeps_wall(before: [Pair], after: [Pair], at: Int) {
-  require keeps_walls(before, after)
-  claim if cell(before, at) == wall { cell(after, at) == wall }
+  } else if y == -1 {}
 }
 
 // Whether each cell that has changed is in a block that's marked as restless.
@@ -370,11 +317,6 @@ proof fn each_change_is_marked(
   if before.layout.has(x, y) {
     (i, j) = ((x + shift) / 2, (y + shift) / 2)
     each_block_is_done(all, before, after, woken, left, rolls, shift, i, j)
-    prove after.quad(shift, i, j) != before.quad(shift, i, j)
-        or after.cell(x, y) == before.cell(x, y) by {
-      prove (x == 2 * i - shift or x == 2 * i - shift + 1)
-        and (y == 2 * j - shift or y == 2 * j - shift + 1)
-    }
   }
 }
 
@@ -403,7 +345,6 @@ proof fn each_block_is_safe(
   each_change_is_marked(all, before, after, woken, left, rolls, shift, x + 1, y)
   each_change_is_marked(all, before, after, woken, left, rolls, shift, x, y + 1)
   each_change_is_marked(all, before, after, woken, left, rolls, shift, x + 1, y + 1)
-  prove own_region(left, 1 - shift, i, j) == own_region(woken, 1 - shift, i, j)
   prove after.quad(1 - shift, i, j) == before.quad(1 - shift, i, j)
     or sleep.is_due(
       own_region(left, 1 - shift, i, j),
@@ -469,13 +410,6 @@ pub proof fn all_awake_is_safe(all: Materials, whole: Grid, state: Sleep, shift:
   claim is_sleep_safe(all, whole, state, shift)
 
   prove every row in 0..region_spans { has_bit(0xffff, row) }
-  prove every j in 0..whole.layout.bands() * region_spans {
-    every i in 0..whole.layout.columns() * span_blocks {
-      is_block_safe(all, whole, state, shift, i, j)
-    }
-  } by {
-    prove is_awake(state, 0, i, j) and is_awake(state, 1, i, j)
-  }
 }
 
 // Whether a cell is as it was, or else awake in both shifts.
@@ -518,9 +452,6 @@ proof fn edited_block_is_awake(
   prove is_edit_awake(before, after, state, x, y) and is_edit_awake(before, after, state, x + 1, y)
   prove is_edit_awake(before, after, state, x, y + 1)
     and is_edit_awake(before, after, state, x + 1, y + 1)
-  prove after.quad(shift, i, j) == before.quad(shift, i, j) or is_awake(state, shift, i, j) by {
-    cases shift
-  }
 }
 
 proof fn mark_stays(was: [Region], regions: [Region], stride: Int, shift: Shift, x: Int, y: Int) {

@@ -22,7 +22,6 @@ proof fn grid_step_is_step(before: World, after: World) {
     }
   } by {
     before.quad_is_in_grid(shift, i, j)
-    after.quad_is_in_grid(shift, i, j)
   }
 }
 
@@ -71,11 +70,6 @@ proof fn World.two_more_columns(self, x: Int, y: Int, material: Material) {
   require x >= -1
   claim @amount_in_rows(x + 2, y, material)
     == @amount_in_rows(x, y, material) + @amount_in_block(x, y, material)
-
-  prove @amount_left_of(x + 1, y, material)
-    == @amount_left_of(x, y, material) + @amount_at(x, y, material)
-  prove @amount_left_of(x + 1, y + 1, material)
-    == @amount_left_of(x, y + 1, material) + @amount_at(x, y + 1, material)
 }
 
 proof fn blocks_keep_amount(before: World, after: World, count: Size, j: Size, material: Material) {
@@ -108,11 +102,6 @@ proof fn World.two_more_rows(self, x: Int, y: Int, material: Material) {
   require x >= @width(), y >= -1
   claim @amount_above(y + 2, material)
     == @amount_above(y, material) + @amount_in_rows(x, y, material)
-
-  @nothing_is_outside(x, y, material)
-  @nothing_is_outside(x, y + 1, material)
-  prove @amount_above(y + 1, material)
-    == @amount_above(y, material) + @amount_left_of(x, y, material)
 }
 
 proof fn rows_keep_amount(before: World, after: World, count: Size, material: Material) {
@@ -149,6 +138,5 @@ proof fn step_keeps_amounts(before: World, after: World) {
     count = before.height() / 2 + 1
     rows_keep_amount(before, after, count, material)
     before.nothing_is_below(2 * count - before.steps % 2, material)
-    after.nothing_is_below(2 * count - before.steps % 2, material)
   }
 }
