@@ -107,6 +107,8 @@ paints, steps, reads a view, counts, saves and loads, and then replays the sessi
 engine/rules.stet says what a step does to one block, in terms of the game's own definitions.
 
 **Proved,** for any materials, seed and size, and after any edits and steps:
+- A material, reaction or decay is added just as it was given. It's refused only if it breaks one
+  of the limits in NOTES.md, and then nothing changes.
 - A step gives every block just the cells that those rules give it, as if nothing were asleep. That
   covers the tables, the dice that each block gets, spans that share a byte, waking, and running the
   bands on several threads.
@@ -117,9 +119,8 @@ engine/rules.stet says what a step does to one block, in terms of the game's own
 - `World.paint` changes the cells of its shape as asked, and no others. It's refused only for a
   material that wasn't defined, and then changes nothing.
 
-It's also proved that a refused material, reaction or decay changes nothing, that a table gives the
-same entry with and without AVX-512, and that a shape comes back unchanged from the smaller form in
-which a session keeps it.
+It's also proved that a table gives the same entry with and without AVX-512, and that a shape comes
+back unchanged from the smaller form in which a session keeps it.
 
 The proofs are about calls that return, and about the cells that `get` reads. They take the dice as
 given, and rely on Stet's promise that a parallel loop has a plain loop's result. They stop short of

@@ -86,7 +86,16 @@ pub fn Materials.named(self, name: Str) -> Material? {
 }
 
 pub fn Materials.add(edit self, take definition: Definition) -> Material fails MaterialError {
+  spec before = old @definitions
+
   claim if fails { identical(self, old self) }
+  claim succeeds
+    == (before.size < 16 and every other in before { other.name != (old definition).name })
+  claim if succeeds {
+    result == before.size and @definitions == before + [old definition]
+  }
+
+  claim @reactions == old @reactions and @decays == old @decays
 
   material = Material.of(@definitions.size) else fail :too_many
   if @named(definition.name) is not none { fail :name_taken(definition.name) }
@@ -95,7 +104,18 @@ pub fn Materials.add(edit self, take definition: Definition) -> Material fails M
 }
 
 pub fn Materials.add_reaction(edit self, reaction: Reaction) fails MaterialError {
+  spec of = reaction.of
+  spec into = reaction.into
+
   claim if fails { identical(self, old self) }
+  claim succeeds
+    == (max(max(of.0, of.1), max(into.0, into.1)) < @definitions.size
+      and of.0 != wall
+      and of.1 != wall
+      and of != into
+      and every other in old @reactions { other.of != of and other.of != (of.1, of.0) })
+  claim if succeeds { @reactions == old @reactions + [reaction] }
+  claim @definitions == old @definitions and @decays == old @decays
 
   (first, second) = reaction.of
   @check_change([first, second], [reaction.into.0, reaction.into.1])
@@ -108,6 +128,13 @@ pub fn Materials.add_reaction(edit self, reaction: Reaction) fails MaterialError
 
 pub fn Materials.add_decay(edit self, decay: Decay) fails MaterialError {
   claim if fails { identical(self, old self) }
+  claim succeeds
+    == (max(decay.of, decay.into) < @definitions.size
+      and decay.of != wall
+      and decay.of != decay.into
+      and every other in old @decays { other.of != decay.of })
+  claim if succeeds { @decays == old @decays + [decay] }
+  claim @definitions == old @definitions and @reactions == old @reactions
 
   @check_change([decay.of], [decay.into])
   if @decays.any(other => other.of == decay.of) { fail :already_reacts }
