@@ -109,6 +109,7 @@ engine/rules.stet says what a step does to one block, in terms of the game's own
 **Proved,** for any materials, seed and size, and after any edits and steps:
 - A material, reaction or decay is added just as it was given. It's refused only if it breaks one
   of the limits in NOTES.md, and then nothing changes.
+- A world has the materials, size and seed that it was made with, and no edit or step changes them.
 - A step gives every block just the cells that those rules give it, as if nothing were asleep. That
   covers the tables, the dice that each block gets, spans that share a byte, waking, and running the
   bands on several threads.
@@ -117,7 +118,8 @@ engine/rules.stet says what a step does to one block, in terms of the game's own
 - If a world has no reactions or decays, a step keeps its whole amount of each material.
 - A block that's judged unable to move or to react, or is skipped for its flags, is changed by no roll.
 - `World.paint` changes the cells of its shape as asked, and no others. It's refused only for a
-  material that wasn't defined, and then changes nothing.
+  material that wasn't defined, and then changes nothing. It returns 0 only if nothing changed, so a
+  session can leave those calls out.
 
 It's also proved that a table gives the same entry with and without AVX-512, and that a shape comes
 back unchanged from the smaller form in which a session keeps it.

@@ -27,17 +27,26 @@ pub type World {
   claim identical(@physics.materials, @materials)
   // The padding is all wall, and whatever could change in the next step is awake for it.
   claim @grid.is_walled() and is_sleep_safe(@materials, @grid, @sleep, @steps % 2)
+  // A session relies on this, since it saves these from the world as it is at the end.
+  claim every pub method {
+    @has_setup(old @materials, (old self).width(), (old self).height(), old @seed)
+  }
+
+spec fn World.has_setup(self, materials: Materials, width: Side, height: Side, seed: u64) -> Bool {
+  identical(@materials, materials) and @width() == width and @height() == height and @seed == seed
+}
 
 // A world that's full of air. The seed decides every random choice that it will make.
 pub fn World.new(take materials: Materials, width: Side, height: Side, seed: u64) -> World {
-  claim result.width() == width and result.height() == height
+  claim result.has_setup(old materials, width, height, seed) and result.steps == 0
 
   World.of(materials, seed, 0, Grid.new(Layout { width, height }))
 }
 
 fn World.of(take materials: Materials, seed: u64, steps: Size, take grid: Grid) -> World {
   proved require grid.is_walled()
-  claim result.grid.layout == grid.layout
+  claim identical(result.grid, old grid) and identical(result.materials, old materials)
+  claim result.seed == seed and result.steps == steps
 
   (physics, sleep) = (Physics.new(materials), Sleep.new(grid.layout))
   proof stepping.all_awake_is_safe(materials, grid, sleep, steps % 2)
@@ -53,6 +62,10 @@ pub fn World.from_cells(
   cells: [Material],
 ) -> World fails MaterialError {
   require cells.size == width * height
+  claim succeeds == every cell in cells { (old materials).has(cell) }
+  claim if succeeds {
+    result.has_setup(old materials, width, height, seed) and result.steps == 0
+  }
 
   materials.check_defined(cells)
   var grid = Grid.new(Layout { width, height })
@@ -99,6 +112,14 @@ pub fn World.paint(edit self, shape: Shape, material: Material, replacing: Mater
   claim never panics
   claim if fails { identical(self, old self) }
   claim succeeds == (@materials.has(material) and @materials.has(replacing else material))
+  claim @steps == old @steps
+
+  // A session only records the edits that don't return 0.
+  claim if succeeds and result == 0 {
+    every y in 0..@height() {
+      every x in 0..@width() { @get(x, y) == (old self).get(x, y) }
+    }
+  }
 
   // The cells that were asked for change, and no others.
   claim if succeeds {
@@ -135,6 +156,10 @@ pub fn World.paint(edit self, shape: Shape, material: Material, replacing: Mater
             (old @grid).cell(x, row)
           }
       }
+    }
+
+    invariant changed > 0 or every row in 0..@height() {
+      every x in 0..@width() { @grid.cell(x, row) == (old @grid).cell(x, row) }
     }
 
     (start, end) = shape.columns(y)
