@@ -115,7 +115,8 @@ engine/rules.stet says what a step does to one block, in terms of the game's own
   bands on several threads.
 - By those rules, moving keeps a block's amount of each material, and leaves its solids in place.
   No reaction or decay changes wall, and so nothing leaves the world.
-- If a world has no reactions or decays, a step keeps its whole amount of each material.
+- A step keeps a world's whole amount of each material that no reaction or decay uses or makes, such
+  as the classic sand and stone.
 - A block that's judged unable to move or to react, or is skipped for its flags, is changed by no roll.
 - `World.paint` changes the cells of its shape as asked, and no others. It's refused only for a
   material that wasn't defined, and then changes nothing. It returns 0 only if nothing changed, so a

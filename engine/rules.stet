@@ -129,10 +129,29 @@ pub spec fn moved(all: Materials, quad: Quad, rolls: Rolls) -> Quad {
   Quad.of(left.0, right.0, left.1, right.1)
 }
 
+spec fn names(reaction: Reaction, material: Material) -> Bool {
+  material == reaction.of.0
+    or material == reaction.of.1
+    or material == reaction.into.0
+    or material == reaction.into.1
+}
+
+// Whether no reaction or decay uses a material or makes it, as with the classic sand and stone.
+pub spec fn is_inert(all: Materials, material: Material) -> Bool {
+  (every reaction in all.reactions { not names(reaction, material) })
+    and every decay in all.decays { decay.of != material and decay.into != material }
+}
+
 // The reaction of two cells that touch, turned so that it names them in this order.
 pub spec fn reaction_of(reactions: [Reaction], cell: Material, partner: Material) -> Reaction? {
   claim (result is not none) == any reaction in reactions {
     reaction.of == (cell, partner) or reaction.of == (partner, cell)
+  }
+
+  claim if result is some(found) {
+    any reaction in reactions {
+      reaction.into == found.into or reaction.into == (found.into.1, found.into.0)
+    }
   }
 
   last = reactions.last() else return none
@@ -146,6 +165,9 @@ pub spec fn reaction_of(reactions: [Reaction], cell: Material, partner: Material
 
 pub spec fn decay_of(decays: [Decay], cell: Material) -> Decay? {
   claim (result is not none) == any decay in decays { decay.of == cell }
+  claim if result is some(found) {
+    any decay in decays { decay.into == found.into }
+  }
 
   last = decays.last() else return none
   if last.of == cell { last } else { decay_of(decays[..decays.size - 1], cell) }
@@ -234,6 +256,10 @@ pub spec fn reacted(all: Materials, quad: Quad, rolls: ChemistryRolls) -> Quad {
   claim if quad.bottom_left == wall { result.bottom_left == wall }
   claim if quad.bottom_right == wall { result.bottom_right == wall }
 
+  claim every material: Material {
+    if is_inert(all, material) { result.count(material) == quad.count(material) }
+  }
+
   // It's safe to skip a block that can't react, whatever the dice would have been.
   claim can_react(all, quad) or result == quad
 
@@ -279,6 +305,10 @@ pub spec fn stepped(all: Materials, quad: Quad, dice: StepDice, i: Int, j: Int) 
   claim can_change(all, quad) or result == quad
   claim can_react(all, quad)
     or every material: Material { result.count(material) == quad.count(material) }
+  claim every material: Material {
+    if is_inert(all, material) { result.count(material) == quad.count(material) }
+  }
+
   claim if quad.top_left == wall { result.top_left == wall }
   claim if quad.top_right == wall { result.top_right == wall }
   claim if quad.bottom_left == wall { result.bottom_left == wall }

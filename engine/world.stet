@@ -221,8 +221,8 @@ pub fn World.step(edit self) {
   claim @steps == old @steps + 1
 
   // Moving never creates or destroys material.
-  claim if @materials.reactions.is_empty() and @materials.decays.is_empty() {
-    every material: Material { @amount(material) == (old self).amount(material) }
+  claim every material: Material {
+    if rules.is_inert(@materials, material) { @amount(material) == (old self).amount(material) }
   }
 
   @physics.step(edit @grid, edit @sleep, @seed, @steps)

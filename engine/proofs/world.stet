@@ -25,11 +25,9 @@ proof fn grid_step_is_step(before: World, after: World) {
   }
 }
 
-// Whether this is a step in which nothing can react.
-spec fn is_inert_step(before: World, after: World) -> Bool {
-  is_step(before, after)
-    and before.materials.reactions.is_empty()
-    and before.materials.decays.is_empty()
+// Whether this is a step in which a material can only move.
+spec fn is_inert_step(before: World, after: World, material: Material) -> Bool {
+  is_step(before, after) and rules.is_inert(before.materials, material)
 }
 
 spec fn World.amount_in_block(self, x: Int, y: Int, material: Material) -> Int {
@@ -43,11 +41,10 @@ proof fn block_keeps_amount(before: World, after: World, i: Size, j: Size, mater
   spec shift = before.steps % 2
   spec (x, y) = (2 * i - shift, 2 * j - shift)
 
-  require is_inert_step(before, after), i <= before.width() / 2, j <= before.height() / 2
+  require is_inert_step(before, after, material), i <= before.width() / 2, j <= before.height() / 2
 
   claim after.amount_in_block(x, y, material) == before.amount_in_block(x, y, material)
 
-  prove not rules.can_react(before.materials, before.quad(shift, i, j))
   prove after.quad(shift, i, j).count(material) == before.quad(shift, i, j).count(material)
   cell_is_counted(before, after, x, y, material)
   cell_is_counted(before, after, x + 1, y, material)
@@ -76,7 +73,9 @@ proof fn blocks_keep_amount(before: World, after: World, count: Size, j: Size, m
   spec shift = before.steps % 2
   spec (x, y) = (2 * count - shift, 2 * j - shift)
 
-  require is_inert_step(before, after), count <= before.width() / 2 + 1, j <= before.height() / 2
+  require is_inert_step(before, after, material),
+    count <= before.width() / 2 + 1,
+    j <= before.height() / 2
 
   claim after.amount_in_rows(x, y, material) == before.amount_in_rows(x, y, material)
 
@@ -108,7 +107,7 @@ proof fn rows_keep_amount(before: World, after: World, count: Size, material: Ma
   spec shift = before.steps % 2
   spec y = 2 * count - shift
 
-  require is_inert_step(before, after), count <= before.height() / 2 + 1
+  require is_inert_step(before, after, material), count <= before.height() / 2 + 1
 
   claim after.amount_above(y, material) == before.amount_above(y, material)
 
@@ -133,7 +132,7 @@ proof fn World.nothing_is_below(self, y: Int, material: Material) {
 
 proof fn step_keeps_amounts(before: World, after: World) {
   claim every material: Material {
-    if is_inert_step(before, after) { after.amount(material) == before.amount(material) }
+    if is_inert_step(before, after, material) { after.amount(material) == before.amount(material) }
   } by {
     count = before.height() / 2 + 1
     rows_keep_amount(before, after, count, material)
