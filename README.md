@@ -114,7 +114,8 @@ engine/rules.stet says what a step does to one block, in terms of the game's own
   covers the tables, the dice that each block gets, spans that share a byte, waking, and running the
   bands on several threads.
 - By those rules, moving keeps a block's amount of each material, and leaves its solids in place.
-  No reaction or decay changes wall, and so nothing leaves the world.
+  It never lifts weight from the bottom row to the top, or passes between two solids that touch at
+  a corner. No reaction or decay changes wall, and so nothing leaves the world.
 - A step keeps a world's whole amount of each material that no reaction or decay uses or makes, such
   as the classic sand and stone.
 - A block that's judged unable to move or to react, or is skipped for its flags, is changed by no roll.

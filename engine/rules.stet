@@ -102,6 +102,14 @@ pub spec fn moved(all: Materials, quad: Quad, rolls: Rolls) -> Quad {
   claim if is_solid(all, quad.bottom_left) { result.bottom_left == quad.bottom_left }
   claim if is_solid(all, quad.bottom_right) { result.bottom_right == quad.bottom_right }
 
+  // Nothing leaks through a diagonal wall.
+  claim if is_solid(all, quad.top_right) and is_solid(all, quad.bottom_left) { result == quad }
+  claim if is_solid(all, quad.top_left) and is_solid(all, quad.bottom_right) { result == quad }
+
+  // Nothing falls upward, so the top row never gets heavier.
+  claim density(all, result.top_left) + density(all, result.top_right)
+    <= density(all, quad.top_left) + density(all, quad.top_right)
+
   // It's safe to leave a block asleep, whatever the dice would have been.
   claim can_move(all, quad) or result == quad
 
