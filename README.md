@@ -122,21 +122,22 @@ engine/rules.stet says what a step does to one block, in terms of the game's own
 - `World.paint` changes the cells of its shape as asked, and no others. It's refused only for a
   material that wasn't defined, and then changes nothing. It returns 0 only if nothing changed, so a
   session can leave those calls out.
+- `read_row` and `cells` give just what `get` does.
 
 It's also proved that a table gives the same entry with and without AVX-512, and that a shape comes
 back unchanged from the smaller form in which a session keeps it.
 
 The proofs are about calls that return, and about the cells that `get` reads. They take the dice as
 given, and rely on Stet's promise that a parallel loop has a plain loop's result. They stop short of
-the other ways to read a world, of files and of replays. Their lemmas are in engine/proofs/.
+`totals`, of files and of replays. Their lemmas are in engine/proofs/.
 
 **Only tested:**
 - The engine matches a second plain version, tests/plain.stet, cell for cell, which checks the rules
   and the compiled vector code. It's tried on generated materials and edits, also with one to four
   threads at both widths of vector, on the demo's whole run, on the widest and tallest worlds, and on
   lone changes where regions meet. The two versions share their dice, which have tests of their own.
-- A new world has the cells that it was given, `read_row` and `cells` read them back, `totals`
-  counts them, and `paint` returns how many it changed.
+- A new world has the cells that it was given, `totals` counts them, and `paint` returns how many it
+  changed.
 - Settled regions fall asleep, distant ones stay so, and `is_asleep` and `is_settled` say which.
 - A replay shows the same cells at every step, and the demo's does on one to four threads.
 - A loaded world carries on like the original, and a damaged file is refused.

@@ -115,6 +115,7 @@ pub fn Grid.get(self, x: Int, y: Int) -> Material {
 // have just stepped, so those are fetched early.
 pub inline fn Grid.read(self, left: Size, y: Size, edit out: [Material]) {
   require left + out.size <= @layout.width, y < @layout.height
+  claim every i in 0..out.size { out[i] == @cell(left + i, y) }
 
   pairs.unpack(@row(y), left, edit out, ahead: 4 * @layout.row_size())
 }

@@ -52,6 +52,7 @@ pub inline fn set(edit pairs: [Pair], at: Size, material: Material) {
 // Fills out with the cells from start on. It prefetches the pairs that are `ahead` bytes further.
 pub simd fn unpack(pairs: [Pair], start: Size, edit out: [Material], ahead: Size = 0) {
   require start + out.size <= 2 * pairs.size
+  claim every i in 0..out.size { out[i] == cell(pairs, start + i) }
 
   simd512.enable()
   if out.size >= 64 {
@@ -66,17 +67,22 @@ pub simd fn unpack(pairs: [Pair], start: Size, edit out: [Material], ahead: Size
 // The last vector may overlap the one before it.
 inline fn unpack_by<n>(pairs: [Pair], start: Size, edit out: [Material], ahead: Size) {
   require n <= out.size, start + out.size <= 2 * pairs.size
+  claim every i in 0..out.size { out[i] == cell(pairs, start + i) }
 
   (first, count) = (start / 2, out.size / n)
 
   // Each alignment has its own loop, with no branch in it.
   if start % 2 == 0 {
     for i in 0..count {
+      invariant every done in 0..i * n { out[done] == cell(pairs, start + done) }
+
       pairs.prefetch(first + i * (n / 2) + ahead)
       unpack_vector<n>(pairs, first + i * (n / 2), false, edit out, i * n)
     }
   } else {
     for i in 0..count {
+      invariant every done in 0..i * n { out[done] == cell(pairs, start + done) }
+
       pairs.prefetch(first + i * (n / 2) + ahead)
       unpack_vector<n>(pairs, first + i * (n / 2), true, edit out, i * n)
     }
@@ -98,6 +104,14 @@ inline fn unpack_vector<n>(
   to: Size,
 ) {
   require from + n / 2 + Int(is_right) <= pairs.size, to + n <= out.size
+  claim every i in 0..out.size {
+    out[i]
+      == if to <= i < to + n {
+        cell(pairs, 2 * from + Int(is_right) + i - to)
+      } else {
+        (old out)[i]
+      }
+  }
 
   var own = [u8(0); n], next = [u8(0); n]
   for k in 0..n { own[k] = pairs[from + k / 2] }

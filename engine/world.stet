@@ -83,6 +83,8 @@ pub fn World.get(self, x: Int, y: Int) -> Material { @grid.get(x, y) }
 
 // Fills out with the cells from (x, y) rightward. It's the quick way to draw what a camera sees.
 pub fn World.read_row(self, x: Coordinate, y: Coordinate, edit out: [Material]) {
+  claim every i in 0..out.size { out[i] == @get(x + i, y) }
+
   left = max(x, 0)
   right = min(x + out.size, @width())
   if left >= right or not 0 <= y < @height() {
@@ -97,6 +99,11 @@ pub fn World.read_row(self, x: Coordinate, y: Coordinate, edit out: [Material]) 
 
 // Every cell, row by row.
 pub fn World.cells(self) -> List<Material> {
+  claim result.size == @width() * @height()
+  claim every y in 0..@height() {
+    every x in 0..@width() { result[y * @width() + x] == @get(x, y) }
+  }
+
   var cells = List<Material>.filled(@width() * @height(), wall)
   for y in 0..@height() { @grid.read(0, y, edit cells.chunk(y, @width())) }
   cells
