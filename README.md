@@ -109,7 +109,8 @@ engine/rules.stet says what a step does to one block, in terms of the game's own
 **Proved,** for any materials, seed and size, and after any edits and steps:
 - A material, reaction or decay is added just as it was given. It's refused only if it breaks one
   of the limits in NOTES.md, and then nothing changes.
-- A world has the materials, size and seed that it was made with, and no edit or step changes them.
+- A new world is all air, or has the cells that it was given. It has the materials, size and seed
+  that it was made with, and no edit or step changes those.
 - A step gives every block just the cells that those rules give it, as if nothing were asleep. That
   covers the tables, the dice that each block gets, spans that share a byte, waking, and running the
   bands on several threads.
@@ -136,8 +137,7 @@ given, and rely on Stet's promise that a parallel loop has a plain loop's result
   and the compiled vector code. It's tried on generated materials and edits, also with one to four
   threads at both widths of vector, on the demo's whole run, on the widest and tallest worlds, and on
   lone changes where regions meet. The two versions share their dice, which have tests of their own.
-- A new world has the cells that it was given, `totals` counts them, and `paint` returns how many it
-  changed.
+- `totals` counts the cells, and `paint` returns exactly how many it changed.
 - Settled regions fall asleep, distant ones stay so, and `is_asleep` and `is_settled` say which.
 - A replay shows the same cells at every step, and the demo's does on one to four threads.
 - A loaded world carries on like the original, and a damaged file is refused.

@@ -60,6 +60,9 @@ pub type Grid { pub readonly layout: Layout, pub pairs: List<Pair> }
 pub fn Grid.new(layout: Layout) -> Grid {
   claim result.layout == layout
   claim result.is_walled()
+  claim every y in 0..layout.height {
+    every x in 0..layout.width { result.cell(x, y) == air }
+  }
 
   var grid = Grid {
     layout,
@@ -67,6 +70,10 @@ pub fn Grid.new(layout: Layout) -> Grid {
   }
 
   for y in 0..layout.height {
+    invariant every row in 0..y {
+      every x in 0..layout.width { grid.cell(x, row) == air }
+    }
+
     spec before = grid
     grid.row(y)[..layout.width / 2].fill(pairs.of(air, air))
     pairs.set(edit grid.row(y), layout.width - 1, air)
@@ -155,6 +162,12 @@ pub inline fn Grid.fill(
 
 pub fn Grid.set_row(edit self, y: Size, cells: [Material]) {
   require y < @layout.height, cells.size == @layout.width
+  claim every row in 0..@layout.height {
+    every x in 0..@layout.width {
+      @cell(x, row) == if row == y { cells[x] } else { (old self).cell(x, row) }
+    }
+  }
+
   claim if (old self).is_walled() { @is_walled() }
 
   pairs.pack(cells, edit @row(y))

@@ -130,6 +130,7 @@ inline fn unpack_vector<n>(
 // Sets the first cells of a run.
 pub simd fn pack(cells: [Material], edit pairs: [Pair]) {
   require cells.size <= 2 * pairs.size
+  claim every i in 0..cells.size { cell(pairs, i) == cells[i] }
   claim every i in cells.size..2 * pairs.size { cell(pairs, i) == cell(old pairs, i) }
 
   for i in 0..cells.size / 2 { pairs[i] = of(cells[2 * i], cells[2 * i + 1]) }

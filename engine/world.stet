@@ -6,7 +6,7 @@ import bytes
 import ./dice
 import ./files { LoadError }
 import ./grid { Grid, Layout, Side, max_side }
-import ./materials { Material, MaterialError, Materials, max_materials, wall }
+import ./materials { Material, MaterialError, Materials, air, max_materials, wall }
 import ./pairs
 import ./rules { Quad }
 import ./shapes { Coordinate, Shape }
@@ -39,6 +39,9 @@ spec fn World.has_setup(self, materials: Materials, width: Side, height: Side, s
 // A world that's full of air. The seed decides every random choice that it will make.
 pub fn World.new(take materials: Materials, width: Side, height: Side, seed: u64) -> World {
   claim result.has_setup(old materials, width, height, seed) and result.steps == 0
+  claim every y in 0..height {
+    every x in 0..width { result.get(x, y) == air }
+  }
 
   World.of(materials, seed, 0, Grid.new(Layout { width, height }))
 }
@@ -67,9 +70,21 @@ pub fn World.from_cells(
     result.has_setup(old materials, width, height, seed) and result.steps == 0
   }
 
+  claim if succeeds {
+    every y in 0..height {
+      every x in 0..width { result.get(x, y) == cells[y * width + x] }
+    }
+  }
+
   materials.check_defined(cells)
   var grid = Grid.new(Layout { width, height })
-  for y in 0..height { grid.set_row(y, cells.chunk(y, width)) }
+  for y in 0..height {
+    invariant every row in 0..y {
+      every x in 0..width { grid.cell(x, row) == cells[row * width + x] }
+    }
+
+    grid.set_row(y, cells.chunk(y, width))
+  }
 
   World.of(materials, seed, 0, grid)
 }
