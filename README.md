@@ -125,12 +125,13 @@ engine/rules.stet says what a step does to one block, in terms of the game's own
   session can leave those calls out.
 - `read_row` and `cells` give just what `get` does.
 
-It's also proved that a table gives the same entry with and without AVX-512, and that a shape comes
-back unchanged from the smaller form in which a session keeps it.
+It's also proved that a table gives the same entry with and without AVX-512, that cells are packed for
+a file and unpacked from one in the same order, and that a shape comes back unchanged from the
+smaller form in which a session keeps it.
 
 The proofs are about calls that return, and about the cells that `get` reads. They take the dice as
 given, and rely on Stet's promise that a parallel loop has a plain loop's result. They stop short of
-`totals`, of files and of replays. Their lemmas are in engine/proofs/.
+`totals`, of a file's bytes and of replays. Their lemmas are in engine/proofs/.
 
 **Only tested:**
 - The engine matches a second plain version, tests/plain.stet, cell for cell, which checks the rules

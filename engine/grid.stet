@@ -181,24 +181,45 @@ pub fn Grid.totals(self) -> Totals {
   totals
 }
 
-// Every cell, row by row, with no padding. If there's an odd number, the last has air beside it.
+// Whether a run has every cell, row by row, with no padding.
+pub spec fn Grid.is_packed_in(self, packed: [Pair]) -> Bool {
+  every y in 0..@layout.height {
+    every x in 0..@layout.width { pairs.cell(packed, y * @layout.width + x) == @cell(x, y) }
+  }
+}
+
+// If there's an odd number of cells, the last has air beside it.
 pub fn Grid.packed(self) -> List<Pair> {
+  claim @is_packed_in(result)
+
   Layout { width, height } = @layout
 
   // With as much room as a grid has, the same memory serves for the next world that's loaded.
   var packed = List<Pair>()
   packed.reserve_exact(@pairs.size)
   packed.grow_by((width * height).ceil_div(2), pairs.of(air, air))
-  for y in 0..height { pairs.copy_cells(@row(y), 0, edit packed, y * width, width) }
+  for y in 0..height {
+    invariant every row in 0..y {
+      every x in 0..width { pairs.cell(packed, row * width + x) == @cell(x, row) }
+    }
+
+    pairs.copy_cells(@row(y), 0, edit packed, y * width, width)
+  }
+
   packed
 }
 
 pub fn Grid.set_packed(edit self, packed: [Pair]) {
   require packed.size == (@layout.width * @layout.height).ceil_div(2)
+  claim @is_packed_in(packed)
   claim if (old self).is_walled() { @is_walled() }
 
   Layout { width, height } = @layout
   for y in 0..height {
+    invariant every row in 0..y {
+      every x in 0..width { pairs.cell(packed, row * width + x) == @cell(x, row) }
+    }
+
     spec before = self
     pairs.copy_cells(packed, y * width, edit @row(y), 0, width)
     proof padding_is_kept(before, self, y)

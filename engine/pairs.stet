@@ -139,7 +139,9 @@ pub simd fn pack(cells: [Material], edit pairs: [Pair]) {
 
 pub simd fn copy_cells(from: [Pair], start: Size, edit to: [Pair], at: Size, count: Size) {
   require start + count <= 2 * from.size, at + count <= 2 * to.size
-  claim every i in at + count..2 * to.size { cell(to, i) == cell(old to, i) }
+  claim every i in 0..2 * to.size {
+    cell(to, i) == if at <= i < at + count { cell(from, start + i - at) } else { cell(old to, i) }
+  }
 
   if count == 0 { return }
   set(edit to, at, get(from, start))

@@ -272,7 +272,11 @@ pub fn World.load(file: [u8]) -> World fails LoadError {
   World.from_snapshot(bytes.try_decode<Snapshot>(files.unwrap(:world, file)) else fail :damaged)
 }
 
-internal fn World.packed_cells(self) -> List<u8> { @grid.packed() }
+internal fn World.packed_cells(self) -> List<u8> {
+  claim @grid.is_packed_in(result)
+
+  @grid.packed()
+}
 
 internal fn World.snapshot(self, cells: [u8]) -> Snapshot {
   Snapshot {
@@ -288,6 +292,14 @@ internal fn World.snapshot(self, cells: [u8]) -> Snapshot {
 }
 
 internal fn World.from_snapshot(saved: Snapshot) -> World fails LoadError {
+  claim if succeeds {
+    result.width() == saved.width
+      and result.height() == saved.height
+      and result.seed == saved.seed
+      and result.steps == saved.steps
+      and result.grid.is_packed_in(saved.cells)
+  }
+
   if saved.steps > snapshot.max_saved_steps { fail :damaged }
   count = saved.width * saved.height
   if saved.cells.size != count.ceil_div(2) { fail :damaged }
