@@ -124,6 +124,8 @@ engine/rules.stet says what a step does to one block, in terms of the game's own
   material that wasn't defined, and then changes nothing. It returns 0 only if nothing changed, so a
   session can leave those calls out.
 - `read_row` and `cells` give just what `get` does.
+- If `is_asleep` says that a cell is asleep, no roll could change either block that holds it. If
+  `is_settled` is true, that goes for every cell.
 
 It's also proved that a table gives the same entry with and without AVX-512, that cells are packed for
 a file and unpacked from one in the same order, and that a shape comes back unchanged from the
@@ -139,7 +141,7 @@ given, and rely on Stet's promise that a parallel loop has a plain loop's result
   threads at both widths of vector, on the demo's whole run, on the widest and tallest worlds, and on
   lone changes where regions meet. The two versions share their dice, which have tests of their own.
 - `totals` counts the cells, and `paint` returns exactly how many it changed.
-- Settled regions fall asleep, distant ones stay so, and `is_asleep` and `is_settled` say which.
+- Settled regions fall asleep, distant ones stay so, and `is_asleep` and `is_settled` are then true.
 - A replay shows the same cells at every step, and the demo's does on one to four threads.
 - A loaded world carries on like the original, and a damaged file is refused.
 - The benchmark's views, totals and files have the checksums that they had before any tuning.

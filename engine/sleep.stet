@@ -304,9 +304,19 @@ pub inline fn rouse(
   found
 }
 
+// Whether nothing calls for a visit to block (i, j).
+pub spec fn Sleep.skips(self, shift: Shift, i: Int, j: Int) -> Bool {
+  own = region_at(@regions[shift], @stride, i / span_blocks, j / region_spans)
+  not has_bit(own, j % region_spans) and not is_due(own, @regions[1 - shift], @stride, shift, i, j)
+}
+
 // A cell counts as asleep only if both halves of its strip are.
 pub fn Sleep.is_asleep(self, x: Size, y: Size) -> Bool {
   require @layout.has(x, y)
+  claim never panics
+  claim if result {
+    @skips(0, x / 2, y / 2) and @skips(1, (x + 1) / 2, (y + 1) / 2)
+  }
 
   for shift in 0..2 {
     (column, band, bit) = span_of(x, y, shift)
@@ -334,6 +344,12 @@ inline fn Sleep.awake_in(self, shift: Shift, column: Size, band: Size) -> u32 {
 }
 
 pub fn Sleep.is_all_asleep(self) -> Bool {
+  claim if result {
+    every j in 0..@layout.bands() * region_spans {
+      every i in 0..@layout.columns() * span_blocks { @skips(0, i, j) and @skips(1, i, j) }
+    }
+  }
+
   @regions.all(regions => regions.all(region => region == 0))
 }
 

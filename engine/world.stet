@@ -253,13 +253,30 @@ pub fn World.step(edit self) {
   proof step_keeps_amounts(old self, self)
 }
 
+// Whether no roll could change either of the blocks that hold a cell.
+spec fn World.is_at_rest(self, x: Size, y: Size) -> Bool {
+  not rules.can_change(@materials, @quad(0, x / 2, y / 2))
+    and not rules.can_change(@materials, @quad(1, (x + 1) / 2, (y + 1) / 2))
+}
+
 // Whether steps will skip this cell until something disturbs it.
 pub fn World.is_asleep(self, x: Int, y: Int) -> Bool {
+  claim if result and 0 <= x < @width() and 0 <= y < @height() { @is_at_rest(x, y) }
+
+  proof @skipped_cell_is_at_rest(x, y)
   not @grid.layout.has(x, y) or @sleep.is_asleep(x, y)
 }
 
 // Whether everything is asleep, so that no cell will change before the next edit.
-pub fn World.is_settled(self) -> Bool { @sleep.is_all_asleep() }
+pub fn World.is_settled(self) -> Bool {
+  claim every y in 0..@height() {
+    every x in 0..@width() { not result or @is_at_rest(x, y) }
+  } by {
+    @skipped_cell_is_at_rest(x, y)
+  }
+
+  @sleep.is_all_asleep()
+}
 
 // The world as it is now, with its materials. Once it's loaded, it carries on as this one will.
 pub fn World.save(self) -> List<u8> {

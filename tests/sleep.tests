@@ -1,5 +1,7 @@
+import sim
 import ../classic { sand, stone, water }
 import ../sandfall { Decay, Definition, Material, Materials, Reaction, Side, World, air, wall }
+import ./generated { any_edit, any_materials, noisy_world }
 import ./plain { PlainWorld }
 
 fn settle(edit world: World) {
@@ -28,6 +30,23 @@ test "a dune settles, and digging under it wakes only that part" {
 
   settle(edit world)
   expect world.get(30, 80) == sand
+}
+
+// The claims only say that what's asleep is at rest, and would allow a world that never slept.
+test "whatever was going on, a world that's walled over is all asleep two steps later" (seed: u64) {
+  var world = noisy_world(any_materials(), seed)
+  for _ in 0..Sim.below(4) {
+    (shape, material, replacing) = any_edit(world)
+    _ = world.paint(shape, material, replacing)
+    world.step()
+  }
+
+  _ = world.paint(:rectangle(0, 0, world.width(), world.height()), wall)
+  for _ in 0..2 { world.step() }
+  expect world.is_settled()
+  for y in 0..world.height() {
+    for x in 0..world.width() { expect world.is_asleep(x, y) }
+  }
 }
 
 test "water finds its level, and a full pool sleeps" {

@@ -7,6 +7,27 @@ proof fn World.quad_is_in_grid(self, shift: Shift, i: Size, j: Size) {
   claim @quad(shift, i, j) == @grid.quad(shift, i, j)
 }
 
+proof fn World.skipped_block_is_at_rest(self, shift: Shift, i: Size, j: Size) {
+  require i <= @width() / 2, j <= @height() / 2
+  claim if @sleep.skips(shift, i, j) { not rules.can_change(@materials, @quad(shift, i, j)) }
+
+  @quad_is_in_grid(shift, i, j)
+  prove stepping.is_block_safe(@materials, @grid, @sleep, @steps % 2, i, j)
+}
+
+proof fn World.skipped_cell_is_at_rest(self, x: Int, y: Int) {
+  claim if @grid.layout.has(x, y)
+      and @sleep.skips(0, x / 2, y / 2)
+      and @sleep.skips(1, (x + 1) / 2, (y + 1) / 2) {
+    @is_at_rest(x, y)
+  }
+
+  if @grid.layout.has(x, y) {
+    @skipped_block_is_at_rest(0, x / 2, y / 2)
+    @skipped_block_is_at_rest(1, (x + 1) / 2, (y + 1) / 2)
+  }
+}
+
 proof fn grid_step_is_step(before: World, after: World) {
   spec (shift, rolls) = (before.steps % 2, dice.for_step(before.seed, before.steps))
 
