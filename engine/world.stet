@@ -131,6 +131,7 @@ pub fn World.totals(self) -> [Int; max_materials] { @grid.totals() }
 // dig, paint air. If `replacing` is given, only cells of that material change.
 pub fn World.paint(edit self, shape: Shape, material: Material, replacing: Material? = none) -> Size
     fails MaterialError {
+  claim terminates
   claim never panics
   claim if fails { identical(self, old self) }
   claim succeeds == (@materials.has(material) and @materials.has(replacing else material))
@@ -241,6 +242,8 @@ pub fn World.step(edit self) {
   // whose cells outside the world are wall before and after.
   claim is_step(old self, self)
   claim @steps == old @steps + 1
+  claim terminates
+  claim never panics except [count_next_step]
 
   // Moving never creates or destroys material.
   claim every material: Material {
@@ -248,10 +251,13 @@ pub fn World.step(edit self) {
   }
 
   @physics.step(edit @grid, edit @sleep, @seed, @steps)
-  @steps += 1
+  @steps = count_next_step(@steps)
   proof grid_step_is_step(old self, self)
   proof step_keeps_amounts(old self, self)
 }
+
+// This overflows after 2^56 steps.
+fn count_next_step(steps: Size) -> Size { steps + 1 }
 
 // Whether no roll could change either of the blocks that hold a cell.
 spec fn World.is_at_rest(self, x: Size, y: Size) -> Bool {
@@ -262,6 +268,7 @@ spec fn World.is_at_rest(self, x: Size, y: Size) -> Bool {
 // Whether steps will skip this cell until something disturbs it.
 pub fn World.is_asleep(self, x: Int, y: Int) -> Bool {
   claim if result and 0 <= x < @width() and 0 <= y < @height() { @is_at_rest(x, y) }
+  claim never panics
 
   proof @skipped_cell_is_at_rest(x, y)
   not @grid.layout.has(x, y) or @sleep.is_asleep(x, y)
