@@ -32,6 +32,16 @@ test "a replay shows the same world at every step" (seed: u64) {
   expect replay.into_session().save() == session.save()
 }
 
+// A shape is saved as a CompactShape and loaded as a Shape, which have to agree at every size.
+test "a replay keeps shapes of any size" {
+  far = each(23, 24, 1 << 8, 1 << 16, 1 << 24, (1 << 30) - 3)
+  var session = Session.new(World.new(classic.materials(), 4, 4, u64.max_value()))
+  expect session.paint(:rectangle(-far, -far, far + 2, far + 1), sand) == 2
+  expect session.paint(:circle(far + 2, 2, far), water) == 5
+  expect session.paint(:circle(0, far + 3, far), oil) == 1
+  expect Replay.load(session.save()).world().cells() == session.world.cells()
+}
+
 fn oil_fire(seed: u64) -> Session {
   var session = Session.new(World.new(classic.materials(), 140, 40, seed))
   for step in 0..60 {
@@ -111,6 +121,27 @@ test "a recording whose edits are impossible is refused" {
   ] {
     expect Replay.load(wrap(:session, bytes.encode(bad))) fails :damaged
   }
+}
+
+// The checksum would turn away nearly all random damage, so this damage goes inside it.
+test "whatever a recording holds, it's refused or it plays and saves again" (
+  changes: List<(u16, u8)>,
+) {
+  var session = Session.new(World.new(classic.materials(), 3, 3, 9))
+  for x in 0..3 {
+    _ = session.paint(:circle(x, 1, 1), sand)
+    _ = session.paint(:rectangle(-1, 0, 3, 1), water, replacing: air)
+    session.step()
+  }
+
+  var contents = copy files.unwrap(:session, session.save())
+  for (at, byte) in changes.first_items(3) { contents[at % contents.size] = byte }
+  var replay = Replay.load(wrap(:session, contents)) catch :damaged { return }
+  for _ in 0..4 { _ = replay.step() }
+  cells = replay.world().cells()
+  var again = Replay.load(replay.into_session().save())
+  again.finish()
+  expect again.world().cells() == cells
 }
 
 test "taking over from a replay leaves out the edits that changed nothing" {

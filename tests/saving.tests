@@ -6,6 +6,8 @@ import ../engine/files
 import ../engine/snapshot { Snapshot }
 import ../sandfall { Decay, World, air, wall }
 import ./generated { any_materials, noisy_world, wrap }
+import ./made_up
+import ./plain { PlainWorld }
 
 fn small_file() -> List<u8> {
   World.from_cells(classic.materials(), 3, 1, 9, [sand, air, water]).save()
@@ -22,6 +24,22 @@ test "a loaded world carries on as the original does" (seed: u64) {
     loaded.step()
     expect loaded.cells() == world.cells()
   }
+}
+
+test "a world that has run for years steps by the same rules, and saves its count" {
+  steps = each(1 << 31, 1 << 32, (1 << 53) - 2) - 2
+  file = made_up.noisy_world(classic.materials(), 9, 9, u64.max_value()).save()
+  young = bytes.try_decode<Snapshot>(files.unwrap(:world, file)) else panic("it was just saved")
+  var world = World.load(wrap(:world, bytes.encode(Snapshot { ..young, steps })))
+  var plain = PlainWorld.of(world)
+  for _ in 0..4 {
+    world.step()
+    plain.step()
+    world = World.load(world.save())
+    expect world.cells() == plain.cells
+  }
+
+  expect world.steps == steps + 4 and world.seed == u64.max_value()
 }
 
 test "a file that's cut short or has a wrong byte is refused" {
