@@ -27,3 +27,4 @@
 - At each count of steps, a replay shows the world after the edits that were made at that count.
 - A file from another version of the engine is refused, since other rules would play it differently.
   So is one that claims more than 2^53 steps.
+- The demo shows a replay's first world, every 200th step's and its last.

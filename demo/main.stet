@@ -33,7 +33,7 @@ fn play(seed: u64, folder: Path?) {
   var stepping = 0s
   for _ in 0..steps {
     kit.play(edit session)
-    report(session.world, folder)
+    if is_report_due(session.world) { report(session.world, folder) }
     start = Clock.monotonic()
     session.step()
     stepping += Clock.monotonic() - start
@@ -47,12 +47,16 @@ fn play(seed: u64, folder: Path?) {
 fn replay(file: Path, folder: Path?) {
   var playing = Replay.load(io.read(file))
   report(playing.world(), folder)
-  while playing.step() { report(playing.world(), folder) }
+  while playing.step() {
+    world = playing.world()
+    if is_report_due(world) or world.steps == playing.last_step { report(world, folder) }
+  }
 }
 
-// Every so often, prints a checksum of the cells, how much is asleep and the totals.
+fn is_report_due(world: World) -> Bool { world.steps % steps_between_reports == 0 }
+
+// Prints a checksum of the cells, how much is asleep and the totals.
 fn report(world: World, folder: Path?) {
-  if world.steps % steps_between_reports != 0 { return }
   var asleep = 0
   for y in 0..world.height() {
     for x in 0..world.width() { asleep += Int(world.is_asleep(x, y)) }
