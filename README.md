@@ -123,6 +123,7 @@ engine/rules.stet says what a step does to one block, in terms of the game's own
 - `World.paint` changes the cells of its shape as asked, and no others. It's refused only for a
   material that wasn't defined, and then changes nothing. It returns 0 only if nothing changed, so a
   session can leave those calls out.
+- A session paints and steps as a world does, and records each edit that changed a cell.
 - `read_row` and `cells` give just what `get` does.
 - If `is_asleep` says that a cell is asleep, no roll could change either block that holds it. If
   `is_settled` is true, that goes for every cell.

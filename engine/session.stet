@@ -7,7 +7,7 @@ import ./materials { Material, MaterialError }
 import ./runs { Runs }
 import ./shapes { CompactShape, Shape }
 import ./snapshot { Snapshot }
-import ./world { World }
+import ./world { World, is_paint, is_step }
 
 // A call of paint, made when the world had taken that many steps.
 data Edit { step: Size, shape: Shape, material: Material, replacing: Material? }
@@ -30,6 +30,9 @@ pub type Session {
   first_cells: Runs,
   edits: List<CompactEdit> = [],
 }
+  claim every pub method {
+    @first_step == old @first_step and identical(@first_cells, old @first_cells)
+  }
 
 // Starts recording from the world as it is now.
 pub fn Session.new(take world: World) -> Session {
@@ -44,6 +47,23 @@ pub fn Session.paint(
   material: Material,
   replacing: Material? = none,
 ) -> Size fails MaterialError {
+  claim succeeds
+    == (@world.materials.has(material) and @world.materials.has(replacing else material))
+  claim if fails { identical(self, old self) }
+  claim if succeeds { is_paint(old @world, @world, shape, material, replacing) }
+  claim @world.steps == old @world.steps
+
+  // An edit is recorded just as it was made, unless it changed nothing.
+  claim if succeeds and result > 0 {
+    @edits
+      == old @edits
+        + [CompactEdit { step: old @world.steps, shape: shape.compact(), material, replacing }]
+  } else {
+    @edits == old @edits and every y in 0..@world.height() {
+      every x in 0..@world.width() { @world.get(x, y) == (old @world).get(x, y) }
+    }
+  }
+
   changed = @world.paint(shape, material, replacing)
   if changed > 0 {
     @edits.push(CompactEdit { step: @world.steps, shape: shape.compact(), material, replacing })
@@ -52,7 +72,12 @@ pub fn Session.paint(
   changed
 }
 
-pub fn Session.step(edit self) { @world.step() }
+pub fn Session.step(edit self) {
+  claim is_step(old @world, @world) and @world.steps == old @world.steps + 1
+  claim @edits == old @edits
+
+  @world.step()
+}
 
 // The session so far, for Replay.load.
 pub fn Session.save(self) -> List<u8> {

@@ -127,6 +127,26 @@ pub fn World.cells(self) -> List<Material> {
 // How many cells each material has.
 pub fn World.totals(self) -> [Int; max_materials] { @grid.totals() }
 
+// The cells that were asked for change, and no others.
+internal spec fn is_paint(
+  before: World,
+  after: World,
+  shape: Shape,
+  material: Material,
+  replacing: Material?,
+) -> Bool {
+  every y in 0..after.height() {
+    every x in 0..after.width() {
+      after.get(x, y)
+        == if shapes.covers(shape, x, y) {
+          pairs.painted(before.get(x, y), material, replacing)
+        } else {
+          before.get(x, y)
+        }
+    }
+  }
+}
+
 // Fills the part of a shape that's inside the world, and returns how many cells that changed. To
 // dig, paint air. If `replacing` is given, only cells of that material change.
 pub fn World.paint(edit self, shape: Shape, material: Material, replacing: Material? = none) -> Size
@@ -144,19 +164,7 @@ pub fn World.paint(edit self, shape: Shape, material: Material, replacing: Mater
     }
   }
 
-  // The cells that were asked for change, and no others.
-  claim if succeeds {
-    every y in 0..@height() {
-      every x in 0..@width() {
-        @get(x, y)
-          == if shapes.covers(shape, x, y) {
-            pairs.painted((old self).get(x, y), material, replacing)
-          } else {
-            (old self).get(x, y)
-          }
-      }
-    }
-  }
+  claim if succeeds { is_paint(old self, self, shape, material, replacing) }
 
   @materials.check_defined([material, replacing else material])
   (top, bottom) = shape.rows()
@@ -224,7 +232,7 @@ spec fn World.amount_at(self, x: Int, y: Int, material: Material) -> Int {
 }
 
 // The plain version of a step.
-spec fn is_step(before: World, after: World) -> Bool {
+internal spec fn is_step(before: World, after: World) -> Bool {
   (shift, rolls) = (before.steps % 2, dice.for_step(before.seed, before.steps))
   after.width() == before.width()
     and after.height() == before.height()
