@@ -151,6 +151,6 @@ given, and rely on Stet's promise that a parallel loop has a plain loop's result
 width × height cells. Breaking one of those panics.
 
 `stet add` also tells a game of 16 unproved guards, since it doesn't use the claims. It's proved that
-`World.paint` and `World.step` come to an end, and that no guard in them or in `is_asleep` can fail,
-apart from the count of steps overflowing. The rest, in counting totals, loading and sessions, are
-checked at run time.
+`World.paint`, `World.step` and `Replay.step` come to an end, and that no guard in them or in
+`is_asleep` can fail, apart from the count of steps overflowing. The rest, in counting totals, loading
+and saving a session, are checked at run time.

@@ -98,6 +98,12 @@ pub type Replay {
   // The world's count of steps when the session was saved.
   pub readonly last_step: Size,
 } where kept <= next
+  claim @session.world.steps <= @last_step
+  claim every made in @session.edits { made.is_defined_in(@session.world) }
+
+spec fn CompactEdit.is_defined_in(self, world: World) -> Bool {
+  world.materials.has(@material) and world.materials.has(@replacing else @material)
+}
 
 // The whole file is checked here, so a replay can't fail partway through.
 pub fn Replay.load(file: [u8]) -> Replay fails LoadError {
@@ -111,7 +117,9 @@ pub fn Replay.load(file: [u8]) -> Replay fails LoadError {
 
   world = World.from_snapshot(recording.start)
   var step = world.steps
-  for made in edits {
+  for at, made in edits {
+    invariant step >= world.steps and every earlier in edits[..at] { earlier.is_defined_in(world) }
+
     if made.step < step { fail :damaged }
     world.materials.check_defined([made.material, made.replacing else made.material]) catch _ {
       fail :damaged
@@ -131,6 +139,11 @@ pub fn Replay.world(self) -> read World { @session.world }
 
 // Plays one more step, or returns false if the replay is over.
 pub fn Replay.step(edit self) -> Bool {
+  claim result == (old @session.world.steps < @last_step) and @last_step == old @last_step
+  claim @session.world.steps == old @session.world.steps + Int(result)
+  claim terminates
+  claim never panics except [world.count_next_step]
+
   if @session.world.steps == @last_step { return false }
   @session.step()
   @make_due_edits()
