@@ -171,7 +171,6 @@ pub fn Grid.set_row(edit self, y: Size, cells: [Material]) {
   claim if (old self).is_walled() { @is_walled() }
 
   pairs.pack(cells, edit @row(y))
-  proof padding_is_kept(old self, self, y)
 }
 
 pub fn Grid.totals(self) -> Totals {

@@ -330,21 +330,16 @@ inline fn enqueue(edit queue: Queue, first: Size, waiting: u64, edit regions: [R
   spec var from = 0
   while left != 0 and queue.has_room() {
     decreases left
-    invariant if queue.size == 0 { left == waiting } else { left < waiting }
     invariant 0 <= from <= 64
       and every k in 0..64 { has_bit(left, k) == (k >= from and has_bit(waiting, k)) }
-    invariant every i in 0..queue.size { queue.ids[i] < (first + from) * region_spans }
     invariant has_taken(queue, first, waiting, left, old regions, regions)
 
     column = first + first_set_bit(left)
     spec from = first_set_bit(left) + 1
     left = clear_first_set_bit(left)
-    proof low_half_has_bits(regions.get(column) else 0)
     prove has_bit(waiting, column - first) and regions[column] == (old regions)[column]
     proof some_row_is_awake(regions[column])
-    spec before = queue
     queue.add(column, u16.wrap(replace(edit regions[column], 0)))
-    proof queue_only_grows(before, queue)
   }
 
   left

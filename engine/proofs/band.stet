@@ -215,17 +215,6 @@ proof fn some_row_is_awake(region: Region) {
   claim first_set_bit(region) < region_spans and has_bit(region, first_set_bit(region))
 }
 
-proof fn low_half_has_bits(region: Region) {
-  claim every row in 0..region_spans {
-    has_bit(u16.wrap(region), row) == has_bit(region, row)
-  } by bits
-}
-
-proof fn queue_only_grows(before: Queue, after: Queue) {
-  require before.size <= after.size, every i in 0..before.size { after.ids[i] == before.ids[i] }
-  claim every id: Int { after.has(id) or not before.has(id) }
-}
-
 // Whether the queue has the awake spans of the regions that are no longer waiting.
 spec fn has_taken(
   queue: Queue,
@@ -276,7 +265,6 @@ proof fn turns_fit(pass: Pass, band: Int, queue: Queue) {
   claim every turn in 0..queue.turns() {
     1 <= queue.places(turn).0 <= limit and 1 <= queue.places(turn).1 <= limit
   } by {
-    queue.rolls_are_the_dice(turn, pass.dice, band, pass.row_size)
     grid.rows_are_apart(2 * pass.row_size, queue.ids[2 * turn] % region_spans, region_spans)
     grid.rows_are_apart(2 * pass.row_size, queue.ids[2 * turn + 1] % region_spans, region_spans)
   }
@@ -427,10 +415,6 @@ proof fn turn_is_noted(
   }
 
   claim every i in 0..2 * turn + 2 { is_noted(all, pass, after, i, cells) }
-
-  prove every k in 0..span_blocks {
-    spans.quad(k, pass.shift == 1) == pass.block(cells, after.ids[2 * turn], k)
-  }
 }
 
 // Two spans share no cell, and unless they're shifted and side by side, no byte.
@@ -568,12 +552,5 @@ proof fn turn_is_stored(
     is_stepped(all, pass, band, queue.ids[i], start, after)
   } by {
     parts_add_up(all, pass, band, queue.ids[i], start, before, after, 0)
-  }
-
-  prove every id in 0..pass.span_count() {
-    is_untouched(pass, id, start, after)
-      or any i in 0..min(2 * turn + 2, queue.size) { queue.ids[i] == id }
-  } by {
-    parts_add_up(all, pass, band, id, start, before, after, 0)
   }
 }

@@ -36,6 +36,8 @@ proof fn Movement.bytes_compare(self, one: Material, other: Material) {
 
   rank_is_small(@materials, one)
   rank_is_small(@materials, other)
+
+  // The tables only hold ranks, which are in the same order as the densities.
   ranks_follow_densities(@materials, one, other)
   ranks_follow_densities(@materials, other, one)
   bytes_add_up(upper[one], lower[one], upper[other], lower[other])

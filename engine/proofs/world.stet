@@ -11,7 +11,6 @@ proof fn World.skipped_block_is_at_rest(self, shift: Shift, i: Size, j: Size) {
   require i <= @width() / 2, j <= @height() / 2
   claim if @sleep.skips(shift, i, j) { not rules.can_change(@materials, @quad(shift, i, j)) }
 
-  @quad_is_in_grid(shift, i, j)
   prove stepping.is_block_safe(@materials, @grid, @sleep, @steps % 2, i, j)
 }
 
@@ -22,6 +21,7 @@ proof fn World.skipped_cell_is_at_rest(self, x: Int, y: Int) {
     @is_at_rest(x, y)
   }
 
+  // A cell is in one block of each shift.
   if @grid.layout.has(x, y) {
     @skipped_block_is_at_rest(0, x / 2, y / 2)
     @skipped_block_is_at_rest(1, (x + 1) / 2, (y + 1) / 2)
