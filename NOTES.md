@@ -4,7 +4,11 @@
 - **How many materials does a game need?** The spec asks for sixteen-entry tables and leaves the
   mapping open. Each material gets one entry, so a world has 16: air, wall and 14 of the game's.
 - **Is a pool with a partly filled top row "settled"?** Here it isn't. Its surface keeps rippling
-  and stays awake, and the water below sleeps. Stopping it would leave slopes in the water.
+  and stays awake, and the water below sleeps. So one stray drop keeps `is_settled` false for good.
+  Stopping it would leave slopes in the water.
+- **Should a flood rise through a tunnel that bends upward?** Here there's no pressure, so water
+  doesn't rise in a U-shaped pipe.
+- **Should oil need air to burn?** The classic oil doesn't, and water doesn't put it out.
 
 ## Rules that must always hold
 1. Moving never creates or destroys material. Only reactions and my edits change the totals.
@@ -19,10 +23,11 @@
 - A world's materials are fixed when it's made. Their names differ, and `wall` never reacts or decays.
 - Each pair of materials has at most one reaction, and each material one decay. One that changes
   nothing is refused. Air may react and decay.
-- Cells touch along a side, and not at a corner. What a reaction makes doesn't decay in that step.
+- Cells touch along a side, and not at a corner. A cell that a reaction changes doesn't decay in
+  that step.
 - If a material reacts with itself, the first product goes to the cell whose x + y is even.
 - Nothing slides diagonally between two solids, but it can between powders.
-- Fluids of equal density don't mix. There's no pressure, so water doesn't rise in a U-shaped pipe.
+- Fluids of equal density don't mix.
 - A new or loaded world is all awake for its first two steps.
 - At each count of steps, a replay shows the world after the edits that were made at that count.
 - A file from another version of the engine is refused, since other rules would play it differently.

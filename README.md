@@ -104,53 +104,46 @@ paints, steps, reads a view, counts, saves and loads, and then replays the sessi
     STET_CORES=1 tmp/bench --rounds 3
 
 ## What's proved, and what's tested
-engine/rules.stet says what a step does to one block, in terms of the game's own definitions.
-
 **Proved,** for any materials, seed and size, and after any edits and steps:
-- A material, reaction or decay is added just as it was given. It's refused only if it breaks one
-  of the limits in NOTES.md, and then nothing changes.
-- A new world is all air, or has the cells that it was given. It has the materials, size and seed
-  that it was made with, and no edit or step changes those.
-- A step gives every block just the cells that those rules give it, as if nothing were asleep. That
-  covers the tables, the dice that each block gets, spans that share a byte, waking, and running the
-  bands on several threads.
-- By those rules, moving keeps a block's amount of each material, and leaves its solids in place.
-  It never lifts weight from the bottom row to the top, or passes between two solids that touch at
-  a corner. No reaction or decay changes wall, and so nothing leaves the world.
-- A step keeps a world's whole amount of each material that no reaction or decay uses or makes, such
-  as the classic sand and stone.
-- A block that's judged unable to move or to react, or is skipped for its flags, is changed by no roll.
-- `World.paint` changes the cells of its shape as asked, and no others. It's refused only for a
-  material that wasn't defined, and then changes nothing. It returns 0 only if nothing changed, so a
-  session can leave those calls out.
+- A material, reaction or decay is added just as it was given. It's refused only if it names an
+  undefined material or breaks a limit in NOTES.md, and then nothing changes.
+- A new world is all air, or has the cells that it was given. No edit or step changes its materials,
+  size or seed.
+- A step gives every block just the cells that the plain rules in engine/rules.stet give it, as if
+  nothing were asleep, on any number of threads.
+- Moving never creates or destroys material, shifts a solid, makes a block's top row heavier, or
+  passes between two solids that touch at a corner.
+- No step changes a cell of wall, so nothing leaves the world.
+- A step keeps the world's total of each material that no reaction or decay uses or makes, such as
+  the classic sand and stone.
+- `paint` changes the cells of its shape as asked, and no others. It returns 0 only if nothing
+  changed. It's refused only for an undefined material, and then changes nothing.
 - A session paints and steps as a world does, and records each edit that changed a cell.
 - `read_row` and `cells` give just what `get` does.
 - If `is_asleep` says that a cell is asleep, no roll could change either block that holds it. If
   `is_settled` is true, that goes for every cell.
+- `World.paint`, `World.step` and `Replay.step` come to an end, and can't panic unless the count of
+  steps passes 2^56.
 
-It's also proved that a table gives the same entry with and without AVX-512, that cells are packed for
-a file and unpacked from one in the same order, and that a shape comes back unchanged from the
-smaller form in which a session keeps it.
-
-The proofs are about calls that return, and about the cells that `get` reads. They take the dice as
-given, and rely on Stet's promise that a parallel loop has a plain loop's result. They stop short of
-`totals`, of a file's bytes and of replays. Their lemmas are in engine/proofs/.
+The proofs take the dice as given, and rely on Stet's promise that a parallel loop has a plain loop's
+result. Apart from the last, they say nothing about a call that panics. Their lemmas are in
+engine/proofs/.
 
 **Only tested:**
-- The engine matches a second plain version, tests/plain.stet, cell for cell, which checks the rules
-  and the compiled vector code. It's tried on generated materials and edits, also with one to four
-  threads at both widths of vector, on the demo's whole run, on the widest and tallest worlds, and on
-  lone changes where regions meet. The two versions share their dice, which have tests of their own.
+- A replay shows the same cells at every step, on one to four threads.
+- A loaded world carries on like the original, and a damaged file is refused.
 - `totals` counts the cells, and `paint` returns exactly how many it changed.
 - Settled regions fall asleep, distant ones stay so, and `is_asleep` and `is_settled` are then true.
-- A replay shows the same cells at every step, and the demo's does on one to four threads.
-- A loaded world carries on like the original, and a damaged file is refused.
+- The dice are fair, sand piles up, water finds its level and oil burns.
+- The compiled vector code matches a second plain version, tests/plain.stet, cell for cell. It's
+  tried on generated materials and edits, with one to four threads at both widths of vector, on the
+  demo's whole run, and on the widest and tallest worlds. The two versions share their dice.
 - The benchmark's views, totals and files have the checksums that they had before any tuning.
 
 **Checked at run time:** the ranges of sizes, coordinates and chances, and that `from_cells` gets
-width × height cells. Breaking one of those panics.
+width × height cells. Breaking one of those panics, and a world that doesn't fit in memory stops the
+program.
 
-`stet add` also tells a game of 16 unproved guards, since it doesn't use the claims. It's proved that
-`World.paint`, `World.step` and `Replay.step` come to an end, and that no guard in them or in
-`is_asleep` can fail, apart from the count of steps overflowing. The rest, in counting totals, loading
-and saving a session, are checked at run time.
+`stet add` tells a game of 16 unproved guards, since it doesn't use the claims. The proofs rule out
+those in painting, stepping and `is_asleep`. The rest, in counting totals, loading and saving a
+session, are checked at run time.
