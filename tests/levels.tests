@@ -1,0 +1,60 @@
+// Materials that are defined plainly, with no drag or friction given.
+
+import ../sandfall { Definition, Material, Materials, World, air }
+
+const lava = Definition { name: "lava", state: :fluid, density: 3000 }
+
+fn run(edit world: World, steps: Int) {
+  for _ in 0..steps { world.step() }
+}
+
+// Whether each cell is what the function gives for its x and y.
+fn looks_like(world: World, expected: fn(Int, Int) -> Material) -> Bool {
+  width = world.width()
+  world.cells() == List.filled_by(width * world.height(), at => expected(at % width, at / width))
+}
+
+// A world of 40 by 20, with a fluid in its left half.
+fn half_full_of(definition: Definition) -> (World, Material) {
+  var materials = Materials.new()
+  fluid = materials.add(definition)
+  var world = World.new(materials, 40, 20, 1)
+  _ = world.paint(:rectangle(0, 0, 20, 20), fluid)
+  (world, fluid)
+}
+
+test "a block of lava slumps into a pool, and sleeps" {
+  var (world, fluid) = half_full_of(lava)
+  run(edit world, 1000)
+  expect looks_like(world, (_, y) => if y >= 10 { fluid } else { air })
+  expect world.is_settled() and world.materials.definitions[fluid].friction == 16
+}
+
+test "a block of gas spreads out under the ceiling, and sleeps" {
+  var (world, gas) = half_full_of(Definition { name: "gas", state: :fluid, density: -5 })
+  run(edit world, 1000)
+  expect looks_like(world, (_, y) => if y < 10 { gas } else { air })
+  expect world.is_settled()
+}
+
+test "two fluids settle in layers" {
+  var materials = Materials.new()
+  heavy = materials.add(lava)
+  brine = materials.add(Definition { name: "brine", state: :fluid, density: 1100 })
+  var world = World.new(materials, 40, 20, 1)
+  _ = world.paint(:rectangle(0, 0, 10, 20), heavy)
+  _ = world.paint(:rectangle(30, 0, 10, 20), brine)
+  run(edit world, 2000)
+  expect looks_like(world, (_, y) => if y >= 15 { heavy } else if y >= 10 { brine } else { air })
+  expect world.is_settled()
+}
+
+test "a grain of powder falls straight to the floor, and sleeps" {
+  var materials = Materials.new()
+  grit = materials.add(Definition { name: "grit", state: :powder, density: 1500 })
+  var world = World.new(materials, 9, 6, 1)
+  _ = world.paint(:rectangle(4, 0, 1, 1), grit)
+  run(edit world, 100)
+  expect looks_like(world, (x, y) => if (x, y) == (4, 5) { grit } else { air })
+  expect world.is_settled() and world.materials.definitions[grit].friction == 16
+}
