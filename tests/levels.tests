@@ -1,5 +1,7 @@
 // Materials that are defined plainly, with no drag or friction given.
 
+import random
+import sim
 import ../sandfall { Definition, Material, Materials, World, air }
 
 const lava = Definition { name: "lava", state: :fluid, density: 3000 }
@@ -57,4 +59,46 @@ test "a grain of powder falls straight to the floor, and sleeps" {
   run(edit world, 100)
   expect looks_like(world, (x, y) => if (x, y) == (4, 5) { grit } else { air })
   expect world.is_settled() and world.materials.definitions[grit].friction == 16
+}
+
+// Whether the fluid fills each row from the floor up, or from the ceiling down if it's a gas,
+// before it starts on the next.
+fn is_level(world: World, fluid: Material) -> Bool {
+  cells = world.cells()
+  var amounts = cells.chunks(world.width()).map(row => row.count(cell => cell == fluid))
+  if world.materials.definitions[fluid].density > 0 { amounts.reverse() }
+  every at in 1..amounts.size { amounts[at] == 0 or amounts[at - 1] == world.width() }
+}
+
+// A fluid of air's density has no level to find.
+type FluidDensity = Int where it != 0
+type Start = wall | top | bottom | scattered
+
+test "any plain fluid finds its level, and sleeps if it fills whole rows" (
+  density: FluidDensity,
+  seed: u64,
+) {
+  var materials = Materials.new()
+  fluid = materials.add(Definition { name: "fluid", state: :fluid, density })
+  (width, height) = (1 + Sim.below(24), 1 + Sim.below(12))
+  amount = width * Sim.below(height) + sim.one_of([width, Sim.below(width)])
+
+  var cells = List<Material>.filled(width * height, air)
+  start = sim.one_of(Start.all)
+  for n in 0..amount {
+    cells[if start is :wall { n % height * width + n / height } else { n }] = fluid
+  }
+
+  if start is :bottom { cells.reverse() }
+  if start is :scattered {
+    var rng = random.new(seed)
+    rng.shuffle(edit cells)
+  }
+
+  var world = World.from_cells(materials, width, height, seed, cells)
+  while not is_level(world, fluid) and world.steps < 20_000 { run(edit world, 20) }
+  expect is_level(world, fluid) and world.totals()[fluid] == amount
+
+  run(edit world, 2)
+  if amount % width == 0 { expect world.is_settled() }
 }
