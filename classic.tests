@@ -4,3 +4,8 @@ test "each constant is the material of that name" {
     material => all.definitions[material].name
   ) == ["stone", "sand", "water", "oil", "fire", "smoke", "steam", "burning oil"]
 }
+
+// A game can read these back, and stone's goes into each file that it saves.
+test "air, wall and stone have no friction" {
+  expect materials().definitions[each(air, sandfall.wall, stone)].friction == 0
+}

@@ -1,5 +1,5 @@
 #!/bin/sh
-# The demo's session is the same, and replays the same, however many threads run it.
+# The demo's session keeps its checksums, and replays the same, however many threads run it.
 set -e
 work=$(mktemp -d)
 trap 'rm -rf "$work"' EXIT
@@ -7,8 +7,9 @@ stet build demo/main.stet -o "$work/demo"
 cd "$work"
 
 STET_CORES=4 ./demo --out played > played.txt
-grep -q '^step 1000: ' played.txt
+grep -q '^step 1000: checksum 4fbd1f83, ' played.txt
 grep -q 'burning oil' played.txt
+test "$(cksum < played/session.replay)" = '196980472 528126'
 STET_CORES=1 ./demo | cmp - played.txt
 
 for cores in 1 2 3; do

@@ -1,8 +1,9 @@
-// Materials that are defined plainly, with no drag or friction given.
+// How materials come to rest when they're defined plainly, and how a friction of 0 differs.
 
+import codec
 import random
 import sim
-import ../sandfall { Definition, Material, Materials, World, air }
+import ../sandfall { Definition, Material, Materials, Replay, World, air }
 
 const lava = Definition { name: "lava", state: :fluid, density: 3000 }
 
@@ -101,4 +102,46 @@ test "any plain fluid finds its level, and sleeps if it fills whole rows" (
 
   run(edit world, 2)
   if amount % width == 0 { expect world.is_settled() }
+}
+
+// This is where lava with a friction of 0 has swung to after 1,000 steps.
+fn stands_on_the_right(world: World, fluid: Material) -> Bool {
+  looks_like(world, (x, _) => if x >= 20 { fluid } else { air }) and not world.is_settled()
+}
+
+test "a fluid that's given a friction of 0 keeps it, and swings from side to side" {
+  var (world, fluid) = half_full_of(Definition { ..lava, friction: 0 })
+  run(edit world, 1000)
+  expect stands_on_the_right(world, fluid) and world.materials.definitions[fluid].friction == 0
+}
+
+// The package wrote these bytes for half_full_of(lava) when the default friction was 0. The second
+// file is a session of that world's first 1,000 steps.
+fn old_files() -> (List<u8>, List<u8>) {
+  snapshot = "88f812ff6e019d279f1dbe79d8e9ec98fb599001"
+    + ("22".repeat(10) + "00".repeat(10)).repeat(20)
+    + "1400a105df30a047c74a2277cfb5446c61766100c0ce6919b80b006060011828"
+  (
+    codec.from_hex("5346574401{snapshot}508074ad") else panic("it's hex"),
+    codec.from_hex("5346534e0183f428333df46119e80360{snapshot}fbb76901") else panic("it's hex"),
+  )
+}
+
+test "a world and a session that were saved with no friction play as they did" {
+  (world_file, session_file) = old_files()
+  var world = World.load(world_file), replay = Replay.load(session_file)
+  var (original, fluid) = half_full_of(Definition { ..lava, friction: 0 })
+  expect world.materials.definitions[fluid].friction == 0
+  expect replay.world().materials.definitions[fluid].friction == 0
+  expect world.save() == world_file
+
+  while replay.step() {
+    world.step()
+    original.step()
+    expect world.cells() == original.cells() and replay.world().cells() == original.cells()
+  }
+
+  expect world.steps == 1000
+  expect stands_on_the_right(world, fluid) and stands_on_the_right(replay.world(), fluid)
+  expect replay.into_session().save() == session_file
 }
