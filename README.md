@@ -21,7 +21,7 @@ import games/sandfall/classic { sand, stone, water }
 fn main() {
   // Start from the classic materials, or from Materials.new(), and add your own.
   var materials = classic.materials()
-  acid = materials.add(Definition { name: "acid", state: :fluid, density: 1200, friction: 16 })
+  acid = materials.add(Definition { name: "acid", state: :fluid, density: 1200 })
   materials.add_reaction(Reaction { of: (acid, stone), into: (water, air), chance: 20 })
 
   // The arguments are the width, the height and a seed. y runs downward.
@@ -71,7 +71,9 @@ palette. The classic set adds stone, sand, water, oil, fire, smoke, steam and bu
 - **Density.** The denser cell sinks, unless both are powders. Air's is 0, so a gas is a fluid with
   a negative density.
 - **Drag** slows what sinks through a material, and **friction** slows its diagonal and sideways
-  moves. Each is a number of steps in 256. Give a fluid some friction, or it will slosh forever.
+  moves. Each is a number of steps in 256. Drag is 0 and friction is 16, unless you give them. A
+  fluid with a friction of 0 sloshes forever, and a block of it can swing from side to side without
+  ever falling. A saved world or session keeps the frictions that it was saved with.
 - **A reaction** changes two touching cells together, and **a decay** changes one by itself. Their
   chances are out of 256. Two cells that touch are paired in about one step in four.
 

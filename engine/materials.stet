@@ -25,9 +25,9 @@ pub data Definition {
   density: Int = 0,
   // How many steps in 256 this material holds up something that could sink through it.
   drag: u8 = 0,
-  // How many steps in 256 it refuses to move diagonally or sideways. A fluid with none sloshes
-  // forever.
-  friction: u8 = 0,
+  // How many steps in 256 it refuses to move diagonally or sideways. A fluid with 0 sloshes
+  // forever, and may never fall.
+  friction: u8 = 16,
 }
 
 // Two materials that change when they touch. The first becomes into.0, and the second into.1.
@@ -72,9 +72,10 @@ pub type Materials {
 pub fn Materials.new() -> Materials {
   Materials {
     definitions: [
-      // Without a little drag, a falling mass would spread out into even stripes.
-      Definition { name: "air", state: :fluid, drag: 12 },
-      Definition { name: "wall", state: :solid },
+      // Without a little drag, a falling mass would spread out into even stripes. Any friction
+      // would hold up all that moves through air, and change how saved files play.
+      Definition { name: "air", state: :fluid, drag: 12, friction: 0 },
+      Definition { name: "wall", state: :solid, friction: 0 },
     ],
   }
 }

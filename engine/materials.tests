@@ -8,6 +8,14 @@ test "materials are numbered in order, after air and wall" {
   expect materials.add(powder("salt")) fails :name_taken("salt")
 }
 
+test "friction is 16 unless it's given, and reads back so" (state: State, friction: u8) {
+  var materials = Materials.new()
+  plain = materials.add(Definition { name: "plain", state })
+  given = materials.add(Definition { name: "given", state, friction })
+  expect materials.definitions[plain].friction == 16
+  expect materials.definitions[given].friction == friction
+}
+
 test "a seventeenth material is refused" {
   var materials = Materials.new()
   for n in 2..16 { expect materials.add(powder("powder {n}")) == n }
