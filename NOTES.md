@@ -1,14 +1,7 @@
 # Notes
 
 ## Open questions about the spec
-- **How many materials does a game need?** The spec asks for sixteen-entry tables and leaves the
-  mapping open. Each material gets one entry, so a world has 16: air, wall and 14 of the game's.
-- **Is a pool with a partly filled top row "settled"?** Here it isn't. Its surface keeps rippling
-  and stays awake, and the water below sleeps. So one stray drop keeps `is_settled` false for good.
-  Stopping it would leave slopes in the water.
-- **Should a flood rise through a tunnel that bends upward?** Here there's no pressure, so water
-  doesn't rise in a U-shaped pipe.
-- **Should oil need air to burn?** The classic oil doesn't, and water doesn't put it out.
+None.
 
 ## Rules that must always hold
 1. Moving never creates or destroys material. Only reactions and my edits change the totals.
@@ -17,10 +10,16 @@
 4. A replay shows the same world at every step, flickers included, on any number of threads.
 5. A saved world carries on as the original would have, and a damaged file is refused.
 6. An edit changes the cells that I asked for and no others, and nothing leaves the world.
+7. A fluid that I define with only a name, a state and a density other than air's finds its level in
+   an open tank, and sleeps if it fills whole rows.
+8. Every world and session that was saved with this version of the files loads, and plays cell for
+   cell as it did, whatever the defaults were then.
 
 ## Other rules
 - A side is 1 to 2^20 cells. A shape's numbers, and `read_row`'s position, are within ±2^30.
 - A world's materials are fixed when it's made. Their names differ, and `wall` never reacts or decays.
+- A solid's friction does nothing, but it's kept and saved like any other, and is 16 by default.
+  Air, wall and the classic stone have a friction of 0.
 - Each pair of materials has at most one reaction, and each material one decay. One that changes
   nothing is refused. Air may react and decay.
 - Cells touch along a side, and not at a corner. A cell that a reaction changes doesn't decay in

@@ -64,8 +64,9 @@ fn main() {
 | `into_session()` | Takes over from a replay at any step, and goes on recording |
 
 ## Materials
-A world has up to 16 materials, counting `air` and `wall`, and each is a number that indexes your
-palette. The classic set adds stone, sand, water, oil, fire, smoke, steam and burning oil.
+A world has 16 materials at most, counting `air` and `wall`, and each is a number that indexes your
+palette. The classic set adds stone, sand, water, oil, fire, smoke, steam and burning oil, which
+leaves room for six of your own.
 
 - **State.** A `:solid` stays put, a `:powder` falls and piles up, and a `:fluid` also flows sideways.
 - **Density.** The denser cell sinks, unless both are powders. Air's is 0, so a gas is a fluid with
@@ -76,6 +77,19 @@ palette. The classic set adds stone, sand, water, oil, fire, smoke, steam and bu
   ever falling. A saved world or session keeps the frictions that it was saved with.
 - **A reaction** changes two touching cells together, and **a decay** changes one by itself. Their
   chances are out of 256. Two cells that touch are paired in about one step in four.
+
+## What to plan for
+- **A surface that ripples isn't settled.** One stray drop can keep `is_settled` false for good, so
+  a game that waits for it must limit its wait.
+- **Fluids have no pressure,** so a flood doesn't rise in a tunnel that bends upward.
+- **Classic oil burns without air, and water doesn't put it out.** If you want water to, add this
+  reaction, with `burning_oil`, `water`, `oil` and `steam` from the classic set:
+
+  ```stet
+  materials.add_reaction(Reaction { of: (burning_oil, water), into: (oil, steam), chance: 256 })
+  ```
+- **There's no limit on a world's area or a replay's length,** beyond 2^20 cells a side and 2^53
+  steps. A game that takes either from a stranger has to check the size or `last_step` itself.
 
 ## How it works
 The world advances in two-by-two Margolus blocks, which shift by one cell in every other step. In a
@@ -137,6 +151,10 @@ engine/proofs/.
 - `totals` counts the cells, and `paint` returns exactly how many it changed.
 - Settled regions fall asleep, distant ones stay so, and `is_asleep` and `is_settled` are then true.
 - The dice are fair, sand piles up, water finds its level and oil burns.
+- Friction is 16 unless it's given. A fluid with only a name, a state and a density other than air's
+  finds its level in an open tank, and sleeps if it fills whole rows. That's tried in generated
+  tanks of up to 24 by 12 cells, and in a few larger ones.
+- A world and a session that were saved when the default friction was 0 play as they did.
 - The compiled vector code matches a second plain version, tests/plain.stet, cell for cell. It's
   tried on generated materials and edits, with one to four threads at both widths of vector, on the
   demo's whole run, and on the widest and tallest worlds. The two versions share their dice.

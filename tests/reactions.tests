@@ -1,4 +1,4 @@
-import ../classic { fire, oil, smoke, steam, water }
+import ../classic { burning_oil, fire, oil, smoke, steam, water }
 import ../sandfall { Decay, Definition, Material, Materials, Reaction, World, air }
 
 fn run(edit world: World, steps: Int) {
@@ -26,6 +26,34 @@ test "water puts a fire out, and boils without being lost" {
   run(edit world, 60)
   totals = world.totals()
   expect totals[fire] == 0 and totals[steam] > 0 and totals[water] + totals[steam] == 200
+}
+
+test "classic oil burns with no air" {
+  var world = World.new(classic.materials(), 10, 10, 1)
+  _ = world.paint(:rectangle(0, 0, 10, 10), oil)
+  _ = world.paint(:circle(5, 5, 1), fire)
+  run(edit world, 1000)
+  expect world.totals()[oil] == 0
+}
+
+// Lights a pool of oil, pours water on it, and returns the totals when it's all over.
+fn douse_an_oil_fire(materials: Materials) -> [Int; 16] {
+  var world = World.new(materials, 240, 120, 7)
+  _ = world.paint(:rectangle(0, 100, 240, 20), oil)
+  _ = world.paint(:circle(120, 100, 2), fire)
+  run(edit world, 200)
+  _ = world.paint(:rectangle(0, 20, 240, 60), water, replacing: air)
+  run(edit world, 3000)
+  world.totals()
+}
+
+test "water doesn't put classic oil out" { expect douse_an_oil_fire(classic.materials())[oil] == 0 }
+
+test "with the reaction that README.md shows, water puts oil out" {
+  var materials = classic.materials()
+  materials.add_reaction(Reaction { of: (burning_oil, water), into: (oil, steam), chance: 256 })
+  totals = douse_an_oil_fire(materials)
+  expect (totals[oil], totals[water], totals[air]) == (4173, 13_710, 240 * 120 - 4173 - 13_710)
 }
 
 test "both sides of a reaction change together" {

@@ -64,6 +64,26 @@ test "the depths of a pool sleep while its surface ripples" {
   expect not world.is_asleep(50, 9) and world.is_asleep(50, 14) and world.is_asleep(50, 4)
 }
 
+test "one stray drop keeps a world from settling" {
+  var world = World.new(classic.materials(), 10, 4, 1)
+  _ = world.paint(:circle(5, 3, 0), water)
+  for _ in 0..1000 {
+    world.step()
+    expect not world.is_settled()
+  }
+}
+
+test "a flood doesn't rise in a tunnel that bends upward" {
+  var world = World.new(classic.materials(), 6, 12, 1)
+  _ = world.paint(:rectangle(2, 0, 2, 10), stone)
+  _ = world.paint(:rectangle(0, 0, 2, 12), water)
+  settle(edit world)
+  for y in 0..12 {
+    expect world.get(0, y) == if y >= 4 { water } else { air }
+    expect world.get(5, y) == if y >= 10 { water } else { air }
+  }
+}
+
 test "a ripple doesn't wake the regions to its left and right" {
   var world = World.new(classic.materials(), 384, 4, 1)
   _ = world.paint(:circle(190, 3, 0), water)
