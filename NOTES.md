@@ -14,6 +14,11 @@ None.
    an open tank, and sleeps if it fills whole rows.
 8. Every world and session that was saved with this version of the files loads, and plays cell for
    cell as it did, whatever the defaults were then.
+9. A shove never creates or destroys material, and never moves a solid that's outside its shape.
+10. After a shove, every step is still what it would be with nothing asleep.
+11. A replay with shoves shows the same world at every step, on any number of threads.
+12. A world, or a session with no shove recorded, is saved in the same bytes as before there were
+    shoves. An engine from before then refuses a session that has one.
 
 ## Other rules
 - A side is 1 to 2^20 cells. A shape's numbers, and `read_row`'s position, are within ±2^30.
@@ -29,6 +34,13 @@ None.
 - Fluids of equal density don't mix.
 - A new or loaded world is all awake for its first two steps.
 - At each count of steps, a replay shows the world after the edits that were made at that count.
-- A file from another version of the engine is refused, since other rules would play it differently.
-  So is one that claims more than 2^53 steps.
+  Shoves and paints are played in the order that they were made.
+- A shove wakes only around the cells that one of its moves changed. One that carries air through
+  air wakes nothing, but its moves count, and it's recorded.
+- A shove that returns 0 wakes nothing and isn't recorded.
+- A session is saved as version 2 if it has a shove, and every other file as version 1. So taking
+  over from a replay before its first shove gives a file of version 1 again.
+- A file of any other version is refused, since other rules would play it differently. So is one
+  that claims more than 2^53 steps.
+- A count within a shape leaves out the wall beyond the world's edges.
 - The demo shows a replay's first world, every 200th step's and its last.
