@@ -1,4 +1,4 @@
-// The shapes that a game can paint.
+// The shapes that a game can paint and count within.
 
 // A shape may lie partly or wholly outside the world. These limits keep its squares within an Int.
 pub type Coordinate = Int where -(1 << 30) <= it <= 1 << 30

@@ -127,6 +127,18 @@ pub fn World.cells(self) -> List<Material> {
 // How many cells each material has.
 pub fn World.totals(self) -> [Int; max_materials] { @grid.totals() }
 
+// How many cells each material has in the part of a shape that's inside the world.
+pub fn World.totals_in(self, shape: Shape) -> [Int; max_materials] {
+  var totals = [0; max_materials]
+  (top, bottom) = shape.rows()
+  for y in max(top, 0)..min(bottom, @height()) {
+    (start, end) = shape.columns(y)
+    for x in max(start, 0)..min(end, @width()) { totals[@get(x, y)] += 1 }
+  }
+
+  totals
+}
+
 // The cells that were asked for change, and no others.
 internal spec fn is_paint(
   before: World,

@@ -54,6 +54,15 @@ pub fn PlainWorld.paint(edit self, shape: Shape, material: Material, replacing: 
   changed
 }
 
+pub fn PlainWorld.totals_in(self, shape: Shape) -> [Int; 16] {
+  var totals = [0; 16]
+  for y in 0..@height {
+    for x in 0..@width { totals[@get(x, y)] += Int(covers(shape, x, y)) }
+  }
+
+  totals
+}
+
 fn covers(shape: Shape, x: Int, y: Int) -> Bool {
   match shape {
     :rectangle(left, top, width, height) => left <= x < left + width and top <= y < top + height

@@ -1,0 +1,19 @@
+// Small worlds of the classic set, written as text. A picture has `/` between its rows.
+
+import ../classic
+import ../sandfall { Material, World }
+
+// Air, wall, stone, sand, water, oil and fire, in the order of their numbers.
+const letters = ".X#swof"
+
+pub fn world_of(picture: Str) -> World {
+  rows = picture.split('/').list()
+  var cells = List<Material>()
+  for row in rows {
+    for letter in row.bytes {
+      cells.push(u8(letters.find(letter) else panic("an unknown letter")))
+    }
+  }
+
+  World.from_cells(classic.materials(), rows[0].size, rows.size, 1, cells)
+}
