@@ -4,6 +4,7 @@ pub module
 
 import ./engine/files
 import ./engine/grid
+import ./engine/lines
 import ./engine/materials
 import ./engine/session
 import ./engine/shapes
@@ -17,6 +18,9 @@ pub type Side = grid.Side
 pub type Shape = shapes.Shape
 pub type Coordinate = shapes.Coordinate
 pub type Length = shapes.Length
+pub type Direction = lines.Direction
+pub type Distance = world.Distance
+pub type Strength = world.Strength
 
 pub type Material = materials.Material
 pub type Materials = materials.Materials

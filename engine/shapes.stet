@@ -1,4 +1,4 @@
-// The shapes that a game can paint and count within.
+// The shapes that a game can paint, shove and count within.
 
 // A shape may lie partly or wholly outside the world. These limits keep its squares within an Int.
 pub type Coordinate = Int where -(1 << 30) <= it <= 1 << 30
@@ -80,4 +80,19 @@ internal fn Shape.columns(self, row: Int) -> (Int, Int) {
       (x - reach, x + reach + 1)
     }
   }
+}
+
+// The same shape with x and y exchanged, so that its rows are this one's columns.
+internal fn Shape.transposed(self) -> Shape {
+  match self {
+    :rectangle(left, top, width, height) => :rectangle(top, left, height, width)
+    :circle(x, y, radius) => :circle(y, x, radius)
+  }
+}
+
+// Whether it has any cells, and they're all inside a world of this size.
+internal fn Shape.fits_in(self, width: Int, height: Int) -> Bool {
+  (top, bottom) = @rows()
+  (left, right) = @transposed().rows()
+  0 <= left < right <= width and 0 <= top < bottom <= height
 }

@@ -1,11 +1,12 @@
 // A world of cells, which a game edits, steps and reads.
 
-part proofs/world
+part shoving, proofs/world
 
 import bytes
 import ./dice
 import ./files { LoadError }
 import ./grid { Grid, Layout, Side, max_side }
+import ./lines { Direction }
 import ./materials { Material, MaterialError, Materials, air, max_materials, wall }
 import ./pairs
 import ./rules { Quad }

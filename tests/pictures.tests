@@ -17,3 +17,8 @@ pub fn world_of(picture: Str) -> World {
 
   World.from_cells(classic.materials(), rows[0].size, rows.size, 1, cells)
 }
+
+pub fn picture_of(world: World) -> Text {
+  letters_by_cell = world.cells().map(material => letters[material..material + 1])
+  letters_by_cell.chunks(world.width()).map(row => row.join("")).join("/")
+}
