@@ -1,7 +1,9 @@
 import sim
 import ../classic
 import ../sandfall { Materials, World }
-import ./generated { any_edit, any_height, any_materials, any_width, inert_materials, noisy_world }
+import ./generated {
+  any_edit, any_height, any_materials, any_shove, any_width, inert_materials, noisy_world,
+}
 import ./made_up
 import ./plain { PlainWorld }
 
@@ -51,4 +53,43 @@ test "a wide world of noise matches the plain version" {
     plain.step()
     expect world.cells() == plain.cells
   }
+}
+
+// Makes the same shoves in both versions, with a few steps in which what they disturbed has to
+// move.
+fn shove_both(edit world: World) {
+  var plain = PlainWorld.of(world)
+  for _ in 0..3 {
+    for _ in 0..4 {
+      (shape, direction, distance, strength) = any_shove(world)
+      totals = world.totals()
+      expect world.shove(shape, direction, distance, strength)
+        == plain.shove(shape, direction, distance, strength)
+      expect world.cells() == plain.cells and world.totals() == totals
+    }
+
+    for _ in 0..Sim.below(4) {
+      world.step()
+      plain.step()
+      expect world.cells() == plain.cells
+    }
+  }
+}
+
+test "shoves in a world of noise match the plain version" (seed: u64) {
+  var world = noisy_world(any_materials(), seed)
+  shove_both(edit world)
+}
+
+// Noise never sleeps, so it would hide a cell that a shove didn't wake.
+test "shoves in a world that's asleep match the plain version" (seed: u64) {
+  (width, height) = (sim.one_of([9, 66, 130]), sim.one_of([9, 34]))
+  var world = World.new(classic.materials(), width, height, seed)
+  for depth, material in [classic.oil, classic.water, classic.sand] {
+    _ = world.paint(:rectangle(0, height - 6 + 2 * depth, width, 2), material)
+  }
+
+  for _ in 0..sim.one_of([2, 3]) { world.step() }
+  expect world.is_settled()
+  shove_both(edit world)
 }

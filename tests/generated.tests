@@ -2,7 +2,7 @@
 
 import sim
 import ../engine/files
-import ../sandfall { Material, Materials, Shape, Side, World }
+import ../sandfall { Direction, Material, Materials, Shape, Side, World }
 import ./made_up
 
 // These lie on both sides of the boundaries between blocks, spans, strips and regions.
@@ -18,6 +18,10 @@ pub fn any_materials() -> Materials { made_up.materials(n => Sim.below(n)) }
 
 pub fn any_edit(world: World) -> (Shape, Material, Material?) {
   made_up.stroke(world, n => Sim.below(n))
+}
+
+pub fn any_shove(world: World) -> (Shape, Direction, Int, Int) {
+  made_up.shove(world, n => Sim.below(n))
 }
 
 pub fn noisy_world(materials: Materials, seed: u64) -> World {

@@ -3,7 +3,9 @@
 
 import random
 import ../classic
-import ../sandfall { Decay, Definition, Material, Materials, Reaction, Shape, Side, State, World }
+import ../sandfall {
+  Decay, Definition, Direction, Material, Materials, Reaction, Shape, Side, State, World,
+}
 
 pub fn one_of<T: Copy>(choices: [T], below: fn(Int) -> Int) -> T { choices[below(choices.size)] }
 
@@ -59,6 +61,20 @@ pub fn stroke(world: World, below: fn(Int) -> Int) -> (Shape, Material, Material
 
   replacing = if below(4) == 0 { some(material(world.materials, below)) } else { none }
   (shape, material(world.materials, below), replacing)
+}
+
+// The arguments of a call to shove. Most shapes are small, since in noise a large one seldom moves.
+pub fn shove(world: World, below: fn(Int) -> Int) -> (Shape, Direction, Int, Int) {
+  x = one_of([below(world.width()), (62 + 64 * below(2) + below(4)) % world.width()], below)
+  y = one_of([below(world.height()), (30 + below(4)) % world.height()], below)
+  size = one_of([1, 2, 3, 12], below)
+  shape = one_of(
+    [Shape.circle(x, y, below(size)), Shape.rectangle(x, y, 1 + below(size), 1 + below(size))],
+    below,
+  )
+
+  (distance, strength) = (one_of([1, below(5), 255], below), one_of([0, below(5), 255], below))
+  (shape, one_of(Direction.all, below), distance, strength)
 }
 
 // A world in which every cell is chosen at random.

@@ -3,7 +3,7 @@
 // shares with the engine is the dice.
 
 import ../engine/dice { Die }
-import ../sandfall { Definition, Material, Materials, Shape, World, wall }
+import ../sandfall { Definition, Direction, Material, Materials, Shape, State, World, air, wall }
 
 pub data PlainWorld {
   materials: Materials,
@@ -62,6 +62,73 @@ pub fn PlainWorld.totals_in(self, shape: Shape) -> [Int; 16] {
 
   totals
 }
+
+pub fn PlainWorld.shove(
+  edit self,
+  shape: Shape,
+  direction: Direction,
+  distance: Int,
+  strength: Int,
+) -> Int {
+  // A shape that crosses the world's edge has a cell in the ring of wall around it.
+  var held = List<Point>()
+  for y in -1..=@height {
+    for x in -1..=@width {
+      if covers(shape, x, y) { held.push((x, y)) }
+    }
+  }
+
+  if held.is_empty() or held.any(((x, y)) => @get(x, y) == wall) { return 0 }
+  (dx, dy) = match direction {
+    :left => (-1, 0)
+    :right => (1, 0)
+    :up => (0, -1)
+    :down => (0, 1)
+  }
+
+  for moves in 0..distance {
+    writes = @writes_of_move(Set.of(held), dx, dy, strength) else return moves
+    for ((x, y), material) in writes { @set(x, y, material) }
+    held = held.map(((x, y)) => (x + dx, y + dy))
+  }
+
+  distance
+}
+
+type Point = (Int, Int)
+
+// Where one move puts each cell, or none if it's blocked.
+fn PlainWorld.writes_of_move(
+  self,
+  held: Set<Point>,
+  dx: Int,
+  dy: Int,
+  strength: Int,
+) -> List<(Point, Material)>? {
+  var writes = List<(Point, Material)>()
+  for (back_x, back_y) in held {
+    if held.has((back_x - dx, back_y - dy)) { continue }
+
+    // These are the shape's cells in one line, from the back, and then those that it looks at.
+    var line = List<Material>(), x = back_x, y = back_y, size = 0
+    while held.has((x, y)) or (line.size <= size + strength and @state_at(x, y) is not :solid) {
+      line.push(@get(x, y))
+      size += Int(held.has((x, y)))
+      (x, y) = (x + dx, y + dy)
+    }
+
+    ahead = line[size..]
+    nearest_fluid = ahead.find_where(cell => @materials.definitions[cell].state is :fluid)
+    gap = size + try (ahead.find(air) else nearest_fluid)
+    for n, material in [line[gap]] + line[..gap] {
+      writes.push(((back_x + n * dx, back_y + n * dy), material))
+    }
+  }
+
+  writes
+}
+
+fn PlainWorld.state_at(self, x: Int, y: Int) -> State { @materials.definitions[@get(x, y)].state }
 
 fn covers(shape: Shape, x: Int, y: Int) -> Bool {
   match shape {

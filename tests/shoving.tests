@@ -1,6 +1,7 @@
 import ../classic { sand, stone }
 import ../sandfall { Direction, Distance, Shape, Strength, World }
 import ./pictures { picture_of, world_of }
+import ./plain { PlainWorld }
 
 // What a shove returns, and the picture that it leaves.
 fn shoved(
@@ -104,4 +105,21 @@ test "a shove that's blocked, or that only carries air through air, wakes nothin
   expect world.shove(:rectangle(0, 10, 10, 1), :up, 1) == 0
   expect world.shove(:circle(50, 50, 5), each(Direction.all), 9) == 9
   expect world.is_settled()
+}
+
+test "a pile that's pushed into a sleeping region falls from its ledge" {
+  var world = World.new(classic.materials(), 300, 40, 1)
+  _ = world.paint(:rectangle(0, 5, 256, 1), stone)
+  _ = world.paint(:rectangle(1, 4, 253, 1), sand)
+  for _ in 0..each(2, 3) { world.step() }
+  expect world.is_settled() and world.shove(:rectangle(0, 4, 1, 1), :right, 5, 255) == 5
+
+  var plain = PlainWorld.of(world)
+  for _ in 0..6 {
+    world.step()
+    plain.step()
+    expect world.cells() == plain.cells
+  }
+
+  expect world.totals_in(:rectangle(256, 5, 44, 35))[sand] >= 3
 }
