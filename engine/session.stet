@@ -3,11 +3,12 @@
 
 import bytes { Bytes }
 import ./files { LoadError }
+import ./lines { Direction }
 import ./materials { Material, MaterialError }
 import ./runs { Runs }
 import ./shapes { CompactShape, Shape }
 import ./snapshot { Snapshot }
-import ./world { World, is_paint, is_step }
+import ./world { Distance, Strength, World, is_paint, is_step }
 
 // A call of paint, made when the world had taken that many steps.
 data Edit { step: Size, shape: Shape, material: Material, replacing: Material? }
@@ -22,13 +23,29 @@ data CompactEdit { step: Size, shape: CompactShape, material: Material, replacin
 data RecordingView { start: Snapshot, edits: [CompactEdit], last_step: Size }
 RecordingView is Bytes
 
+// A call of shove. Shoves are kept apart from the paints, and follow the Recording in a file, so a
+// session that has none is saved just as it was before there were any.
+data Shove {
+  step: Size,
+  // How many of the session's paints came first.
+  paints_before: Size,
+  shape: CompactShape,
+  direction: Direction,
+  distance: u8,
+  strength: u8,
+}
+
+Shove is Bytes
+
 // A world that's being recorded. It can only be changed through the session, so no edit is missed.
 pub type Session {
   pub readonly world: World,
   // The steps and cells that it started from. Nothing else about a world ever changes.
   first_step: Size,
   first_cells: Runs,
+  // Its paints, and then its shoves, each in the order that they were made.
   edits: List<CompactEdit> = [],
+  shoves: List<Shove> = [],
 }
   claim every pub method {
     @first_step == old @first_step and identical(@first_cells, old @first_cells)
@@ -72,6 +89,29 @@ pub fn Session.paint(
   changed
 }
 
+// Does what World.shove does.
+pub fn Session.shove(
+  edit self,
+  shape: Shape,
+  direction: Direction,
+  distance: Distance,
+  strength: Strength = 0,
+) -> Distance {
+  moves = @world.shove(shape, direction, distance, strength)
+  if moves > 0 {
+    @shoves.push(Shove {
+      step: @world.steps,
+      paints_before: @edits.size,
+      shape: shape.compact(),
+      direction,
+      distance: u8(distance),
+      strength: u8(strength),
+    })
+  }
+
+  moves
+}
+
 pub fn Session.step(edit self) {
   claim is_step(old @world, @world) and @world.steps == old @world.steps + 1
   claim @edits == old @edits
@@ -84,8 +124,12 @@ pub fn Session.save(self) -> List<u8> {
   cells = @first_cells.bytes()
   start = Snapshot { ..@world.snapshot(cells), steps: @first_step }
   recording = RecordingView { start, edits: @edits, last_step: @world.steps }
-  size = start.size() + 20 * @edits.size
-  files.write(:session, size, (edit file) => bytes.encode_to(recording, edit file))
+  size = start.size() + 20 * @edits.size + 28 * @shoves.size
+  version = if @shoves.is_empty() { files.base_version } else { files.shoves_version }
+  files.write(:session, version, size, (edit file) => {
+    bytes.encode_to(recording, edit file)
+    if version == files.shoves_version { bytes.encode_to(@shoves, edit file) }
+  })
 }
 
 // Plays a saved session. At each step, it shows the world as it was after that step's edits.
@@ -95,9 +139,12 @@ pub type Replay {
   session: Session,
   kept: Size = 0,
   next: Size = 0,
+  // The same, for its shoves.
+  kept_shoves: Size = 0,
+  next_shove: Size = 0,
   // The world's count of steps when the session was saved.
   pub readonly last_step: Size,
-} where kept <= next
+} where kept <= next and kept_shoves <= next_shove
   claim @session.world.steps <= @last_step
   claim every made in @session.edits { made.is_defined_in(@session.world) }
 
@@ -107,7 +154,7 @@ spec fn CompactEdit.is_defined_in(self, world: World) -> Bool {
 
 // The whole file is checked here, so a replay can't fail partway through.
 pub fn Replay.load(file: [u8]) -> Replay fails LoadError {
-  var recording = bytes.try_decode<Recording>(files.unwrap(:session, file)) else fail :damaged
+  var (recording, shoves) = decode(file)
   edits = recording.edits.take().map(made => CompactEdit {
     step: made.step,
     shape: made.shape.compact(),
@@ -129,10 +176,39 @@ pub fn Replay.load(file: [u8]) -> Replay fails LoadError {
   }
 
   if not step <= recording.last_step <= snapshot.max_saved_steps { fail :damaged }
+  if not are_in_order(shoves, edits, world.steps, recording.last_step) { fail :damaged }
   var replay = Replay { session: Session.new(world), last_step: recording.last_step }
   replay.session.edits = edits
+  replay.session.shoves = shoves
   replay.make_due_edits()
   replay
+}
+
+fn decode(file: [u8]) -> (Recording, List<Shove>) fails LoadError {
+  contents = files.unwrap(:session, file)
+  var at = 0, shoves = List<Shove>()
+  recording = bytes.try_decode_at<Recording>(contents, edit at) else fail :damaged
+  if files.version_of(:session, file) == files.shoves_version {
+    shoves = bytes.try_decode_at<List<Shove>>(contents, edit at) else fail :damaged
+  }
+
+  if at != contents.size { fail :damaged }
+  (recording, shoves)
+}
+
+// Whether each shove comes after the last one, at a step between those of the paints around it.
+fn are_in_order(shoves: [Shove], paints: [CompactEdit], first_step: Size, last_step: Size) -> Bool {
+  var step = first_step, painted = 0
+  for shove in shoves {
+    if not painted <= shove.paints_before <= paints.size { return false }
+    painted = shove.paints_before
+    earliest = if painted > 0 { max(step, paints[painted - 1].step) } else { step }
+    latest = if painted < paints.size { paints[painted].step } else { last_step }
+    if not earliest <= shove.step <= latest { return false }
+    step = shove.step
+  }
+
+  true
 }
 
 pub fn Replay.world(self) -> read World { @session.world }
@@ -154,10 +230,12 @@ pub fn Replay.step(edit self) -> Bool {
 pub fn Replay.into_session(take self) -> Session {
   var session = take @session
   session.edits.truncate(@kept)
+  session.shoves.truncate(@kept_shoves)
   session
 }
 
 fn Replay.make_due_edits(edit self) {
+  @make_due_shoves()
   while @next < @session.edits.size and @session.edits[@next].step == @session.world.steps {
     decreases @session.edits.size - @next
 
@@ -170,6 +248,24 @@ fn Replay.make_due_edits(edit self) {
     if changed > 0 {
       @session.edits[@kept] = due
       @kept += 1
+    }
+
+    @make_due_shoves()
+  }
+}
+
+// Makes this step's shoves that come before the next paint.
+fn Replay.make_due_shoves(edit self) {
+  while @next_shove < @session.shoves.size {
+    decreases @session.shoves.size - @next_shove
+
+    due = @session.shoves[@next_shove]
+    if due.step != @session.world.steps or due.paints_before != @next { return }
+    moves = @session.world.shove(due.shape.expanded(), due.direction, due.distance, due.strength)
+    @next_shove += 1
+    if moves > 0 {
+      @session.shoves[@kept_shoves] = Shove { ..due, paints_before: @kept }
+      @kept_shoves += 1
     }
   }
 }

@@ -1,7 +1,9 @@
 import crc
 import sim
-import ../classic { fire, oil, sand, water }
-import ../tests/generated { any_edit, any_materials, noisy_world, wrap }
+import ../classic { fire, oil, sand, stone, water }
+import ../tests/generated { any_edit, any_materials, any_shove, noisy_world, wrap }
+import ../tests/made_up
+import ../tests/pictures { picture_of, world_of }
 import ./materials { Decay, Definition, Materials, Reaction, air }
 
 fn Session.edit_at_random(edit self) {
@@ -153,4 +155,105 @@ test "taking over from a replay leaves out the edits that changed nothing" {
   recording = Recording { start: world.snapshot(cells), edits, last_step: 1 }
   expect Replay.load(wrap(:session, bytes.encode(recording))).into_session().save()
     == wrap(:session, bytes.encode(Recording { ..recording, edits: [pour, flood], last_step: 0 }))
+}
+
+test "a blocked shove leaves a session settled and saves the same, and a real one drops a grain" {
+  var session = Session.new(World.new(classic.materials(), 40, 20, 1))
+  shelf: Shape = :rectangle(0, 10, 10, 1)
+  _ = session.paint(shelf, stone)
+  _ = session.paint(:rectangle(5, 9, 1, 1), sand)
+  for _ in 0..10 { session.step() }
+  expect session.world.is_settled()
+
+  file = session.save()
+  expect session.shove(shelf, :up, 1) == 0
+  expect session.world.is_settled() and session.save() == file
+
+  expect session.shove(shelf, :right, 20) == 20 and session.world.get(5, 9) == sand
+  for _ in 0..100 { session.step() }
+  expect session.world.get(5, 19) == sand and session.world.is_settled()
+}
+
+// Each frame is the cells after that step's edits.
+fn expect_replay_shows(session: Session, frames: [List<Material>]) {
+  var replay = Replay.load(session.save())
+  for at, frame in frames {
+    expect replay.world().cells() == frame
+    expect replay.step() == (at < frames.size - 1)
+  }
+
+  expect replay.into_session().save() == session.save()
+}
+
+test "a crate crosses a pool without losing any water, and replays the same" {
+  var session = Session.new(World.new(classic.materials(), 120, 40, 1))
+  _ = session.paint(:rectangle(0, 20, 120, 20), water)
+  _ = session.paint(:rectangle(0, 28, 6, 12), stone)
+  var frames = List<List<Material>>()
+  for left in 0..114 {
+    expect session.shove(:rectangle(left, 28, 6, 12), :right, 1) == 1
+    for _ in 0..4 {
+      frames.push(session.world.cells())
+      session.step()
+    }
+  }
+
+  crate: Shape = :rectangle(114, 28, 6, 12)
+  expect session.shove(crate, :right, 1) == 0
+  expect session.world.totals()[water] == 2328 and session.world.totals_in(crate)[stone] == 72
+  frames.push(session.world.cells())
+  expect_replay_shows(session, frames)
+
+  // An engine from before shoves refuses every version but 1.
+  expect session.save()[4] == 2
+}
+
+test "shoves and paints of one step replay in order, also after a game takes over" {
+  var session = Session.new(world_of("#..."))
+  _ = session.shove(:rectangle(0, 0, 1, 1), :right, 1)
+  _ = session.paint(:rectangle(0, 0, 1, 1), water)
+  _ = session.shove(:rectangle(1, 0, 1, 1), :left, 1)
+  replay = Replay.load(session.save())
+  expect picture_of(session.world) == "#w.." and picture_of(replay.world()) == "#w.."
+
+  var taken = replay.into_session()
+  expect taken.shove(:rectangle(0, 0, 1, 1), :right, 3, strength: 1) == 3
+  expect picture_of(Replay.load(taken.save()).world()) == "..w#"
+}
+
+test "a replay with shoves shows the same world at every step, wherever it's taken over" (
+  seed: u64,
+) {
+  (width, height) = (sim.one_of([3, 9, 66]), sim.one_of([3, 9]))
+  var session = Session.new(made_up.noisy_world(any_materials(), width, height, seed))
+  var frames = List<List<Material>>()
+  for _ in 0..3 {
+    for step in 0..1 + Sim.below(4) {
+      if step > 0 {
+        frames.push(session.world.cells())
+        session.step()
+      }
+
+      for _ in 0..Sim.below(4) {
+        if Sim.below(2) == 0 { session.edit_at_random() }
+        (shape, direction, distance, strength) = any_shove(session.world)
+        _ = session.shove(shape, direction, distance, strength)
+      }
+    }
+
+    expect_replay_shows(session, frames + [session.world.cells()])
+    var replay = Replay.load(session.save())
+    frames.truncate(Sim.below(frames.size + 1))
+    for _ in frames { _ = replay.step() }
+    session = replay.into_session()
+  }
+}
+
+test "taking over before the first shove saves a file of version 1" {
+  var session = Session.new(world_of("#..."))
+  _ = session.paint(:rectangle(3, 0, 1, 1), stone)
+  file = session.save()
+  session.step()
+  expect session.shove(:rectangle(0, 0, 1, 1), :right, 1) == 1
+  expect file[4] == 1 and Replay.load(session.save()).into_session().save() == file
 }

@@ -310,7 +310,12 @@ pub fn World.is_settled(self) -> Bool {
 pub fn World.save(self) -> List<u8> {
   cells = @packed_cells()
   saved = @snapshot(cells)
-  files.write(:world, saved.size(), (edit file) => bytes.encode_to(saved, edit file))
+  files.write(
+    :world,
+    files.base_version,
+    saved.size(),
+    (edit file) => bytes.encode_to(saved, edit file),
+  )
 }
 
 pub fn World.load(file: [u8]) -> World fails LoadError {

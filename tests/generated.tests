@@ -29,6 +29,6 @@ pub fn noisy_world(materials: Materials, seed: u64) -> World {
 }
 
 // A file with a good checksum, whatever its contents.
-pub fn wrap(kind: files.Kind, contents: [u8]) -> List<u8> {
-  files.write(kind, contents.size, (edit file) => file.extend(contents))
+pub fn wrap(kind: files.Kind, contents: [u8], version: u8 = files.base_version) -> List<u8> {
+  files.write(kind, version, contents.size, (edit file) => file.extend(contents))
 }
