@@ -257,3 +257,103 @@ test "taking over before the first shove saves a file of version 1" {
   expect session.shove(:rectangle(0, 0, 1, 1), :right, 1) == 1
   expect file[4] == 1 and Replay.load(session.save()).into_session().save() == file
 }
+
+// A world of `#...` runs from step 1 to step 5, and has its last cell painted at steps 2 and 4.
+fn file_with(shoves: List<Shove>, version: u8 = 2) -> List<u8> {
+  var world = world_of("#...")
+  world.step()
+  cells = world.packed_cells()
+  block = Edit { step: 2, shape: :rectangle(3, 0, 1, 1), material: stone, replacing: none }
+  edits: List<Edit> = [block, Edit { ..block, step: 4, material: air }]
+  recording = Recording { start: world.snapshot(cells), edits, last_step: 5 }
+  wrap(:session, bytes.encode(recording) + bytes.encode(shoves), version)
+}
+
+// A shove of the cell at x, by one to the right.
+fn nudge(step: Size, paints_before: Size, x: Int = 0) -> Shove {
+  shape = Shape.rectangle(x, 0, 1, 1).compact()
+  Shove { step, paints_before, shape, direction: :right, distance: 1, strength: 0 }
+}
+
+test "a shove is refused unless its step fits its place among the paints" {
+  (step, paints_before) = (each(0..7), each(0..4))
+  file = file_with([nudge(step, paints_before)])
+  if (paints_before, step) is (0, 1..=2) | (1, 2..=4) | (2, 4..=5) {
+    var replay = Replay.load(file)
+    replay.finish()
+    expect picture_of(replay.world()) == ".#.."
+  } else {
+    expect Replay.load(file) fails :damaged
+  }
+}
+
+test "shoves that are out of order are refused" {
+  expect Replay.load(file_with([nudge(3, 1), nudge(2, 1)])) fails :damaged
+  expect Replay.load(file_with([nudge(2, 1), nudge(2, 0)])) fails :damaged
+}
+
+test "a session's version has to fit its contents" {
+  expect Replay.load(file_with([nudge(1, 0)], version: 1)) fails :damaged
+  expect Replay.load(file_with([nudge(1, 0)], version: 0)) fails :other_version(0)
+  expect Replay.load(file_with([nudge(1, 0)], version: 3)) fails :other_version(3)
+  plain = Session.new(world_of("#...")).save()
+  expect Replay.load(wrap(:session, files.unwrap(:session, plain), 2)) fails :damaged
+}
+
+test "taking over keeps a shove's place when a paint or a shove before it did nothing" {
+  // The first paint fills a cell that the stone has just been shoved to.
+  var replay = Replay.load(file_with([
+    nudge(1, 0, x: -1),
+    Shove { ..nudge(1, 0), distance: 3 },
+    Shove { ..nudge(4, 1, x: 3), direction: :left },
+  ]))
+
+  replay.finish()
+  session = replay.into_session()
+  expect picture_of(session.world) == "..#." and session.edits.is_empty()
+  expect session.shoves.map(shove => shove.paints_before) == [0, 0]
+
+  var again = Replay.load(session.save())
+  again.finish()
+  expect picture_of(again.world()) == "..#."
+}
+
+// Shoves in every direction, with a paint among them.
+fn pushing_match() -> Session {
+  var session = Session.new(world_of("....../.#sw../.ooww."))
+  _ = session.shove(:rectangle(1, 1, 1, 1), :right, 2, strength: 2)
+  _ = session.paint(:circle(0, 0, 0), stone)
+  _ = session.shove(:circle(0, 0, 0), :down, 255)
+  session.step()
+  _ = session.shove(:circle(3, 1, 1), :left, 1, strength: 255)
+  _ = session.shove(:rectangle(0, 2, 1, 1), :up, 2)
+  session
+}
+
+// If this fails, the sessions that games have saved with shoves would play differently.
+test "shoves and their format are those of version 2" {
+  session = pushing_match()
+  file = session.save()
+  expect session.shoves.size == 4 and file.le32(file.size - 4) == 2_643_599_207
+
+  var replay = Replay.load(file)
+  replay.finish()
+  expect picture_of(replay.world()) == "#...../..#s.w/.owo.w"
+}
+
+// The checksum would turn away nearly all random damage, so this damage goes inside it.
+test "whatever a file's shoves hold, it's refused or it plays and saves again" (
+  changes: List<(u8, u8)>,
+) {
+  var contents = copy files.unwrap(:session, pushing_match().save())
+  for (from_end, byte) in changes.first_items(3) {
+    contents[contents.size - 1 - from_end % 100] = byte
+  }
+
+  var replay = Replay.load(wrap(:session, contents, 2)) catch :damaged { return }
+  for _ in 0..4 { _ = replay.step() }
+  cells = replay.world().cells()
+  var again = Replay.load(replay.into_session().save())
+  again.finish()
+  expect again.world().cells() == cells
+}
