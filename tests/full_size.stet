@@ -4,7 +4,9 @@
 import random
 import ../classic
 import ../demo/scene { Kit }
-import ../sandfall { Definition, Material, Materials, Reaction, Session, World }
+import ../sandfall {
+  Definition, Direction, Material, Materials, Reaction, Replay, Session, Shape, World,
+}
 import ./plain { PlainWorld }
 
 data Mismatch { step: Int }
@@ -44,6 +46,32 @@ fn check_thin_worlds() {
   }
 }
 
+// Nearly all of each of those worlds is shoved to and fro, both along it and across it.
+fn check_long_shoves() {
+  for (width, height) in [(1 << 20, 3), (3, 1 << 20)] {
+    var session = Session.new(World.new(classic.materials(), width, height, 3))
+    _ = session.paint(:circle(0, 0, 1), classic.sand)
+    _ = session.paint(:circle(width - 2, height - 3, 1), classic.water)
+    var plain = PlainWorld.of(session.world)
+    for (left, top, direction) in [
+      (0, 0, Direction.right),
+      (1, 0, :down),
+      (1, 1, :left),
+      (0, 1, :up),
+    ] {
+      shape: Shape = :rectangle(left, top, width - 1, height - 1)
+      if session.shove(shape, direction, 1) != 1 or plain.shove(shape, direction, 1, 0) != 1 {
+        panic("a long shove was blocked")
+      }
+
+      if session.world.cells() != plain.cells { panic("a long shove went wrong") }
+    }
+
+    if Replay.load(session.save()).world().cells() != plain.cells { panic("its replay differs") }
+    step_both(edit session)
+  }
+}
+
 // Ash spreads through a sleeping world, from each cell around the corners where two bands meet two
 // batches or groups of regions.
 fn check_lone_changes() {
@@ -77,13 +105,15 @@ fn check_demo() {
   }
 }
 
-// With any argument, it checks the demo's whole run, the thin worlds and the lone changes.
+// With any argument, it checks the demo's whole run, the thin worlds, the long shoves and the lone
+// changes.
 fn main() {
   if Env.args().is_empty() {
     check_busy_world()
   } else {
     check_demo()
     check_thin_worlds()
+    check_long_shoves()
     check_lone_changes()
   }
 }

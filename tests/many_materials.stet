@@ -2,11 +2,11 @@
 // enough to be shared among threads. test/many_materials.sh builds and runs this.
 
 import random
-import ../sandfall { Replay, Session, World }
+import ../sandfall { Material, Replay, Session, World }
 import ./made_up
 import ./plain { PlainWorld }
 
-type Mismatch = paint(u64) | step(u64) | totals(u64) | replay(u64)
+type Mismatch = paint(u64) | shove(u64) | step(u64) | totals(u64) | replay(u64)
 
 // Each has at least 64 regions. The second has two groups of them in a band.
 const sizes: [(Int, Int); 3] = [(513, 255), (4160, 33), (3, 2100)]
@@ -27,12 +27,20 @@ fn check(seed: u64) {
   )
 
   var plain = PlainWorld.of(session.world)
+  var frames = List<List<Material>>()
   for _ in 0..12 {
     (shape, material, replacing) = made_up.stroke(session.world, n => rng.below(n))
     if session.paint(shape, material, replacing) != plain.paint(shape, material, replacing) {
       fail Mismatch.paint(seed)
     }
 
+    for _ in 0..3 {
+      (shoved, direction, distance, strength) = made_up.shove(session.world, n => rng.below(n))
+      moves = session.shove(shoved, direction, distance, strength)
+      if moves != plain.shove(shoved, direction, distance, strength) { fail Mismatch.shove(seed) }
+    }
+
+    frames.push(plain.cells)
     session.step()
     plain.step()
     if session.world.cells() != plain.cells { fail Mismatch.step(seed) }
@@ -43,7 +51,10 @@ fn check(seed: u64) {
   }
 
   var replay = Replay.load(session.save())
-  while replay.step() {}
+  for frame in frames {
+    if replay.world().cells() != frame or not replay.step() { fail Mismatch.replay(seed) }
+  }
+
   if replay.world().cells() != plain.cells { fail Mismatch.replay(seed) }
 }
 
