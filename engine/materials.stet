@@ -63,6 +63,7 @@ pub type Materials {
   pub readonly reactions: List<Reaction> = [],
   pub readonly decays: List<Decay> = [],
 }
+  claim @definitions[air].state is :fluid
   // Wall is a solid that nothing changes.
   claim @definitions[wall].state is :solid
   claim every reaction in @reactions { reaction.of.0 != wall and reaction.of.1 != wall }
@@ -81,6 +82,11 @@ pub fn Materials.new() -> Materials {
 }
 
 pub fn Materials.has(self, material: Material) -> Bool { material < @definitions.size }
+
+// A number that hasn't been given out counts as a solid, as it does in a step.
+internal fn Materials.state_of(self, material: Material) -> State {
+  if @has(material) { @definitions[material].state } else { :solid }
+}
 
 pub fn Materials.named(self, name: Str) -> Material? {
   u8(try @definitions.find_where(definition => definition.name == name))

@@ -8,7 +8,7 @@ import ./materials { Material, MaterialError }
 import ./runs { Runs }
 import ./shapes { CompactShape, Shape }
 import ./snapshot { Snapshot }
-import ./world { Distance, Strength, World, is_paint, is_step }
+import ./world { Distance, Strength, World, is_paint, is_shove, is_step }
 
 // A call of paint, made when the world had taken that many steps.
 data Edit { step: Size, shape: Shape, material: Material, replacing: Material? }
@@ -68,7 +68,7 @@ pub fn Session.paint(
     == (@world.materials.has(material) and @world.materials.has(replacing else material))
   claim if fails { identical(self, old self) }
   claim if succeeds { is_paint(old @world, @world, shape, material, replacing) }
-  claim @world.steps == old @world.steps
+  claim @world.steps == old @world.steps and @shoves == old @shoves
 
   // An edit is recorded just as it was made, unless it changed nothing.
   claim if succeeds and result > 0 {
@@ -97,6 +97,26 @@ pub fn Session.shove(
   distance: Distance,
   strength: Strength = 0,
 ) -> Distance {
+  claim is_shove(old @world, @world, shape, direction, distance, strength, result)
+  claim @world.steps == old @world.steps and @edits == old @edits
+
+  // A shove is recorded just as it was made, after the paints so far, unless it returned 0.
+  claim if result == 0 {
+    identical(self, old self)
+  } else {
+    @shoves
+      == old @shoves + [
+        Shove {
+          step: old @world.steps,
+          paints_before: @edits.size,
+          shape: shape.compact(),
+          direction,
+          distance: u8(distance),
+          strength: u8(strength),
+        },
+      ]
+  }
+
   moves = @world.shove(shape, direction, distance, strength)
   if moves > 0 {
     @shoves.push(Shove {
@@ -114,7 +134,7 @@ pub fn Session.shove(
 
 pub fn Session.step(edit self) {
   claim is_step(old @world, @world) and @world.steps == old @world.steps + 1
-  claim @edits == old @edits
+  claim @edits == old @edits and @shoves == old @shoves
 
   @world.step()
 }

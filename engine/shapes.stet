@@ -70,7 +70,7 @@ internal fn Shape.rows(self) -> (Int, Int) {
 // The shape's first column in one of its rows, and the one after its last.
 internal fn Shape.columns(self, row: Int) -> (Int, Int) {
   require @rows().0 <= row < @rows().1
-  claim every x in 0..1 << 20 { covers(self, x, row) == (result.0 <= x < result.1) }
+  claim every x: Int { covers(self, x, row) == (result.0 <= x < result.1) }
 
   match self {
     :rectangle(left, _, width, _) => (left, left + width)
@@ -84,14 +84,58 @@ internal fn Shape.columns(self, row: Int) -> (Int, Int) {
 
 // The same shape with x and y exchanged, so that its rows are this one's columns.
 internal fn Shape.transposed(self) -> Shape {
+  claim every y: Int {
+    every x: Int { covers(result, y, x) == covers(self, x, y) }
+  }
+
   match self {
     :rectangle(left, top, width, height) => :rectangle(top, left, height, width)
     :circle(x, y, radius) => :circle(y, x, radius)
   }
 }
 
-// Whether it has any cells, and they're all inside a world of this size.
+// Whether a shape has any cells, and they're all inside a world of this size.
+pub spec fn is_within(shape: Shape, width: Int, height: Int) -> Bool {
+  opaque
+
+  (any y: Int {
+    any x: Int { covers(shape, x, y) }
+  })
+    and every y: Int {
+      every x: Int {
+        not covers(shape, x, y) or (0 <= x < width and 0 <= y < height)
+      }
+    }
+}
+
+proof fn within_is_by_bounds(shape: Shape, width: Int, height: Int) {
+  spec (top, bottom) = (shape.rows().0, shape.rows().1)
+  spec (left, right) = (shape.transposed().rows().0, shape.transposed().rows().1)
+
+  claim is_within(shape, width, height)
+    == (0 <= left < right <= width and 0 <= top < bottom <= height)
+
+  prove every y: Int {
+    every x: Int {
+      not covers(shape, x, y) or (left <= x < right and top <= y < bottom)
+    }
+  } by {
+    rows_cover(shape, x, y)
+    rows_cover(shape.transposed(), y, x)
+  }
+
+  // A shape that isn't empty reaches the middle of each side of its bounds.
+  if left < right and top < bottom {
+    (x, y) = ((left + right - 1).floor_div(2), (top + bottom - 1).floor_div(2))
+    prove covers(shape, left, y) and covers(shape, right - 1, y)
+    prove covers(shape, x, top) and covers(shape, x, bottom - 1)
+  }
+}
+
 internal fn Shape.fits_in(self, width: Int, height: Int) -> Bool {
+  claim result == is_within(self, width, height)
+
+  proof within_is_by_bounds(self, width, height)
   (top, bottom) = @rows()
   (left, right) = @transposed().rows()
   0 <= left < right <= width and 0 <= top < bottom <= height

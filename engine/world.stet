@@ -1,12 +1,12 @@
 // A world of cells, which a game edits, steps and reads.
 
-part shoving, proofs/world
+part shoving, proofs/world, proofs/shoving
 
 import bytes
 import ./dice
 import ./files { LoadError }
 import ./grid { Grid, Layout, Side, max_side }
-import ./lines { Direction }
+import ./lines { Direction, Position, holds, x_of, y_of }
 import ./materials { Material, MaterialError, Materials, air, max_materials, wall }
 import ./pairs
 import ./rules { Quad }
@@ -130,14 +130,48 @@ pub fn World.totals(self) -> [Int; max_materials] { @grid.totals() }
 
 // How many cells each material has in the part of a shape that's inside the world.
 pub fn World.totals_in(self, shape: Shape) -> [Int; max_materials] {
+  claim every material: Material { result[material] == @amount_in(shape, @height(), material) }
+  claim terminates
+  claim never panics
+
   var totals = [0; max_materials]
   (top, bottom) = shape.rows()
+  proof @rows_add_nothing(shape, 0, top)
   for y in max(top, 0)..min(bottom, @height()) {
+    invariant every material: Material { totals[material] == @amount_in(shape, y, material) }
+
     (start, end) = shape.columns(y)
-    for x in max(start, 0)..min(end, @width()) { totals[@get(x, y)] += 1 }
+    proof @columns_add_nothing(shape, y, 0, start)
+    for x in max(start, 0)..min(end, @width()) {
+      invariant every material: Material {
+        totals[material] == @amount_in(shape, y, material) + @amount_in_row(shape, x, y, material)
+      }
+
+      totals[@get(x, y)] += 1
+    }
+
+    proof @columns_add_nothing(shape, y, end, @width())
   }
 
+  proof @rows_add_nothing(shape, bottom, @height())
   totals
+}
+
+// How many cells of a material a shape has above row y, inside the world.
+spec fn World.amount_in(self, shape: Shape, y: Int, material: Material) -> Int {
+  claim 0 <= result <= max(y, 0) * max_side
+
+  if y <= 0 { return 0 }
+  @amount_in(shape, y - 1, material) + @amount_in_row(shape, @width(), y - 1, material)
+}
+
+// The same for row y, to the left of x.
+spec fn World.amount_in_row(self, shape: Shape, x: Int, y: Int, material: Material) -> Int {
+  claim 0 <= result <= max(x, 0)
+
+  if x <= 0 { return 0 }
+  here = if shapes.covers(shape, x - 1, y) { @amount_at(x - 1, y, material) } else { 0 }
+  @amount_in_row(shape, x - 1, y, material) + here
 }
 
 // The cells that were asked for change, and no others.
