@@ -121,6 +121,8 @@ proof fn within_is_by_bounds(shape: Shape, width: Int, height: Int) {
     }
   } by {
     rows_cover(shape, x, y)
+
+    // Its columns are the rows of its transpose.
     rows_cover(shape.transposed(), y, x)
   }
 

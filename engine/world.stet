@@ -141,6 +141,8 @@ pub fn World.totals_in(self, shape: Shape) -> [Int; max_materials] {
     invariant every material: Material { totals[material] == @amount_in(shape, y, material) }
 
     (start, end) = shape.columns(y)
+
+    // The cells that the loop skips, on either side, aren't in the shape.
     proof @columns_add_nothing(shape, y, 0, start)
     for x in max(start, 0)..min(end, @width()) {
       invariant every material: Material {
