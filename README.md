@@ -54,14 +54,72 @@ fn main() {
 |-|-|
 | `World.new`, `World.from_cells` | Makes a world of air, or from a level's cells |
 | `paint(shape, material, replacing)` | Fills a rectangle or a circle, and returns how many cells changed |
+| `shove(shape, direction, distance, strength)` | Moves all that's in a shape, and returns how many cells it went |
 | `step()` | Advances the world. A cell falls at most one row, so most games take several a frame |
 | `get(x, y)`, `read_row(x, y, out)`, `cells()` | Reads cells. Anywhere outside the world is `wall` |
-| `totals()` | Counts each material |
+| `totals()`, `totals_in(shape)` | Counts each material, in the whole world or in the part of a shape that's inside it |
 | `is_asleep(x, y)`, `is_settled()` | Says whether a cell, or the whole world, is asleep |
 | `save()`, `World.load(file)` | Saves the world as it is now, in half a byte a cell |
 | `Session.new(world)`, `save()` | Records from here on. Read the world as `session.world` |
 | `Replay.load(file)`, `step()`, `world()` | Plays a saved session |
 | `into_session()` | Takes over from a replay at any step, and goes on recording |
+
+## Players, crates and lifts
+A world or a session can shove a shape `:left`, `:right`, `:up` or `:down`. Here a player falls, lands
+on sand and wades through a pond.
+
+```stet
+import games/sandfall { Definition, Session, Shape, World }
+import games/sandfall/classic { sand, water }
+
+// The game keeps the player's position, and adds what each shove returns.
+fn body(x: Int, y: Int) -> Shape { :rectangle(x, y, 2, 4) }
+
+fn main() {
+  // The player is a solid, so that steps leave it where it is.
+  var materials = classic.materials()
+  player = materials.add(Definition { name: "player", state: :solid })
+  var session = Session.new(World.new(materials, 30, 16, 1))
+  _ = session.paint(:rectangle(0, 14, 30, 2), sand)
+  _ = session.paint(:rectangle(0, 12, 30, 2), water)
+  var x = 2, y = 0
+  _ = session.paint(body(x, y), player)
+
+  for _ in 0..40 {
+    fallen = session.shove(body(x, y), :down, 1)
+    y += fallen
+    if fallen == 0 { x += session.shove(body(x, y), :right, 1) }
+    for _ in 0..4 { session.step() }
+  }
+
+  // The body holds only the player, so count in a shape that's a little larger.
+  around = session.world.totals_in(:rectangle(x - 1, y - 1, 4, 6))
+  Console.print("at ({x}, {y}), on sand: {around[sand] > 0}, wet: {around[water] > 0}")
+  Console.print("{session.world.totals()[water]} of 60 cells of water are left")
+}
+```
+
+It prints:
+
+```text
+at (28, 10), on sand: true, wet: true
+60 of 60 cells of water are left
+```
+
+A shove is up to `distance` moves of one cell, and stops at the first that's blocked. Distance and
+strength are 0 to 255, and strength is 0 unless it's given. Everything in the shape travels together,
+air and water too, so a bucket keeps its load. Nothing falls, reacts or decays meanwhile.
+
+A move works on each line of the shape: rows for left and right, and columns for up and down.
+1. It looks at the `strength` + 1 cells just ahead, stopping short of the first solid.
+2. The line's gap is the nearest air among them, or else the nearest other fluid, gases included.
+3. If any line has no gap, the move is blocked, and changes nothing.
+4. Otherwise each line advances into its gap, and what was in the gap goes to the back of the shape.
+
+So a player with no strength stands on sand and wades through water, and a strong piston pushes both
+ahead of it. Density, drag and friction play no part. A shape that's empty, holds any wall or lies
+even partly outside the world doesn't move. A shove that returns 0 wakes nothing and isn't recorded,
+so a standing player can shove downward in every frame.
 
 ## Materials
 A world has 16 materials at most, counting `air` and `wall`, and each is a number that indexes your
@@ -82,6 +140,10 @@ leaves room for six of your own.
 - **A surface that ripples isn't settled.** One stray drop can keep `is_settled` false for good, so
   a game that waits for it must limit its wait.
 - **Fluids have no pressure,** so a flood doesn't rise in a tunnel that bends upward.
+- **A fluid that can't be pushed passes to the back of a shape, even a tight piston.** With no air
+  in reach, a piston goes through the water in a sealed pipe, and doesn't stop at it.
+- **A session that has a shove is saved as version 2,** which an engine from before shoves refuses.
+  Worlds and all other sessions are saved as they always were.
 - **Classic oil burns without air, and water doesn't put it out.** If you want water to, add this
   reaction, with `burning_oil`, `water`, `oil` and `steam` from the classic set:
 
@@ -112,6 +174,10 @@ build that checks its proofs, such as a release.
 | The demo, on average | 0.03 ms | 0.02 ms |
 | Everything asleep | 0.0005 ms | 0.0005 ms |
 
+A shove's time goes by its shape's area and its moves, and a count's by the area, whatever the size of
+the world. A crate of 6 by 12 takes about 1 µs to move by a cell, and 0.2 µs to find that it's
+blocked. A million cells take 4 to 9 ms a move.
+
 bench/ plays 3,600 frames of a game in a world of 2048 by 1024 cells, about 30% of them awake. It
 paints, steps, reads a view, counts, saves and loads, and then replays the session. That takes 1.5 to
 2.5 s on one thread and 1 to 2 s on four, in 8.5 MB.
@@ -120,7 +186,7 @@ paints, steps, reads a view, counts, saves and loads, and then replays the sessi
     STET_CORES=1 tmp/bench --rounds 3
 
 ## What's proved, and what's tested
-**Proved,** for any materials, seed and size, and after any edits and steps:
+**Proved,** for any materials, seed and size, and after any paints, shoves and steps:
 - A material, reaction or decay is added just as it was given. It's refused only if it names an
   undefined material or breaks a limit in NOTES.md, and then nothing changes.
 - A new world is all air, or has the cells that it was given. No edit or step changes its materials,
@@ -134,19 +200,28 @@ paints, steps, reads a view, counts, saves and loads, and then replays the sessi
   the classic sand and stone.
 - `paint` changes the cells of its shape as asked, and no others. It returns 0 only if nothing
   changed. It's refused only for an undefined material, and then changes nothing.
-- A session paints and steps as a world does, and records each edit that changed a cell.
+- A shove keeps the total of every material, moves no solid that's outside its shape, and carries
+  all that's in the shape by just the number that it returns. It stops short only where it's blocked,
+  and each of its moves follows the four rules above.
+- A shape that's empty, holds wall or isn't wholly inside the world returns 0. A shove that returns 0
+  changes nothing, and wakes nothing.
+- `totals_in` counts exactly the cells of its shape that are inside the world.
+- A session paints, shoves and steps as a world does. It records each paint that changed a cell, and
+  each shove that didn't return 0, with its place among the paints.
 - `read_row` and `cells` give just what `get` does.
 - If `is_asleep` says that a cell is asleep, no roll could change either block that holds it. If
   `is_settled` is true, that goes for every cell.
-- `World.paint`, `World.step` and `Replay.step` come to an end, and can't panic unless the count of
-  steps passes 2^56.
+- `World.paint`, `World.shove`, `totals_in`, `World.step` and `Replay.step` come to an end, and can't
+  panic unless the count of steps passes 2^56.
 
 The proofs take the dice as given, and rely on Stet's promise that a parallel loop has a plain loop's
 result. Apart from the last, they say nothing about a call that panics. Their lemmas are in
 engine/proofs/.
 
 **Only tested:**
-- A replay shows the same cells at every step, on one to four threads.
+- A replay shows the same cells at every step, on one to four threads. It plays shoves and paints in
+  the order that they were made, also after a game has taken over and saved again.
+- A file with no shove has the bytes that it had before shoves, and one with a shove has version 2.
 - A loaded world carries on like the original, and a damaged file is refused.
 - `totals` counts the cells, and `paint` returns exactly how many it changed.
 - Settled regions fall asleep, distant ones stay so, and `is_asleep` and `is_settled` are then true.
@@ -160,10 +235,10 @@ engine/proofs/.
   demo's whole run, and on the widest and tallest worlds. The two versions share their dice.
 - The benchmark's views, totals and files have the checksums that they had before any tuning.
 
-**Checked at run time:** the ranges of sizes, coordinates and chances, and that `from_cells` gets
-width × height cells. Breaking one of those panics, and a world that doesn't fit in memory stops the
-program.
+**Checked at run time:** the ranges of sizes, coordinates, chances, distances and strengths, and that
+`from_cells` gets width × height cells. Breaking one of those panics, and a world that doesn't fit in
+memory stops the program.
 
-`stet add` tells a game of 16 unproved guards, since it doesn't use the claims. The proofs rule out
-those in painting, stepping and `is_asleep`. The rest, in counting totals, loading and saving a
-session, are checked at run time.
+`stet add` tells a game of 26 unproved guards, since it doesn't use the claims. The proofs rule out
+those in painting, shoving, stepping, `totals_in` and `is_asleep`. The rest, in `totals`, loading and
+saving a session, are checked at run time.
