@@ -7,7 +7,7 @@ import ./dice
 import ./files { LoadError }
 import ./grid { Grid, Layout, Side, max_side }
 import ./lines { Direction, Position, holds, x_of, y_of }
-import ./materials { Material, MaterialError, Materials, air, max_materials, wall }
+import ./materials { Material, MaterialError, Materials, Reaction, air, max_materials, wall }
 import ./pairs
 import ./rules { Quad }
 import ./shapes { Coordinate, Shape }
@@ -29,7 +29,7 @@ pub type World {
   // The padding is all wall, and whatever could change in the next step is awake for it.
   claim @grid.is_walled() and is_sleep_safe(@materials, @grid, @sleep, @steps % 2)
   // A session relies on this, since it saves these from the world as it is at the end.
-  claim every pub method {
+  claim every pub method except [add_reaction] {
     @has_setup(old @materials, (old self).width(), (old self).height(), old @seed)
   }
 
@@ -253,6 +253,16 @@ pub fn World.paint(edit self, shape: Shape, material: Material, replacing: Mater
   }
 
   changed
+}
+
+// Adds a reaction to this world's own materials, to apply from the next step on. It's refused for
+// the same reasons as in Materials.add_reaction.
+pub fn World.add_reaction(edit self, reaction: Reaction) fails MaterialError {
+  @materials.add_reaction(reaction)
+  @physics = Physics.new(@materials)
+
+  // Cells that were at rest may now react, wherever they are.
+  @sleep = Sleep.new(@grid.layout)
 }
 
 // The cells of block (i, j). In odd steps, the blocks are shifted up and to the left by one cell.

@@ -3,8 +3,9 @@
 import ../classic
 import ../sandfall { Material, World }
 
-// Air, wall, stone, sand, water, oil and fire, in the order of their numbers.
-const letters = ".X#swof"
+// Air, wall, stone, sand, water, oil, fire, smoke, steam and burning oil, in the order of their
+// numbers.
+const letters = ".X#swofmtb"
 
 pub fn world_of(picture: Str) -> World {
   rows = picture.split('/').list()
