@@ -2,7 +2,8 @@ import sim
 import ../classic
 import ../sandfall { Materials, World }
 import ./generated {
-  any_edit, any_height, any_materials, any_shove, any_width, inert_materials, noisy_world,
+  any_edit, any_height, any_materials, any_reaction, any_shove, any_width, inert_materials,
+  noisy_world,
 }
 import ./made_up
 import ./plain { PlainWorld }
@@ -81,8 +82,8 @@ test "shoves in a world of noise match the plain version" (seed: u64) {
   shove_both(edit world)
 }
 
-// Noise never sleeps, so it would hide a cell that a shove didn't wake.
-test "shoves in a world that's asleep match the plain version" (seed: u64) {
+// Air over oil, water and sand, which is all asleep.
+fn settled_layers(seed: u64) -> World {
   (width, height) = (sim.one_of([9, 66, 130]), sim.one_of([9, 34]))
   var world = World.new(classic.materials(), width, height, seed)
   for depth, material in [classic.oil, classic.water, classic.sand] {
@@ -91,5 +92,46 @@ test "shoves in a world that's asleep match the plain version" (seed: u64) {
 
   for _ in 0..sim.one_of([2, 3]) { world.step() }
   expect world.is_settled()
+  world
+}
+
+// Noise never sleeps, so it would hide a cell that a shove didn't wake.
+test "shoves in a world that's asleep match the plain version" (seed: u64) {
+  var world = settled_layers(seed)
   shove_both(edit world)
+}
+
+// Offers both versions the same reactions, with a few steps in which those that they take have to
+// apply.
+fn add_reactions_to_both(edit world: World) {
+  var plain = PlainWorld.of(world)
+  for _ in 0..3 {
+    for _ in 0..sim.one_of([1, 2, 8]) {
+      reaction = any_reaction(world)
+      plain.add_reaction(reaction) catch error {
+        expect world.add_reaction(reaction) fails error
+        continue
+      }
+
+      world.add_reaction(reaction)
+    }
+
+    expect world.cells() == plain.cells and world.materials.reactions == plain.materials.reactions
+    for _ in 0..Sim.below(4) {
+      world.step()
+      plain.step()
+      expect world.cells() == plain.cells
+    }
+  }
+}
+
+test "reactions that are added to a world of noise match the plain version" (seed: u64) {
+  var world = noisy_world(any_materials(), seed)
+  add_reactions_to_both(edit world)
+}
+
+// Noise never sleeps, so it would hide a cell that a new reaction didn't wake.
+test "reactions that are added to a world that's asleep match the plain version" (seed: u64) {
+  var world = settled_layers(seed)
+  add_reactions_to_both(edit world)
 }

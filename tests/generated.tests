@@ -2,7 +2,7 @@
 
 import sim
 import ../engine/files
-import ../sandfall { Direction, Material, Materials, Shape, Side, World }
+import ../sandfall { Direction, Material, Materials, Reaction, Shape, Side, World }
 import ./made_up
 
 // These lie on both sides of the boundaries between blocks, spans, strips and regions.
@@ -22,6 +22,10 @@ pub fn any_edit(world: World) -> (Shape, Material, Material?) {
 
 pub fn any_shove(world: World) -> (Shape, Direction, Int, Int) {
   made_up.shove(world, n => Sim.below(n))
+}
+
+pub fn any_reaction(world: World) -> Reaction {
+  made_up.reaction(world.materials, n => Sim.below(n))
 }
 
 pub fn noisy_world(materials: Materials, seed: u64) -> World {

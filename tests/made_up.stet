@@ -34,9 +34,7 @@ pub fn materials(below: fn(Int) -> Int) -> Materials {
   if below(4) == 0 { return classic.materials() }
   var all = inert_materials(below)
   for _ in 0..one_of([0, 1, 4, 60], below) {
-    of = (material(all, below), material(all, below))
-    into = (one_of([of.0, material(all, below)], below), material(all, below))
-    all.add_reaction(Reaction { of, into, chance: chance(below) }) catch _ { continue }
+    all.add_reaction(reaction(all, below)) catch _ { continue }
   }
 
   for _ in 0..one_of([0, 1, 5], below) {
@@ -45,6 +43,13 @@ pub fn materials(below: fn(Int) -> Int) -> Materials {
   }
 
   all
+}
+
+// A reaction among a set's materials, which the set may well refuse.
+pub fn reaction(all: Materials, below: fn(Int) -> Int) -> Reaction {
+  of = (material(all, below), material(all, below))
+  into = (one_of([of.0, material(all, below)], below), material(all, below))
+  Reaction { of, into, chance: chance(below) }
 }
 
 fn chance(below: fn(Int) -> Int) -> Int { one_of([1, 256, 1 + below(256)], below) }

@@ -3,7 +3,9 @@
 // shares with the engine is the dice.
 
 import ../engine/dice { Die }
-import ../sandfall { Definition, Direction, Material, Materials, Shape, State, World, air, wall }
+import ../sandfall {
+  Definition, Direction, Material, Materials, Reaction, Shape, State, World, air, wall,
+}
 
 pub data PlainWorld {
   materials: Materials,
@@ -53,6 +55,8 @@ pub fn PlainWorld.paint(edit self, shape: Shape, material: Material, replacing: 
 
   changed
 }
+
+pub fn PlainWorld.add_reaction(edit self, reaction: Reaction) { @materials.add_reaction(reaction) }
 
 pub fn PlainWorld.totals_in(self, shape: Shape) -> [Int; 16] {
   var totals = [0; 16]
