@@ -7,12 +7,14 @@ import crc
 // version.
 pub const base_version: u8 = 1
 
-// Only a session that has a shove gets this version, so older engines still read every other file.
+// A session only gets one of these if it has a shove or an added reaction, so older engines still
+// read every file that they can play.
 pub const shoves_version: u8 = 2
+pub const additions_version: u8 = 3
 
 pub table Kind | tag: Str | newest_version: u8 {
   world        | "SFWD"   | base_version
-  session      | "SFSN"   | shoves_version
+  session      | "SFSN"   | additions_version
 }
 
 pub type LoadError = wrong_kind | other_version(u8) | damaged

@@ -4,7 +4,7 @@
 import bytes { Bytes }
 import ./files { LoadError }
 import ./lines { Direction }
-import ./materials { Material, MaterialError }
+import ./materials { Material, MaterialError, Reaction }
 import ./runs { Runs }
 import ./shapes { CompactShape, Shape }
 import ./snapshot { Snapshot }
@@ -37,15 +37,22 @@ data Shove {
 
 Shove is Bytes
 
+// A call of add_reaction. These follow the shoves in a file. Only a step looks at reactions, so
+// their place among that step's paints and shoves doesn't matter.
+data Addition { step: Size, reaction: Reaction }
+Addition is Bytes
+
 // A world that's being recorded. It can only be changed through the session, so no edit is missed.
 pub type Session {
   pub readonly world: World,
-  // The steps and cells that it started from. Nothing else about a world ever changes.
+  // The steps, cells and reactions that it started from. Nothing else about a world ever changes.
   first_step: Size,
   first_cells: Runs,
-  // Its paints, and then its shoves, each in the order that they were made.
+  first_reactions: List<Reaction>,
+  // Its paints, its shoves and the reactions that it took, each in the order that they were made.
   edits: List<CompactEdit> = [],
   shoves: List<Shove> = [],
+  additions: List<Addition> = [],
 }
   claim every pub method {
     @first_step == old @first_step and identical(@first_cells, old @first_cells)
@@ -54,7 +61,8 @@ pub type Session {
 // Starts recording from the world as it is now.
 pub fn Session.new(take world: World) -> Session {
   (first_step, first_cells) = (world.steps, Runs.of(world.packed_cells()))
-  Session { world, first_step, first_cells }
+  first_reactions = copy world.materials.reactions
+  Session { world, first_step, first_cells, first_reactions }
 }
 
 // Does what World.paint does.
@@ -132,6 +140,12 @@ pub fn Session.shove(
   moves
 }
 
+// Does what World.add_reaction does.
+pub fn Session.add_reaction(edit self, reaction: Reaction) fails MaterialError {
+  @world.add_reaction(reaction)
+  @additions.push(Addition { step: @world.steps, reaction })
+}
+
 pub fn Session.step(edit self) {
   claim is_step(old @world, @world) and @world.steps == old @world.steps + 1
   claim @edits == old @edits and @shoves == old @shoves
@@ -142,14 +156,21 @@ pub fn Session.step(edit self) {
 // The session so far, for Replay.load.
 pub fn Session.save(self) -> List<u8> {
   cells = @first_cells.bytes()
-  start = Snapshot { ..@world.snapshot(cells), steps: @first_step }
+  start = Snapshot { ..@world.snapshot(cells), steps: @first_step, reactions: @first_reactions }
   recording = RecordingView { start, edits: @edits, last_step: @world.steps }
-  size = start.size() + 20 * @edits.size + 28 * @shoves.size
-  version = if @shoves.is_empty() { files.base_version } else { files.shoves_version }
+  size = start.size() + 20 * @edits.size + 28 * @shoves.size + 20 * @additions.size
+  version = @file_version()
   files.write(:session, version, size, (edit file) => {
     bytes.encode_to(recording, edit file)
-    if version == files.shoves_version { bytes.encode_to(@shoves, edit file) }
+    if version >= files.shoves_version { bytes.encode_to(@shoves, edit file) }
+    if version >= files.additions_version { bytes.encode_to(@additions, edit file) }
   })
+}
+
+// The oldest version that can hold all that it has recorded.
+fn Session.file_version(self) -> u8 {
+  if not @additions.is_empty() { return files.additions_version }
+  if @shoves.is_empty() { files.base_version } else { files.shoves_version }
 }
 
 // Plays a saved session. At each step, it shows the world as it was after that step's edits.
@@ -162,6 +183,8 @@ pub type Replay {
   // The same, for its shoves.
   kept_shoves: Size = 0,
   next_shove: Size = 0,
+  // The file's additions that are still to come. The session records each as it's played.
+  coming: List<Addition>,
   // The world's count of steps when the session was saved.
   pub readonly last_step: Size,
 } where kept <= next and kept_shoves <= next_shove
@@ -174,7 +197,7 @@ spec fn CompactEdit.is_defined_in(self, world: World) -> Bool {
 
 // The whole file is checked here, so a replay can't fail partway through.
 pub fn Replay.load(file: [u8]) -> Replay fails LoadError {
-  var (recording, shoves) = decode(file)
+  var (recording, shoves, additions) = decode(file)
   edits = recording.edits.take().map(made => CompactEdit {
     step: made.step,
     shape: made.shape.compact(),
@@ -197,23 +220,34 @@ pub fn Replay.load(file: [u8]) -> Replay fails LoadError {
 
   if not step <= recording.last_step <= snapshot.max_saved_steps { fail :damaged }
   if not are_in_order(shoves, edits, world.steps, recording.last_step) { fail :damaged }
-  var replay = Replay { session: Session.new(world), last_step: recording.last_step }
+  if not can_be_added(additions, world, recording.last_step) { fail :damaged }
+  var replay = Replay {
+    session: Session.new(world),
+    coming: additions,
+    last_step: recording.last_step,
+  }
+
   replay.session.edits = edits
   replay.session.shoves = shoves
   replay.make_due_edits()
   replay
 }
 
-fn decode(file: [u8]) -> (Recording, List<Shove>) fails LoadError {
+fn decode(file: [u8]) -> (Recording, List<Shove>, List<Addition>) fails LoadError {
   contents = files.unwrap(:session, file)
-  var at = 0, shoves = List<Shove>()
+  version = files.version_of(:session, file)
+  var at = 0, shoves = List<Shove>(), additions = List<Addition>()
   recording = bytes.try_decode_at<Recording>(contents, edit at) else fail :damaged
-  if files.version_of(:session, file) == files.shoves_version {
+  if version >= files.shoves_version {
     shoves = bytes.try_decode_at<List<Shove>>(contents, edit at) else fail :damaged
   }
 
+  if version >= files.additions_version {
+    additions = bytes.try_decode_at<List<Addition>>(contents, edit at) else fail :damaged
+  }
+
   if at != contents.size { fail :damaged }
-  (recording, shoves)
+  (recording, shoves, additions)
 }
 
 // Whether each shove comes after the last one, at a step between those of the paints around it.
@@ -226,6 +260,18 @@ fn are_in_order(shoves: [Shove], paints: [CompactEdit], first_step: Size, last_s
     latest = if painted < paints.size { paints[painted].step } else { last_step }
     if not earliest <= shove.step <= latest { return false }
     step = shove.step
+  }
+
+  true
+}
+
+// Whether a world would take each reaction in turn, at steps that are in order.
+fn can_be_added(additions: [Addition], world: World, last_step: Size) -> Bool {
+  var materials = copy world.materials, step = world.steps
+  for addition in additions {
+    if not step <= addition.step <= last_step { return false }
+    materials.add_reaction(addition.reaction) catch _ { return false }
+    step = addition.step
   }
 
   true
@@ -255,6 +301,7 @@ pub fn Replay.into_session(take self) -> Session {
 }
 
 fn Replay.make_due_edits(edit self) {
+  @make_due_additions()
   @make_due_shoves()
   while @next < @session.edits.size and @session.edits[@next].step == @session.world.steps {
     decreases @session.edits.size - @next
@@ -271,6 +318,17 @@ fn Replay.make_due_edits(edit self) {
     }
 
     @make_due_shoves()
+  }
+}
+
+fn Replay.make_due_additions(edit self) {
+  while not @coming.is_empty() and @coming[0].step == @session.world.steps {
+    decreases @coming.size
+
+    due = @coming.remove(0)
+    @session.add_reaction(due.reaction) catch _ {
+      panic("its reactions were checked when the replay was loaded")
+    }
   }
 }
 

@@ -1,7 +1,8 @@
 import crc
 import sim
 import ../classic { fire, oil, sand, stone, water }
-import ../tests/generated { any_edit, any_materials, any_shove, noisy_world, wrap }
+import ../tests/adding_reactions { charm, curse, refusals }
+import ../tests/generated { any_edit, any_materials, any_reaction, any_shove, noisy_world, wrap }
 import ../tests/made_up
 import ../tests/pictures { picture_of, world_of }
 import ./materials { Decay, Definition, Materials, Reaction, air }
@@ -295,7 +296,8 @@ test "shoves that are out of order are refused" {
 test "a session's version has to fit its contents" {
   expect Replay.load(file_with([nudge(1, 0)], version: 1)) fails :damaged
   expect Replay.load(file_with([nudge(1, 0)], version: 0)) fails :other_version(0)
-  expect Replay.load(file_with([nudge(1, 0)], version: 3)) fails :other_version(3)
+  expect Replay.load(file_with([nudge(1, 0)], version: 3)) fails :damaged
+  expect Replay.load(file_with([nudge(1, 0)], version: 4)) fails :other_version(4)
   plain = Session.new(world_of("#...")).save()
   expect Replay.load(wrap(:session, files.unwrap(:session, plain), 2)) fails :damaged
 }
@@ -356,4 +358,95 @@ test "whatever a file's shoves hold, it's refused or it plays and saves again" (
   var again = Replay.load(replay.into_session().save())
   again.finish()
   expect again.world().cells() == cells
+}
+
+test "a curse that falls on an empty session wears away what's painted later, and replays so" {
+  var session = Session.new(world_of(".../.../..."))
+  var frames = List<List<Material>>()
+  for step in 0..30 {
+    if step == 10 {
+      session.add_reaction(curse)
+      _ = session.paint(:rectangle(0, 2, 3, 1), stone)
+      _ = session.paint(:rectangle(0, 0, 3, 1), water)
+    }
+
+    frames.push(session.world.cells())
+    session.step()
+  }
+
+  expect picture_of(session.world) == ".../www/sss" and session.world.steps == 30
+  expect_replay_shows(session, frames + [session.world.cells()])
+}
+
+test "a reaction that a session refuses isn't recorded" {
+  at = each(0..refusals.size)
+  (reaction, error) = refusals[at]
+  var session = Session.new(world_of("w#"))
+  if at == refusals.size - 1 { session.add_reaction(curse) }
+  file = session.save()
+  expect session.add_reaction(reaction) fails error
+  expect session.save() == file
+}
+
+test "a replay has no curse until it falls, and taking over before then leaves it out" {
+  var session = Session.new(world_of("w#"))
+  for _ in 0..9 { session.step() }
+  uncursed = session.save()
+  session.step()
+  session.add_reaction(curse)
+
+  // An engine from before added reactions refuses every version but 1 and 2.
+  expect uncursed[4] == 1 and session.save()[4] == 3
+
+  var replay = Replay.load(session.save())
+  for _ in 0..9 { _ = replay.step() }
+  expect picture_of(replay.world()) == "w#" and replay.world().materials.reactions.size == 4
+  expect replay.into_session().save() == uncursed
+
+  expect replay.step() and replay.world().materials.reactions.last() == curse
+  var taken = replay.into_session()
+  expect taken.add_reaction(curse) fails :already_reacts
+  expect taken.save() == session.save()
+}
+
+test "a session that starts from a charmed world is saved as if that was made with the charm" {
+  var charmed = world_of("w#")
+  charmed.add_reaction(charm)
+  born_charmed = World.from_cells(charmed.materials, 2, 1, 1, charmed.cells())
+  file = Session.new(charmed).save()
+  expect file[4] == 1 and file == Session.new(born_charmed).save()
+}
+
+// Each frame is the saved world, which has its reactions as well as its cells.
+test "a replay with added reactions shows the same world at every step, wherever it's taken over" (
+  seed: u64,
+) {
+  (width, height) = (sim.one_of([3, 9, 66]), sim.one_of([3, 9]))
+  var session = Session.new(made_up.noisy_world(any_materials(), width, height, seed))
+  var frames = List<List<u8>>()
+  for _ in 0..3 {
+    for step in 0..1 + Sim.below(4) {
+      if step > 0 {
+        frames.push(session.world.save())
+        session.step()
+      }
+
+      for _ in 0..Sim.below(4) {
+        session.edit_at_random()
+        session.add_reaction(any_reaction(session.world)) catch _ {}
+        (shape, direction, distance, strength) = any_shove(session.world)
+        _ = session.shove(shape, direction, distance, strength)
+      }
+    }
+
+    var whole = Replay.load(session.save())
+    for frame in frames { expect whole.world().save() == frame and whole.step() }
+    expect whole.world().save() == session.world.save() and not whole.step()
+    expect whole.into_session().save() == session.save()
+
+    var replay = Replay.load(session.save())
+    frames.truncate(Sim.below(frames.size + 1))
+    for _ in frames { _ = replay.step() }
+    session = replay.into_session()
+  }
 }
