@@ -450,3 +450,86 @@ test "a replay with added reactions shows the same world at every step, wherever
     session = replay.into_session()
   }
 }
+
+// The world of file_with, which has no shoves here.
+fn file_adding(additions: List<Addition>, version: u8 = 3) -> List<u8> {
+  wrap(:session, concat([files.unwrap(:session, file_with([])), bytes.encode(additions)]), version)
+}
+
+test "an added reaction is refused unless its step is one of the session's" {
+  step = each(0..7)
+  file = file_adding([Addition { step, reaction: curse }])
+  if 1 <= step <= 5 {
+    var replay = Replay.load(file)
+    replay.finish()
+    expect replay.world().materials.reactions.last() == curse
+  } else {
+    expect Replay.load(file) fails :damaged
+  }
+}
+
+test "added reactions that are out of order are refused" {
+  additions: List<Addition> = [
+    Addition { step: 3, reaction: curse },
+    Addition { step: 2, reaction: charm },
+  ]
+
+  expect Replay.load(file_adding(additions)) fails :damaged
+  expect Replay.load(file_adding(additions.reversed())).last_step == 5
+}
+
+test "a file is refused as it's loaded if its world would refuse a reaction later on" {
+  (reaction, _) = refusals[each(0..refusals.size)]
+  file = file_adding([Addition { step: 2, reaction: curse }, Addition { step: 5, reaction }])
+  expect Replay.load(file) fails :damaged
+}
+
+test "a file of an older version can't have added reactions" {
+  file = file_adding([Addition { step: 2, reaction: curse }], version: each(1, 2))
+  expect Replay.load(file) fails :damaged
+}
+
+// Reactions are added at two steps, with a paint and a shove between them.
+fn enchanted_match() -> Session {
+  var session = Session.new(world_of("bbbb../wwww.#"))
+  session.step()
+  session.add_reaction(charm)
+  for _ in 0..2 { session.step() }
+  _ = session.paint(:circle(5, 0, 0), water)
+  _ = session.shove(:rectangle(5, 1, 1, 1), :left, 2)
+  session.add_reaction(Reaction { ..curse, chance: 200 })
+  for _ in 0..6 { session.step() }
+  session
+}
+
+// If this fails, the sessions that games have saved with added reactions would play differently.
+test "added reactions and their format are those of version 3" {
+  session = enchanted_match()
+  file = session.save()
+  expect session.edits.size == 1 and session.shoves.size == 1
+  expect file.le32(file.size - 4) == 296_026_300
+
+  var replay = Replay.load(file)
+  replay.finish()
+  expect picture_of(replay.world()) == ".tfttt/oows.o"
+    and picture_of(session.world) == ".tfttt/oows.o"
+}
+
+// The checksum would turn away nearly all random damage, so this damage goes inside it.
+test "whatever a file's added reactions hold, it's refused or it plays and saves again" (
+  changes: List<(u8, u8)>,
+) {
+  session = enchanted_match()
+  size = bytes.encode(session.additions).size
+  var contents = copy files.unwrap(:session, session.save())
+  for (from_end, byte) in changes.first_items(3) {
+    contents[contents.size - 1 - from_end % size] = byte
+  }
+
+  var replay = Replay.load(wrap(:session, contents, 3)) catch :damaged { return }
+  replay.finish()
+  last = replay.world().save()
+  var again = Replay.load(replay.into_session().save())
+  again.finish()
+  expect again.world().save() == last
+}
