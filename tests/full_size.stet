@@ -5,8 +5,9 @@ import random
 import ../classic
 import ../demo/scene { Kit }
 import ../sandfall {
-  Definition, Direction, Material, Materials, Reaction, Replay, Session, Shape, World,
+  Definition, Direction, Material, Materials, Reaction, Replay, Session, Shape, World, wall,
 }
+import ./made_up
 import ./plain { PlainWorld }
 
 data Mismatch { step: Int }
@@ -72,6 +73,33 @@ fn check_long_shoves() {
   }
 }
 
+// Each of those worlds falls asleep, and then takes a reaction for every pair that can have one.
+fn check_most_reactions() {
+  var materials = Materials.new()
+  for n in 2..16 {
+    _ = materials.add(Definition { name: "rock {n}", state: :solid })
+  }
+
+  for (width, height) in [(1 << 20, 3), (3, 1 << 20)] {
+    var session = Session.new(made_up.noisy_world(materials, width, height, 4))
+    for _ in 0..2 { session.step() }
+    if not session.world.is_settled() { panic("the rocks didn't fall asleep") }
+    for first in 0..16 {
+      for second in first..16 {
+        if first == wall or second == wall { continue }
+        of: (Material, Material) = (u8(first), u8(second))
+        session.add_reaction(Reaction { of, into: (of.1, wall), chance: 100 })
+      }
+    }
+
+    if session.world.materials.reactions.size != 120 { panic("a reaction was dropped") }
+    step_both(edit session)
+    var replay = Replay.load(session.save())
+    while replay.step() {}
+    if replay.world().save() != session.world.save() { panic("its replay differs") }
+  }
+}
+
 // Ash spreads through a sleeping world, from each cell around the corners where two bands meet two
 // batches or groups of regions.
 fn check_lone_changes() {
@@ -105,8 +133,8 @@ fn check_demo() {
   }
 }
 
-// With any argument, it checks the demo's whole run, the thin worlds, the long shoves and the lone
-// changes.
+// With any argument, it checks the demo's whole run, the thin worlds, the long shoves, the most
+// reactions and the lone changes.
 fn main() {
   if Env.args().is_empty() {
     check_busy_world()
@@ -114,6 +142,7 @@ fn main() {
     check_demo()
     check_thin_worlds()
     check_long_shoves()
+    check_most_reactions()
     check_lone_changes()
   }
 }

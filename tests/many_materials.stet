@@ -6,7 +6,7 @@ import ../sandfall { Material, Replay, Session, World }
 import ./made_up
 import ./plain { PlainWorld }
 
-type Mismatch = paint(u64) | shove(u64) | step(u64) | totals(u64) | replay(u64)
+type Mismatch = paint(u64) | shove(u64) | reaction(u64) | step(u64) | totals(u64) | replay(u64)
 
 // Each has at least 64 regions. The second has two groups of them in a band.
 const sizes: [(Int, Int); 3] = [(513, 255), (4160, 33), (3, 2100)]
@@ -28,7 +28,7 @@ fn check(seed: u64) {
 
   var plain = PlainWorld.of(session.world)
   var frames = List<List<Material>>()
-  for _ in 0..12 {
+  for step in 0..12 {
     (shape, material, replacing) = made_up.stroke(session.world, n => rng.below(n))
     if session.paint(shape, material, replacing) != plain.paint(shape, material, replacing) {
       fail Mismatch.paint(seed)
@@ -38,6 +38,16 @@ fn check(seed: u64) {
       (shoved, direction, distance, strength) = made_up.shove(session.world, n => rng.below(n))
       moves = session.shove(shoved, direction, distance, strength)
       if moves != plain.shove(shoved, direction, distance, strength) { fail Mismatch.shove(seed) }
+    }
+
+    // This is seldom enough for the world to fall asleep in between.
+    if step % 5 == 4 {
+      reaction = made_up.reaction(plain.materials, n => rng.below(n))
+      session.add_reaction(reaction) catch _ {}
+      plain.add_reaction(reaction) catch _ {}
+      if session.world.materials.reactions != plain.materials.reactions {
+        fail Mismatch.reaction(seed)
+      }
     }
 
     frames.push(plain.cells)
