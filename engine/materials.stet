@@ -110,17 +110,22 @@ pub fn Materials.add(edit self, take definition: Definition) -> Material fails M
   material
 }
 
-pub fn Materials.add_reaction(edit self, reaction: Reaction) fails MaterialError {
-  spec of = reaction.of
-  spec into = reaction.into
+internal spec fn Materials.accepts(self, reaction: Reaction) -> Bool {
+  (of, into) = (reaction.of, reaction.into)
+  max(max(of.0, of.1), max(into.0, into.1)) < @definitions.size
+    and of.0 != wall
+    and of.1 != wall
+    and of != into
+    and every other in @reactions { not are_for_one_pair(other, reaction) }
+}
 
+internal spec fn are_for_one_pair(one: Reaction, other: Reaction) -> Bool {
+  one.of == other.of or one.of == (other.of.1, other.of.0)
+}
+
+pub fn Materials.add_reaction(edit self, reaction: Reaction) fails MaterialError {
   claim if fails { identical(self, old self) }
-  claim succeeds
-    == (max(max(of.0, of.1), max(into.0, into.1)) < @definitions.size
-      and of.0 != wall
-      and of.1 != wall
-      and of != into
-      and every other in old @reactions { other.of != of and other.of != (of.1, of.0) })
+  claim succeeds == (old self).accepts(reaction)
   claim if succeeds { @reactions == old @reactions + [reaction] }
   claim @definitions == old @definitions and @decays == old @decays
 

@@ -4,11 +4,11 @@
 import bytes { Bytes }
 import ./files { LoadError }
 import ./lines { Direction }
-import ./materials { Material, MaterialError, Reaction }
+import ./materials { Material, MaterialError, Materials, Reaction, are_for_one_pair }
 import ./runs { Runs }
 import ./shapes { CompactShape, Shape }
 import ./snapshot { Snapshot }
-import ./world { Distance, Strength, World, is_paint, is_shove, is_step }
+import ./world { Distance, Strength, World, is_addition, is_paint, is_shove, is_step }
 
 // A call of paint, made when the world had taken that many steps.
 data Edit { step: Size, shape: Shape, material: Material, replacing: Material? }
@@ -55,8 +55,13 @@ pub type Session {
   additions: List<Addition> = [],
 }
   claim every pub method {
-    @first_step == old @first_step and identical(@first_cells, old @first_cells)
+    @first_step == old @first_step
+      and identical(@first_cells, old @first_cells)
+      and @first_reactions == old @first_reactions
   }
+  claim every pub method except [add_reaction] { @additions == old @additions }
+  // Each of the world's reactions was either there from the start or recorded, and not both.
+  claim @world.materials.reactions == @first_reactions + @additions.map(added => added.reaction)
 
 // Starts recording from the world as it is now.
 pub fn Session.new(take world: World) -> Session {
@@ -142,6 +147,17 @@ pub fn Session.shove(
 
 // Does what World.add_reaction does.
 pub fn Session.add_reaction(edit self, reaction: Reaction) fails MaterialError {
+  claim succeeds == (old @world).materials.accepts(reaction)
+  claim @edits == old @edits and @shoves == old @shoves
+
+  // It's recorded just as it was made, unless it's refused.
+  claim if succeeds {
+    is_addition(old @world, @world, reaction)
+      and @additions == old @additions + [Addition { step: old @world.steps, reaction }]
+  } else {
+    identical(self, old self)
+  }
+
   @world.add_reaction(reaction)
   @additions.push(Addition { step: @world.steps, reaction })
 }
@@ -190,6 +206,16 @@ pub type Replay {
 } where kept <= next and kept_shoves <= next_shove
   claim @session.world.steps <= @last_step
   claim every made in @session.edits { made.is_defined_in(@session.world) }
+  claim accepts_all(@session.world.materials, @coming)
+
+// Whether a set accepts each of these reactions, and still would after taking the others.
+spec fn accepts_all(materials: Materials, additions: [Addition]) -> Bool {
+  every at in 0..additions.size {
+    materials.accepts(additions[at].reaction) and every earlier in 0..at {
+      not are_for_one_pair(additions[earlier].reaction, additions[at].reaction)
+    }
+  }
+}
 
 spec fn CompactEdit.is_defined_in(self, world: World) -> Bool {
   world.materials.has(@material) and world.materials.has(@replacing else @material)
@@ -267,8 +293,15 @@ fn are_in_order(shoves: [Shove], paints: [CompactEdit], first_step: Size, last_s
 
 // Whether a world would take each reaction in turn, at steps that are in order.
 fn can_be_added(additions: [Addition], world: World, last_step: Size) -> Bool {
+  claim if result { accepts_all(world.materials, additions) }
+
   var materials = copy world.materials, step = world.steps
-  for addition in additions {
+  for at, addition in additions {
+    invariant materials.definitions == world.materials.definitions
+    invariant materials.reactions
+      == world.materials.reactions + additions[..at].map(added => added.reaction)
+    invariant accepts_all(world.materials, additions[..at])
+
     if not step <= addition.step <= last_step { return false }
     materials.add_reaction(addition.reaction) catch _ { return false }
     step = addition.step

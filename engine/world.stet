@@ -255,14 +255,32 @@ pub fn World.paint(edit self, shape: Shape, material: Material, replacing: Mater
   changed
 }
 
+// The reaction is listed last, and nothing else that a game can read changes, apart from sleep.
+internal spec fn is_addition(before: World, after: World, reaction: Reaction) -> Bool {
+  after.materials.reactions == before.materials.reactions + [reaction]
+    and after.materials.definitions == before.materials.definitions
+    and after.materials.decays == before.materials.decays
+    and after.has_setup(after.materials, before.width(), before.height(), before.seed)
+    and after.steps == before.steps
+    and every y in 0..after.height() {
+      every x in 0..after.width() { after.get(x, y) == before.get(x, y) }
+    }
+}
+
 // Adds a reaction to this world's own materials, to apply from the next step on. It's refused for
 // the same reasons as in Materials.add_reaction.
 pub fn World.add_reaction(edit self, reaction: Reaction) fails MaterialError {
+  claim succeeds == (old @materials).accepts(reaction)
+  claim if succeeds { is_addition(old self, self, reaction) } else { identical(self, old self) }
+  claim terminates
+  claim never panics
+
   @materials.add_reaction(reaction)
   @physics = Physics.new(@materials)
 
   // Cells that were at rest may now react, wherever they are.
   @sleep = Sleep.new(@grid.layout)
+  proof stepping.all_awake_is_safe(@materials, @grid, @sleep, @steps % 2)
 }
 
 // The cells of block (i, j). In odd steps, the blocks are shifted up and to the left by one cell.
