@@ -55,6 +55,7 @@ fn main() {
 | `World.new`, `World.from_cells` | Makes a world of air, or from a level's cells |
 | `paint(shape, material, replacing)` | Fills a rectangle or a circle, and returns how many cells changed |
 | `shove(shape, direction, distance, strength)` | Moves all that's in a shape, and returns how many cells it went |
+| `add_reaction(reaction)` | Gives a world or a session one more reaction, from the next step on |
 | `step()` | Advances the world. A cell falls at most one row, so most games take several a frame |
 | `get(x, y)`, `read_row(x, y, out)`, `cells()` | Reads cells. Anywhere outside the world is `wall` |
 | `totals()`, `totals_in(shape)` | Counts each material, in the whole world or in the part of a shape that's inside it |
@@ -136,6 +137,37 @@ leaves room for six of your own.
 - **A reaction** changes two touching cells together, and **a decay** changes one by itself. Their
   chances are out of 256. Two cells that touch are paired in about one step in four.
 
+## Charms and curses
+A world or a session can take one more reaction at any time. Here a player finds a charm, after which
+water puts out burning oil.
+
+```stet
+import games/sandfall { Reaction, World }
+import games/sandfall/classic { burning_oil, oil, steam, water }
+
+fn main() {
+  var world = World.new(classic.materials(), 4, 2, 1)
+  _ = world.paint(:rectangle(0, 0, 4, 1), burning_oil)
+  _ = world.paint(:rectangle(0, 1, 4, 1), water)
+  for _ in 0..4 { world.step() }
+
+  world.add_reaction(Reaction { of: (burning_oil, water), into: (oil, steam), chance: 256 })
+  world.step()
+  Console.print("step {world.steps}: {world.totals()[oil]} cells of oil are put out")
+}
+```
+
+It prints:
+
+```text
+step 5: 2 cells of oil are put out
+```
+
+Adding a reaction changes no cell and takes no step, but it wakes the whole world for two steps. It's
+refused for the same reasons as in a set of materials, and then nothing changes. `world.materials`
+lists it last, and the set that the world was made from isn't touched. It can't be removed or
+replaced. A saved world keeps it, and a replay adds it at the step where the game did.
+
 ## What to plan for
 - **A surface that ripples isn't settled.** One stray drop can keep `is_settled` false for good, so
   a game that waits for it must limit its wait.
@@ -143,6 +175,7 @@ leaves room for six of your own.
 - **A fluid that can't be pushed passes to the back of a shape, even a tight piston.** With no air
   in reach, a piston goes through the water in a sealed pipe, and doesn't stop at it.
 - **A session that has a shove is saved as version 2,** which an engine from before shoves refuses.
+  One that has taken a reaction is saved as version 3, which an engine from before that refuses too.
   Worlds and all other sessions are saved as they always were.
 - **Classic oil burns without air, and water doesn't put it out.** If you want water to, add this
   reaction, with `burning_oil`, `water`, `oil` and `steam` from the classic set:
@@ -186,11 +219,14 @@ paints, steps, reads a view, counts, saves and loads, and then replays the sessi
     STET_CORES=1 tmp/bench --rounds 3
 
 ## What's proved, and what's tested
-**Proved,** for any materials, seed and size, and after any paints, shoves and steps:
+**Proved,** for any materials, seed and size, and after any paints, shoves, added reactions and steps:
 - A material, reaction or decay is added just as it was given. It's refused only if it names an
   undefined material or breaks a limit in NOTES.md, and then nothing changes.
-- A new world is all air, or has the cells that it was given. No edit or step changes its materials,
-  size or seed.
+- A new world is all air, or has the cells that it was given. No paint, shove or step changes its
+  materials, size or seed.
+- A world or a session takes a reaction just when its materials would, and lists it last. That changes
+  no cell, and leaves its other reactions, definitions, decays, size, seed and count of steps alone.
+  One that's refused changes nothing, and wakes nothing.
 - A step gives every block just the cells that the plain rules in engine/rules.stet give it, as if
   nothing were asleep, on any number of threads.
 - Moving never creates or destroys material, shifts a solid, makes a block's top row heavier, or
@@ -207,12 +243,13 @@ paints, steps, reads a view, counts, saves and loads, and then replays the sessi
   changes nothing, and wakes nothing.
 - `totals_in` counts exactly the cells of its shape that are inside the world.
 - A session paints, shoves and steps as a world does. It records each paint that changed a cell, and
-  each shove that didn't return 0, with its place among the paints.
+  each shove that didn't return 0, with its place among the paints. It records each reaction that it
+  takes, with its step.
 - `read_row` and `cells` give just what `get` does.
 - If `is_asleep` says that a cell is asleep, no roll could change either block that holds it. If
   `is_settled` is true, that goes for every cell.
-- `World.paint`, `World.shove`, `totals_in`, `World.step` and `Replay.step` come to an end, and can't
-  panic unless the count of steps passes 2^56.
+- `World.paint`, `World.shove`, `World.add_reaction`, `totals_in`, `World.step` and `Replay.step` come
+  to an end, and can't panic unless the count of steps passes 2^56.
 
 The proofs take the dice as given, and rely on Stet's promise that a parallel loop has a plain loop's
 result. Apart from the last, they say nothing about a call that panics. Their lemmas are in
@@ -220,8 +257,12 @@ engine/proofs/.
 
 **Only tested:**
 - A replay shows the same cells at every step, on one to four threads. It plays shoves and paints in
-  the order that they were made, also after a game has taken over and saved again.
-- A file with no shove has the bytes that it had before shoves, and one with a shove has version 2.
+  the order that they were made, and adds each reaction at its step, also after a game has taken over
+  and saved again.
+- A session with an added reaction is saved as version 3, and any other with a shove as version 2, in
+  the bytes that it had before. Every other file has the bytes that it had before shoves.
+- Which error a refused reaction gets, and that adding one leaves other worlds and the game's own set
+  alone.
 - A loaded world carries on like the original, and a damaged file is refused.
 - `totals` counts the cells, and `paint` returns exactly how many it changed.
 - Settled regions fall asleep, distant ones stay so, and `is_asleep` and `is_settled` are then true.
