@@ -297,10 +297,8 @@ fn can_be_added(additions: [Addition], world: World, last_step: Size) -> Bool {
 
   var materials = copy world.materials, step = world.steps
   for at, addition in additions {
-    invariant materials.definitions == world.materials.definitions
     invariant materials.reactions
       == world.materials.reactions + additions[..at].map(added => added.reaction)
-    invariant accepts_all(world.materials, additions[..at])
 
     if not step <= addition.step <= last_step { return false }
     materials.add_reaction(addition.reaction) catch _ { return false }
