@@ -50,3 +50,40 @@ The first four are also at the top of NOTES.md. A new rule for movement would ch
    takes either from a stranger has to check the size or `last_step`. The package could refuse them.
 6. **A fluid's default friction is 0.** Such a pool still sloshed after a million steps, where one
    with a friction of 10 slept after 903. README.md warns of it. The field could be required.
+
+## Independent review, 2027-01-07
+No bug turned up. This one came after shoves, counts within a shape and reactions added in play.
+
+### What was tried
+These all gave the right answers.
+- 30,500 sessions with made-up materials, which mixed paints, shoves, added reactions and steps. After
+  each, the cells, counts and results were compared with tests/plain.stet. Games took over from
+  replays at random steps, and saved the same bytes as when they made those edits afresh. A refused
+  reaction, or an edit that returned 0, never changed a file.
+- 600 sessions of paints and steps, in a game that had added the package. They gave the same files and
+  cells as the engines from before the tuning, before shoves and before added reactions. So did the
+  game's release on one and four threads, and its build without AVX-512. engine/session.tests also
+  passes as Wasm and as JavaScript.
+- Saving and loading a world of 2^20 by 8,200 cells, whose file is over 4 GiB, and a session of four
+  million shoves and two million calls of `paint`.
+- Names that are empty, very long or hold a NUL, the extreme densities and seeds, shapes of 2^30, and
+  files that were cut short or joined to themselves.
+- A plain liquid and a plain gas in tanks from 2 by 2 to 1280 by 800. All found their level and slept,
+  though the largest took about 300,000 steps.
+- Adding a reaction through `world.materials`, `session.world` or a replay's world. None compiles.
+- README's first example, and the demo with its replay piped in, linked to, empty, missing or a picture.
+
+### What the claims permit
+A single move is proved to follow README's four rules, but a whole shove isn't proved to be just those
+moves. In a scratch copy, a shove that pushed with one more strength than it was given still met the
+claims of `World.shove` and `Session.shove`. Four tests in tests/shoving.tests caught it. The claims
+also permit a shove that rearranges powders and fluids far from its shape. The code does neither.
+
+### For the owner to decide
+1. **Checking a stranger's replay by its size and `last_step`, as README.md advises, doesn't limit how
+   long it takes.** `Replay.load` plays all the edits that were made before the first step, so the
+   game can't look first. In a classic world of 1280 by 800, paint stone over (0, 0, 1024, 800), shove
+   it right by 255 and back 100 times, and save without a step. The file has 516,174 bytes, under 1%
+   more than the world alone, and its `last_step` is 0. Loading it took 134 s, and each further shove
+   adds about 20 bytes and 0.6 s. Edits at a later step would hold up one `Replay.step` in the same way.
+   The package could let a game limit a replay's edits, or README.md could warn of this.
