@@ -220,13 +220,15 @@ paints, steps, reads a view, counts, saves and loads, and then replays the sessi
 
 ## What's proved, and what's tested
 **Proved,** for any materials, seed and size, and after any paints, shoves, added reactions and steps:
-- A material, reaction or decay is added just as it was given. It's refused only if it names an
-  undefined material or breaks a limit in NOTES.md, and then nothing changes.
+- A material, reaction or decay is added just as it was given, or else it's refused and nothing
+  changes. A material is refused only if there are 16 already, or its name is taken. A reaction or
+  decay is refused only if it names an undefined material, acts on wall or changes nothing, or if
+  that pair or material already has one.
 - A new world is all air, or has the cells that it was given. No paint, shove or step changes its
   materials, size or seed.
-- A world or a session takes a reaction just when its materials would, and lists it last. That changes
-  no cell, and leaves its other reactions, definitions, decays, size, seed and count of steps alone.
-  One that's refused changes nothing, and wakes nothing.
+- A world or a session accepts the same reactions as its set of materials would, and lists a new one
+  last. Its cells, materials, other reactions, decays, size, seed and count of steps stay the same.
+  A reaction that's refused changes nothing, and wakes nothing.
 - A step gives every block just the cells that the plain rules in engine/rules.stet give it, as if
   nothing were asleep, on any number of threads.
 - Moving never creates or destroys material, shifts a solid, makes a block's top row heavier, or
@@ -236,24 +238,26 @@ paints, steps, reads a view, counts, saves and loads, and then replays the sessi
   the classic sand and stone.
 - `paint` changes the cells of its shape as asked, and no others. It returns 0 only if nothing
   changed. It's refused only for an undefined material, and then changes nothing.
-- A shove keeps the total of every material, moves no solid that's outside its shape, and carries
-  all that's in the shape by just the number that it returns. It stops short only where it's blocked,
-  and each of its moves follows the four rules above.
-- A shape that's empty, holds wall or isn't wholly inside the world returns 0. A shove that returns 0
-  changes nothing, and wakes nothing.
+- A shove keeps the total of every material, and moves no solid that's outside its shape. All that's
+  in the shape travels just as far as the shove returns, and stops short only where it's blocked.
+- A single move follows the four rules under "Players, crates and lifts". It's only tested that a
+  shove makes just those moves, with the strength that it was given, and disturbs nothing else.
+- A shove returns 0 if its shape is empty, holds wall or isn't wholly inside the world. One that
+  returns 0 changes nothing, and wakes nothing.
 - `totals_in` counts exactly the cells of its shape that are inside the world.
-- A session paints, shoves and steps as a world does. It records each paint that changed a cell, and
-  each shove that didn't return 0, with its place among the paints. It records each reaction that it
-  takes, with its step.
+- A session's paints, shoves and steps keep the same promises as a world's. It records each paint
+  that changed a cell and each shove that didn't return 0, in order, and each reaction that it takes,
+  all with their steps. Saving and replaying that record is only tested.
 - `read_row` and `cells` give just what `get` does.
 - If `is_asleep` says that a cell is asleep, no roll could change either block that holds it. If
   `is_settled` is true, that goes for every cell.
 - `World.paint`, `World.shove`, `World.add_reaction`, `totals_in`, `World.step` and `Replay.step` come
-  to an end, and can't panic unless the count of steps passes 2^56.
+  to an end, and can't panic unless the count of steps passes 2^56. That doesn't say how soon: a
+  replay with many large edits at one step can take minutes over that step, or over loading.
 
-The proofs take the dice as given, and rely on Stet's promise that a parallel loop has a plain loop's
-result. Apart from the last, they say nothing about a call that panics. Their lemmas are in
-engine/proofs/.
+For any other call, these promises hold only if it doesn't panic. The proofs rely on Stet's promise
+that a parallel loop has a plain loop's result, and don't show that the dice are fair. Their lemmas
+are in engine/proofs/.
 
 **Only tested:**
 - A replay shows the same cells at every step, on one to four threads. It plays shoves and paints in
