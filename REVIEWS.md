@@ -87,3 +87,42 @@ also permit a shove that rearranges powders and fluids far from its shape. The c
    more than the world alone, and its `last_step` is 0. Loading it took 134 s, and each further shove
    adds about 20 bytes and 0.6 s. Edits at a later step would hold up one `Replay.step` in the same way.
    The package could let a game limit a replay's edits, or README.md could warn of this.
+
+## Another independent review, 2027-01-07
+No bug turned up. The code was the same as in the last review, so this one looked where that didn't.
+
+### What was tried
+These all gave the right answers. All but the last two ran in a game that had added the package.
+- 412 sessions with up to 16 materials and dense tables of reactions, densities around 2^53, the rims
+  of huge circles, and undoing by a copy of the session. They gave the same cells and files on 1 to 256
+  threads, without AVX-512, with `--min`, as Wasm and as JavaScript. A world of 2^20 by 5,000 cells
+  also stepped alike in Wasm. ARM, macOS and Windows weren't tried, since their runtimes aren't here.
+- 6,000 stone tanks across the corners of regions, with one to six fluids in each. All settled in
+  layers and slept. Water and oil drain from an hourglass, and drag slows a grain by about as much as
+  it should.
+- Stopping a replay by a CPU limit, in a shove or in a step on several threads. The next one played
+  correctly. So `tasks.isolated` is a way for a native game to limit the last review's slow replay.
+- 16 ways for a game to forge or edit a set of materials, a world, a session or a replay. None compiles.
+- The benchmark runs the same number of instructions as before added reactions, to within 0.001%, and
+  the engine from before them refuses version 3. `stet release` passes.
+- The demo with 300 seeds, with bad arguments, and replaying into the folder that holds its replay.
+
+### For the owner to decide
+1. **A powder or a fluid that's given no density hangs in the air.** Add
+   `Definition { name: "snow", state: :powder }`, and paint it over (1, 0, 3, 2) in a world of 5 by 5.
+   The world is settled after two steps, and the snow hasn't moved after 10,000. A fluid does the same.
+   The default density is air's, which NOTES.md's rule 7 leaves out. But README.md says that a powder
+   falls, and gives the defaults of drag and friction alone. It could give this one too, or such a
+   material could be refused unless its density is given.
+2. **Whether sand slides off an edge depends on where the level is drawn.** A grain slides only to
+   the right if its x + y is even, and only to the left if it's odd. With the classic set and seed 1,
+   the grain in `#s.../##.../##...` stays for good, and the one in `##s../###../###..` falls. So a chute
+   at 45 degrees, 40 rows tall, kept 40 of 100 grains, and kept one when it was a cell further right. An
+   hourglass with a neck of two cells emptied, and kept 78 of 1,640 grains when it was a row higher. A game
+   that waits for all the sand to arrive may wait forever. This comes with Margolus blocks, and a new
+   rule would change old replays, but README.md could warn of it.
+3. **A shove's time also goes by its strength,** though README.md names only its area and its moves. A
+   piston of 1 by 800 cells took 10 ms for 255 moves through fluids with no strength. With a strength of
+   255 it took 155 ms, and 1.1 s when it pushed 254 columns of sand and fluids ahead of it.
+4. **The demo trusts a replay's names.** It prints them as they are, so a stranger's replay put an escape
+   code and a false line, `step 999: checksum 00000000`, in its report.
