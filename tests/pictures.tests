@@ -1,13 +1,15 @@
 // Small worlds of the classic set, written as text. A picture has `/` between its rows.
 
 import ../classic
-import ../sandfall { Material, World }
+import ../sandfall { Material, Materials, World }
 
 // Air, wall, stone, sand, water, oil, fire, smoke, steam and burning oil, in the order of their
-// numbers.
-const letters = ".X#swofmtb"
+// numbers. Then come snow and goo, for a set that adds them.
+const letters = ".X#swofmtbng"
 
-pub fn world_of(picture: Str) -> World {
+pub fn world_of(picture: Str) -> World { world_with(classic.materials(), picture) }
+
+pub fn world_with(take materials: Materials, picture: Str) -> World {
   rows = picture.split('/').list()
   var cells = List<Material>()
   for row in rows {
@@ -16,7 +18,7 @@ pub fn world_of(picture: Str) -> World {
     }
   }
 
-  World.from_cells(classic.materials(), rows[0].size, rows.size, 1, cells)
+  World.from_cells(materials, rows[0].size, rows.size, 1, cells)
 }
 
 pub fn picture_of(world: World) -> Text {
