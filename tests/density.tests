@@ -1,7 +1,9 @@
 // How materials move when they're given no density.
 
+import sim
 import ../classic
-import ../sandfall { Definition, Materials, World }
+import ../sandfall { Definition, Material, Materials, State, World, air }
+import ./generated { any_height, any_width }
 import ./pictures { picture_of, world_with }
 
 const snow = Definition { name: "snow", state: :powder }
@@ -37,4 +39,26 @@ test "snow piles up and goo spreads out, with a density of 1500" {
 test "snow and goo sink through water and oil, and sand sinks through goo" {
   (start, end) = each(("n/w/o", "o/w/n"), ("s/w/g/.", "./w/g/s"))
   expect picture_of(after_100_steps(world_with(classic_with([snow, goo]), start))) == end
+}
+
+// Whether any cell of a material has air just below it.
+fn hangs(world: World, material: Material) -> Bool {
+  any y in 0..world.height() {
+    any x in 0..world.width() { world.get(x, y) == material and world.get(x, y + 1) == air }
+  }
+}
+
+test "any powder or fluid with only a name and a state falls through air" (name: Text, seed: u64) {
+  var materials = sim.one_of([Materials.new(), classic.materials()])
+  state = sim.one_of([State.powder, State.fluid])
+  plain = materials.add(Definition { name, state }) catch :name_taken(_) { return }
+  var world = World.new(materials, any_width(), any_height(), seed)
+  (x, y) = (Sim.below(world.width()), Sim.below(world.height()))
+  amount = world.paint(:circle(x, y, Sim.below(4)), plain)
+
+  while hangs(world, plain) and world.steps < 1000 {
+    for _ in 0..20 { world.step() }
+  }
+
+  expect not hangs(world, plain) and world.totals()[plain] == amount
 }
