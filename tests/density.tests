@@ -1,8 +1,9 @@
-// How materials move when they're given no density.
+// How materials move when they're given no density, and how a density of 0 differs.
 
+import codec
 import sim
 import ../classic
-import ../sandfall { Definition, Material, Materials, State, World, air }
+import ../sandfall { Definition, Material, Materials, Replay, Session, State, World, air }
 import ./generated { any_height, any_width }
 import ./pictures { picture_of, world_with }
 
@@ -61,4 +62,48 @@ test "any powder or fluid with only a name and a state falls through air" (name:
   }
 
   expect not hangs(world, plain) and world.totals()[plain] == amount
+}
+
+fn classic_with_no_weight() -> Materials {
+  classic_with([Definition { ..snow, density: 0 }, Definition { ..goo, density: 0 }])
+}
+
+test "snow and goo that are given a density of 0 hang in the air, also once they're saved" {
+  picture = each(snow_in_air, goo_in_air)
+  world = world_with(classic_with_no_weight(), picture)
+  replay = Replay.load(Session.new(world).save())
+  for start in [world, World.load(world.save()), replay.world()] {
+    expect picture_of(after_100_steps(start)) == picture and densities(start) == [0, 0]
+  }
+}
+
+// The package wrote these bytes for snow_in_air when the default density was 0. The second file is
+// a session of that world's first 100 steps.
+fn old_files() -> (List<u8>, List<u8>) {
+  snapshot = "88f812ff6e019d279f1dbe79d8e9ec98fb4da0aa00aa0a00000000000000000500aa05df30a047c74a22"
+    + "77cfb54573746f6e6500c0b4cb00004473616e641830c04613194006004577617465720ac0ce6919e803"
+    + "1860436f696c1818c0ce691920031880446669726518c8c0ce6922184045736d6f6b651896c0ce692018"
+    + "4045737465616d1882c0ce692118304b6275726e696e67206f696c1818c0ce6919bc02188044736e6f77"
+    + "10c04613000043676f6f10c0ce690000a40353345c55b2880309060a0607020700010804a40353345c55"
+    + "b28818c062060562060910620905620909184062090062090618806206046200080105"
+  (
+    codec.from_hex("5346574401{snapshot}d3f32c17") else panic("it's hex"),
+    codec.from_hex("5346534e0183f428333df461186460{snapshot}8acd03ff") else panic("it's hex"),
+  )
+}
+
+test "a world and a session that were saved with no density play as they did" {
+  (world_file, session_file) = old_files()
+  world = World.load(world_file)
+  expect densities(world) == [0, 0] and picture_of(after_100_steps(world)) == snow_in_air
+  expect world.save() == world_file
+
+  var replay = Replay.load(session_file)
+  while replay.step() { expect picture_of(replay.world()) == snow_in_air }
+  expect replay.world().steps == 100 and densities(replay.world()) == [0, 0]
+  expect replay.into_session().save() == session_file
+}
+
+test "a game that gives every density saves the bytes that it always did" {
+  expect world_with(classic_with_no_weight(), snow_in_air).save() == old_files().0
 }
