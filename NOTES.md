@@ -22,14 +22,16 @@ None.
 13. Adding a reaction changes no cell by itself, and one that's refused changes nothing at all.
 14. A game that never adds a reaction in the middle of play gets the same cells and the same files
     as before it could, and is no slower.
+15. A powder or a fluid that I define with only a name and a state falls through air.
+16. A game that gives every density gets the same cells and files as when the default was 0.
 
 ## Other rules
 - A side is 1 to 2^20 cells. A shape's numbers, and `read_row`'s position, are within ±2^30.
 - A world's materials and decays are fixed when it's made. It can take more reactions at any time,
   each from the next step on, but none can be removed or replaced.
 - Materials' names differ, and `wall` never reacts or decays.
-- A solid's friction does nothing, but it's kept and saved like any other, and is 16 by default.
-  Air, wall and the classic stone have a friction of 0.
+- A solid's density and friction do nothing, but they're listed and saved like any other's, and have
+  the same defaults. Air, wall and the classic stone have 0 for both.
 - Each pair of materials has at most one reaction, and each material one decay. One that changes
   nothing is refused. Air may react and decay.
 - Cells touch along a side, and not at a corner. A cell that a reaction changes doesn't decay in

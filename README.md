@@ -129,11 +129,13 @@ leaves room for six of your own.
 
 - **State.** A `:solid` stays put, a `:powder` falls and piles up, and a `:fluid` also flows sideways.
 - **Density.** The denser cell sinks, unless both are powders. Air's is 0, so a gas is a fluid with
-  a negative density.
+  a negative density. A powder or a fluid that's given a density of 0 hangs in the air. A solid's
+  density does nothing.
 - **Drag** slows what sinks through a material, and **friction** slows its diagonal and sideways
-  moves. Each is a number of steps in 256. Drag is 0 and friction is 16, unless you give them. A
-  fluid with a friction of 0 sloshes forever, and a block of it can swing from side to side without
-  ever falling. A saved world or session keeps the frictions that it was saved with.
+  moves. Each is a number of steps in 256. A fluid with a friction of 0 sloshes forever, and a
+  block of it can swing from side to side without ever falling.
+- **Defaults.** Density is 1500, drag is 0 and friction is 16, unless you give them. A saved world or
+  session keeps the densities and frictions that it was saved with.
 - **A reaction** changes two touching cells together, and **a decay** changes one by itself. Their
   chances are out of 256. Two cells that touch are paired in about one step in four.
 
@@ -271,10 +273,12 @@ are in engine/proofs/.
 - `totals` counts the cells, and `paint` returns exactly how many it changed.
 - Settled regions fall asleep, distant ones stay so, and `is_asleep` and `is_settled` are then true.
 - The dice are fair, sand piles up, water finds its level and oil burns.
-- Friction is 16 unless it's given. A fluid with only a name, a state and a density other than air's
-  finds its level in an open tank, and sleeps if it fills whole rows. That's tried in generated
-  tanks of up to 24 by 12 cells, and in a few larger ones.
-- A world and a session that were saved when the default friction was 0 play as they did.
+- Density is 1500 and friction is 16, unless they're given. A powder or a fluid with only a name and
+  a state falls through air.
+- A fluid with only a name, a state and a density other than air's finds its level in an open tank,
+  and sleeps if it fills whole rows. That's tried in generated tanks of up to 24 by 12 cells, and in
+  a few larger ones.
+- Worlds and sessions that were saved when the default density or friction was 0 play as they did.
 - The compiled vector code matches a second plain version, tests/plain.stet, cell for cell. It's
   tried on generated materials and edits, with one to four threads at both widths of vector, on the
   demo's whole run, and on the widest and tallest worlds. The two versions share their dice.

@@ -17,7 +17,7 @@ pub const burning_oil: Material = 9
 
 // These are in the order of the numbers above.
 const definitions: List<Definition> = [
-  Definition { name: "stone", state: :solid, friction: 0 },
+  Definition { name: "stone", state: :solid, density: 0, friction: 0 },
   Definition { name: "sand", state: :powder, density: 1600, friction: 48 },
   Definition { name: "water", state: :fluid, density: 1000, drag: 96, friction: 10 },
   Definition { name: "oil", state: :fluid, density: 800, drag: 128, friction: 24 },

@@ -13,9 +13,10 @@ pub data Game { materials: Materials, wood: Material, lava: Material, acid: Mate
 pub fn Game.new() -> Game {
   var all = classic.materials()
 
-  // A solid's friction does nothing, but it's saved, so it counts in the files' checksums.
-  wood = all.add(Definition { name: "wood", state: :solid, friction: 0 })
-  ember = all.add(Definition { name: "ember", state: :solid, friction: 0 })
+  // A solid's density and friction do nothing, but they're saved, and count in the files'
+  // checksums.
+  wood = all.add(Definition { name: "wood", state: :solid, density: 0, friction: 0 })
+  ember = all.add(Definition { name: "ember", state: :solid, density: 0, friction: 0 })
   lava = all.add(Definition { name: "lava", state: :fluid, density: 3000, drag: 200, friction: 60 })
   acid = all.add(Definition { name: "acid", state: :fluid, density: 1200, drag: 96, friction: 16 })
   for hot in [fire, burning_oil, ember, lava] {

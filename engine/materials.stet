@@ -21,8 +21,9 @@ pub type Chance = Int where 1 <= it <= 256
 pub data Definition {
   name: Text,
   state: State,
-  // Only the order matters. The denser of two materials sinks, unless both are powders.
-  density: Int = 0,
+  // Only the order matters. The denser of two materials sinks, unless both are powders. Air's is
+  // 0, so a material with 0 hangs in it.
+  density: Int = 1500,
   // How many steps in 256 this material holds up something that could sink through it.
   drag: u8 = 0,
   // How many steps in 256 it refuses to move diagonally or sideways. A fluid with 0 sloshes
@@ -75,8 +76,8 @@ pub fn Materials.new() -> Materials {
     definitions: [
       // Without a little drag, a falling mass would spread out into even stripes. Any friction
       // would hold up all that moves through air, and change how saved files play.
-      Definition { name: "air", state: :fluid, drag: 12, friction: 0 },
-      Definition { name: "wall", state: :solid, friction: 0 },
+      Definition { name: "air", state: :fluid, density: 0, drag: 12, friction: 0 },
+      Definition { name: "wall", state: :solid, density: 0, friction: 0 },
     ],
   }
 }

@@ -1,3 +1,5 @@
+import ./world { World }
+
 fn powder(name: Str) -> Definition { Definition { name, state: :powder, density: 1 } }
 
 test "materials are numbered in order, after air and wall" {
@@ -14,6 +16,15 @@ test "friction is 16 unless it's given, and reads back so" (state: State, fricti
   given = materials.add(Definition { name: "given", state, friction })
   expect materials.definitions[plain].friction == 16
   expect materials.definitions[given].friction == friction
+}
+
+test "density is 1500 unless it's given, in a file too" (state: State, density: Int) {
+  var materials = Materials.new()
+  plain = materials.add(Definition { name: "plain", state })
+  given = materials.add(Definition { name: "given", state, density })
+  for set in [materials, World.load(World.new(materials, 1, 1, 1).save()).materials] {
+    expect set.definitions[plain].density == 1500 and set.definitions[given].density == density
+  }
 }
 
 test "a seventeenth material is refused" {
