@@ -1,5 +1,6 @@
 import server/scenarios { read_file_bytes, run_command }
 import ../classic { sand }
+import ../sandfall { Definition, Materials }
 
 test "a replay that's between two reports still shows how it starts and ends" with scenarios {
   var world = World.new(classic.materials(), 4, 4, 1)
@@ -35,5 +36,28 @@ test "any replay shows its first world, each 200th and its last, once each" with
       expect reports[at].starts_with("step {frame.steps}: checksum {checksum.hex(8)}")
       expect read_file_bytes("run/step-{frame.steps.zero_pad(4)}.bmp") == picture.bmp(frame)
     }
+  })
+}
+
+// A session with no steps, of a cell of air and then a cell of a solid for each name.
+fn session_naming(names: [Text]) -> List<u8> {
+  var materials = Materials.new(), cells = List.filled(1, sandfall.air)
+  for name in names {
+    cells.push(materials.add(Definition { name, state: :solid }))
+  }
+
+  Session.new(World.from_cells(materials, cells.size, 1, 1, cells)).save()
+}
+
+test "a control character in a name is shown as ?, though a game reads it back" with scenarios {
+  (name, shown) = each(
+    ("x\u{1b}[31m\nstep 999", "  air 1, x?[31m?step 999 1"),
+    ("glacé\u{9b}\u{7f}", "  air 1, glacé?? 1"),
+  )
+  file = session_naming([name])
+  expect Replay.load(file).world().materials.definitions[2].name == name
+  scenarios.run(main, autostart: false, files: [("game.replay", file)], () => {
+    lines = run_command("--replay game.replay").stdout.lines()
+    expect lines.size == 2 and lines[1] == shown
   })
 }
