@@ -45,6 +45,12 @@ fn play(seed: u64, folder: Path?) {
 }
 
 fn replay(file: Path, folder: Path?) {
+  // Whatever the file holds, no line of a report has a control character, such as a line break.
+  claim never uses Stdout except [Console.print]
+  claim before Console.print(line) {
+    every c in line.chars { Int(c) >= 0x20 and not 0x7f <= Int(c) <= 0x9f }
+  }
+
   var playing = Replay.load(io.read(file))
   report(playing.world(), folder)
   while playing.step() {

@@ -61,3 +61,31 @@ test "a control character in a name is shown as ?, though a game reads it back" 
     expect lines.size == 2 and lines[1] == shown
   })
 }
+
+fn is_control(c: Char) -> Bool { Int(c) <= 0x1f or 0x7f <= Int(c) <= 0x9f }
+
+// The report is its own two lines, with each name's other characters just as they were given.
+fn expect_report_of(names: [Text]) {
+  totals = names.map(name => {
+    ", " + name.char_list().map(c => if is_control(c) { "?" } else { "{c}" }).join("") + " 1"
+  })
+
+  file = session_naming(names)
+  checksum = crc.crc32(0, Replay.load(file).world().cells())
+  scenarios.run(main, autostart: false, files: [("game.replay", file)], () => {
+    expect run_command("--replay game.replay").stdout
+      == "step 0: checksum {checksum.hex(8)}, 0% asleep\n  air 1{totals.join("")}\n"
+  })
+}
+
+test "a report is just its two lines, whatever the names are" (names: Set<Text>) with scenarios {
+  expect_report_of(names.keys().filter(name => name != "air" and name != "wall").first_items(14))
+}
+
+// The last block holds the code points that stand for raw bytes in the names of files.
+test "only control characters are hidden, and not others that look unsafe" with scenarios {
+  first = each(0, 0x2000, 0xfe00, 0x10_fe00)
+  var name = ""
+  for code in first..first + 0x200 { name.push_char(Char.of(u32(code)) else panic("it's valid")) }
+  expect_report_of([name])
+}
