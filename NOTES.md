@@ -24,6 +24,7 @@ None.
     as before it could, and is no slower.
 15. A powder or a fluid that I define with only a name and a state falls through air.
 16. A game that gives every density gets the same cells and files as when the default was 0.
+17. Nothing in a replay can add a line or a control character to the demo's report.
 
 ## Other rules
 - A side is 1 to 2^20 cells. A shape's numbers, and `read_row`'s position, are within ±2^30.
@@ -56,4 +57,6 @@ None.
 - A file of any other version is refused, since other rules would play it differently. So is one
   that claims more than 2^53 steps.
 - A count within a shape leaves out the wall beyond the world's edges.
+- The package accepts, keeps and saves any name. The demo hides just U+0000 to U+001F and U+007F to
+  U+009F, so it prints U+2028 and the marks that change the direction of text as they are.
 - The demo shows a replay's first world, every 200th step's and its last.

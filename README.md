@@ -11,6 +11,8 @@ tunnel and sets a pool of oil alight.
     tmp/demo --out tmp/run                     # writes BMP pictures and session.replay
     tmp/demo --replay tmp/run/session.replay   # prints the same checksums and totals
 
+Each report is two lines. A control character in a replay's names is shown as `?`.
+
 ## Use it in a game
 Add the package with `stet add PATH/TO/THIS/FOLDER games/sandfall`.
 
@@ -256,6 +258,7 @@ paints, steps, reads a view, counts, saves and loads, and then replays the sessi
 - `World.paint`, `World.shove`, `World.add_reaction`, `totals_in`, `World.step` and `Replay.step` come
   to an end, and can't panic unless the count of steps passes 2^56. That doesn't say how soon: a
   replay with many large edits at one step can take minutes over that step, or over loading.
+- No line that the demo reports of a replay holds a control character, such as a line feed.
 
 For any other call, these promises hold only if it doesn't panic. The proofs rely on Stet's promise
 that a parallel loop has a plain loop's result, and don't show that the dice are fair. Their lemmas
@@ -282,6 +285,8 @@ are in engine/proofs/.
 - The compiled vector code matches a second plain version, tests/plain.stet, cell for cell. It's
   tried on generated materials and edits, with one to four threads at both widths of vector, on the
   demo's whole run, and on the widest and tallest worlds. The two versions share their dice.
+- Each of the demo's reports is two lines, with one `?` for each control character in a name, and
+  every other character as it was given.
 - The benchmark's views, totals and files have the checksums that they had before any tuning.
 
 **Checked at run time:** the ranges of sizes, coordinates, chances, distances and strengths, and that

@@ -69,17 +69,25 @@ fn report(world: World, folder: Path?) {
   }
 
   percent = 100 * asleep / (world.width() * world.height())
-  Console.print(
-    "step {world.steps}: checksum {crc.crc32(0, world.cells()).hex(8)}, {percent}% asleep"
-  )
+  print_line("step {world.steps}: checksum {crc.crc32(0, world.cells()).hex(8)}, {percent}% asleep")
   totals = world.totals()
   var parts = List<Text>()
   for material, definition in world.materials.definitions {
     if totals[material] > 0 { parts.push("{definition.name} {totals[material]}") }
   }
 
-  Console.print("  {parts.join(", ")}")
+  print_line("  {parts.join(", ")}")
   if folder is some(path) {
     io.save("{path}/step-{world.steps.zero_pad(4)}.bmp", picture.bmp(world))
   }
+}
+
+// Shows each control character as a ?, since the names in a replay can hold anything.
+fn print_line(line: Str) {
+  var shown = ""
+  for c in line.chars {
+    shown.push_char(if c is '\u{0}'..='\u{1f}' | '\u{7f}'..='\u{9f}' { '?' } else { c })
+  }
+
+  Console.print(shown)
 }
