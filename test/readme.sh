@@ -1,5 +1,5 @@
 #!/bin/sh
-# README.md's player and charm run in a game that has added the package, and print what it says.
+# README.md's examples run in a game that has added the package, and print what it says.
 set -e
 package=$(pwd)
 work=$(mktemp -d)
@@ -11,6 +11,7 @@ block() {
     sed '1d;$d'
 }
 
+stet build tests/slow_replays.stet --dev -o "$work/slow_replays"
 cd "$work"
 cp "$package/package.stet" .
 stet add "$package" games/sandfall
@@ -20,3 +21,15 @@ for section in Players Charms; do
   stet build main.stet --dev -o game
   ./game | cmp - expected.txt
 done
+
+# This checksum is of the 100 round trips as a real session saved them.
+./slow_replays
+test "$(cksum < slow.replay)" = '1696322172 516174'
+block Replays stet > main.stet
+block Replays text > expected.txt
+stet build main.stet --dev -o game
+
+# The example allows a replay 2 s, and the system kills it if a whole run takes 4 s of CPU time.
+play() { (ulimit -t 4 && ./game "$@"); }
+
+play ordinary.replay slow.replay ordinary.replay | cmp - expected.txt

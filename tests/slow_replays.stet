@@ -1,0 +1,62 @@
+// Writes an ordinary replay, and three that would hold a game up. Those are put
+// together by hand, since recording one takes as long as playing it.
+
+import bytes { Bytes }
+import io
+import ../classic { sand, stone }
+import ../engine/files
+import ../engine/snapshot { Snapshot }
+import ../sandfall { Direction, Material, Session, Shape, World }
+
+// These have the fields of the records in engine/session.stet.
+data Edit { step: Size, shape: Shape, material: Material, replacing: Material? }
+
+data Recording { start: Snapshot, edits: List<Edit>, last_step: Size }
+Recording is Bytes
+
+data Shove {
+  step: Size,
+  paints_before: Size,
+  shape: Shape,
+  direction: Direction,
+  distance: u8,
+  strength: u8,
+}
+
+Shove is Bytes
+
+// Stone is painted over most of a large world, and shoved right and back at the last step.
+fn stone_replay(round_trips: Size, last_step: Size) -> List<u8> {
+  var session = Session.new(World.new(classic.materials(), 1280, 800, 1))
+  _ = session.paint(:rectangle(0, 0, 1024, 800), stone)
+  file = session.save()
+  painted =
+    bytes.try_decode<Recording>(files.unwrap(:session, file)) else panic("it was just saved")
+  shoves = List.filled_by(2 * round_trips, n => Shove {
+    step: last_step,
+    paints_before: 1,
+    shape: :rectangle(255 * (n % 2), 0, 1024, 800),
+    direction: if n % 2 == 0 { :right } else { :left },
+    distance: 255,
+    strength: 0,
+  })
+
+  files.write(:session, files.shoves_version, file.size, (edit out) => {
+    bytes.encode_to(Recording { ..painted, last_step }, edit out)
+    bytes.encode_to(shoves, edit out)
+  })
+}
+
+fn ordinary_replay() -> List<u8> {
+  var session = Session.new(World.new(classic.materials(), 60, 20, 1))
+  _ = session.paint(:circle(15, 5, 5), sand)
+  for _ in 0..300 { session.step() }
+  session.save()
+}
+
+fn main() {
+  io.save("ordinary.replay", ordinary_replay())
+  io.save("slow.replay", stone_replay(100, 0))
+  io.save("late.replay", stone_replay(100, 1))
+  io.save("endless.replay", stone_replay(0, snapshot.max_saved_steps))
+}
