@@ -33,3 +33,13 @@ stet build main.stet --dev -o game
 play() { (ulimit -t 4 && ./game "$@"); }
 
 play ordinary.replay slow.replay ordinary.replay | cmp - expected.txt
+
+# It also outlasts a replay that's slow in one step, one that never ends, and one that's damaged.
+for name in late endless; do
+  sed "s/^slow/$name/" expected.txt > wanted.txt
+  play ordinary.replay "$name.replay" ordinary.replay | cmp - wanted.txt
+done
+
+head -c 1000 slow.replay > short.replay
+sed 's/^slow.*/short.replay: the file is damaged/' expected.txt > wanted.txt
+play ordinary.replay short.replay ordinary.replay | cmp - wanted.txt
