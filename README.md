@@ -172,6 +172,56 @@ refused for the same reasons as in a set of materials, and then nothing changes.
 lists it last, and the set that the world was made from isn't touched. It can't be removed or
 replaced. A saved world keeps it, and a replay adds it at the step where the game did.
 
+## Replays from strangers
+Checking a replay's size or its `last_step` doesn't limit how long it takes. `Replay.load` plays all
+the edits that come before the first step, `step()` plays all of the next step's, and one shove can
+add 20 bytes to a file and over half a second to its time. The package sets no limit, so both load
+and play such a file under a limit of your own. This game allows 2 s for each file that it's given.
+
+```stet
+import io
+import tasks
+import games/sandfall { Replay, World }
+
+// Returns the replay's last world, or fails if it takes too long to get there.
+fn play(file: [u8], limit: Duration) -> World {
+  tasks.isolated(limits: tasks.Limits { cpu: :total(limit) }, () => {
+    var replay = Replay.load(file)
+    while replay.step() {}
+    copy replay.world()
+  })
+}
+
+fn main() {
+  for name in Env.args() {
+    world = play(io.read("{name}"), 2s) catch e {
+      match e {
+        tasks.StopReport(report) => Console.print("{name}: gave up, since {report}")
+        else => Console.print("{name}: {e}")
+      }
+
+      continue
+    }
+
+    Console.print("{name}: played to step {world.steps}")
+  }
+}
+```
+
+Given a replay of 300 steps, one that would take minutes to load, and then the first again, it prints:
+
+```text
+ordinary.replay: played to step 300
+slow.replay: gave up, since the work used up its CPU time
+ordinary.replay: played to step 300
+```
+
+The limit is on CPU time, and the replay runs on one thread, so leave room for your longest honest
+one. Stet also logs each stop to standard error.
+
+**This only works in a native program.** It doesn't build as JavaScript or Wasm, in a web page, or in
+a library for another language. There, play the replay in a worker or a process that you can end.
+
 ## What to plan for
 - **A surface that ripples isn't settled.** One stray drop can keep `is_settled` false for good, so
   a game that waits for it must limit its wait.
@@ -188,7 +238,8 @@ replaced. A saved world keeps it, and a replay adds it at the step where the gam
   materials.add_reaction(Reaction { of: (burning_oil, water), into: (oil, steam), chance: 256 })
   ```
 - **There's no limit on a world's area or a replay's length,** beyond 2^20 cells a side and 2^53
-  steps. A game that takes either from a stranger has to check the size or `last_step` itself.
+  steps. A game has to check any size that a stranger gives it. Neither a replay's size nor its
+  `last_step` limits its time, so see "Replays from strangers".
 
 ## How it works
 The world advances in two-by-two Margolus blocks, which shift by one cell in every other step. In a
@@ -287,6 +338,8 @@ are in engine/proofs/.
   demo's whole run, and on the widest and tallest worlds. The two versions share their dice.
 - Each of the demo's reports is two lines, with one `?` for each control character in a name, and
   every other character as it was given.
+- The example under "Replays from strangers" gives up on a replay that's slow to load, slow in one
+  step or endless, and then plays the next.
 - The benchmark's views, totals and files have the checksums that they had before any tuning.
 
 **Checked at run time:** the ranges of sizes, coordinates, chances, distances and strengths, and that
