@@ -225,6 +225,15 @@ a library for another language. There, play the replay in a worker or a process 
 ## What to plan for
 - **A surface that ripples isn't settled.** One stray drop can keep `is_settled` false for good, so
   a game that waits for it must limit its wait.
+- **A grain can slide only one way from each cell.** If x + y is even, it can slide only down to the
+  right, to (x + 1, y + 1). If x + y is odd, it can slide only down to the left, to (x - 1, y + 1).
+  It does so if it can't fall and that cell holds a lighter fluid, such as air, unless it would pass
+  between two solids. So **a settled world may still have grains on ledges,** even beside a drop.
+- **To draw a chute that keeps no grains,** make each step one cell wide and one cell high, the
+  highest included. The solid cell on top of each step needs an odd x + y if the chute runs down to
+  the right, as in (0, 1), (1, 2), (2, 3). It needs an even x + y if it runs down to the left, as in
+  (3, 1), (2, 2), (1, 3). Leave two cells clear above each step, and room below the end for the
+  pile. The same chute one cell to either side can keep a grain on every step.
 - **Fluids have no pressure,** so a flood doesn't rise in a tunnel that bends upward.
 - **A fluid that can't be pushed passes to the back of a shape, even a tight piston.** With no air
   in reach, a piston goes through the water in a sealed pipe, and doesn't stop at it.
@@ -326,6 +335,7 @@ are in engine/proofs/.
 - A loaded world carries on like the original, and a damaged file is refused.
 - `totals` counts the cells, and `paint` returns exactly how many it changed.
 - Settled regions fall asleep, distant ones stay so, and `is_asleep` and `is_settled` are then true.
+- Which way a grain slides, and that a chute that's drawn as above keeps no grains.
 - The dice are fair, sand piles up, water finds its level and oil burns.
 - Density is 1500 and friction is 16, unless they're given. A powder or a fluid with only a name and
   a state falls through air.
