@@ -271,9 +271,19 @@ build that checks its proofs, such as a release.
 | The demo, on average | 0.03 ms | 0.02 ms |
 | Everything asleep | 0.0005 ms | 0.0005 ms |
 
-A shove's time goes by its shape's area and its moves, and a count's by the area, whatever the size of
-the world. A crate of 6 by 12 takes about 1 µs to move by a cell, and 0.2 µs to find that it's
-blocked. A million cells take 4 to 9 ms a move.
+A shove's time goes by its shape's area, its strength and its moves, and a count's by the area,
+whatever the size of the world. A crate of 6 by 12 takes about 1 µs to move by a cell, and 0.2 µs to
+find that it's blocked. A million cells take 4 to 9 ms a move.
+
+Strength adds to that, since in every move each line searches up to `strength` + 1 cells for air, and
+then shifts all that it pushes. At worst, the time goes by moves × (area + lines × strength). These
+are times for 255 moves of a piston of 1 by 800, in a world of 1280 by 800.
+
+| Ahead of the piston | Strength 0 | Strength 64 | Strength 255 |
+|-|-|-|-|
+| Air | 10 ms | 10 ms | 10 ms |
+| Only water | 10 ms | 60 ms | 200 ms |
+| As many columns of sand and water as it can push, and then air | 10 ms | 190 ms | 950 ms |
 
 bench/ plays 3,600 frames of a game in a world of 2048 by 1024 cells, about 30% of them awake. It
 paints, steps, reads a view, counts, saves and loads, and then replays the session. That takes 1.5 to
