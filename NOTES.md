@@ -1,7 +1,9 @@
 # Notes
 
 ## Open questions about the spec
-None.
+- Should the demo also hide U+2028, U+2029 and the marks that change the direction of text? They
+  aren't among the control characters that it was asked to hide, so it prints them, but some editors
+  break a line at the first two.
 
 ## Rules that must always hold
 1. Moving never creates or destroys material. Only reactions and my edits change the totals.
@@ -58,5 +60,5 @@ None.
   that claims more than 2^53 steps.
 - A count within a shape leaves out the wall beyond the world's edges.
 - The package accepts, keeps and saves any name. The demo hides just U+0000 to U+001F and U+007F to
-  U+009F, so it prints U+2028 and the marks that change the direction of text as they are.
+  U+009F.
 - The demo shows a replay's first world, every 200th step's and its last.
