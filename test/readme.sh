@@ -1,5 +1,6 @@
 #!/bin/sh
-# README.md's examples run in a game that has added the package, and print what it says.
+# README.md's player, charm and replay from a stranger run in a game that has added the package, and
+# print what it says.
 set -e
 package=$(pwd)
 work=$(mktemp -d)
