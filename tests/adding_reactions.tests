@@ -1,6 +1,7 @@
 import ../classic { burning_oil, fire, oil, sand, steam, stone, water }
 import ../sandfall { MaterialError, Reaction, World, air, wall }
 import ./pictures { picture_of, world_of }
+import ./running { run }
 
 pub const curse = Reaction { of: (water, stone), into: (water, sand), chance: 256 }
 pub const charm = Reaction { of: (burning_oil, water), into: (oil, steam), chance: 256 }
@@ -13,10 +14,6 @@ pub const refusals: List<(Reaction, MaterialError)> = [
   (Reaction { of: (water, stone), into: (water, stone), chance: 256 }, :changes_nothing),
   (Reaction { of: (stone, water), into: (air, air), chance: 256 }, :already_reacts),
 ]
-
-fn run(edit world: World, steps: Int) {
-  for _ in 0..steps { world.step() }
-}
 
 test "a world that's cursed before any step is like one that was made with the curse" {
   var world = world_of("w#")

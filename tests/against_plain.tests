@@ -7,6 +7,7 @@ import ./generated {
 }
 import ./made_up
 import ./plain { PlainWorld }
+import ./running { run_beside_plain, run_both }
 
 // Makes the same edits and steps in both versions, and compares them after each.
 fn play_both(edit world: World, rounds: Int) {
@@ -17,11 +18,7 @@ fn play_both(edit world: World, rounds: Int) {
       expect world.paint(shape, material, replacing) == plain.paint(shape, material, replacing)
     }
 
-    for _ in 0..sim.one_of([1, 2, 3, 12]) {
-      world.step()
-      plain.step()
-      expect world.cells() == plain.cells
-    }
+    run_both(edit world, edit plain, sim.one_of([1, 2, 3, 12]))
   }
 }
 
@@ -48,12 +45,7 @@ test "without reactions, no step changes the totals" (seed: u64) {
 test "a wide world of noise matches the plain version" {
   (width, height) = each((4223, 3), (1030, 33))
   var world = made_up.noisy_world(classic.materials(), width, height, 1)
-  var plain = PlainWorld.of(world)
-  for _ in 0..6 {
-    world.step()
-    plain.step()
-    expect world.cells() == plain.cells
-  }
+  run_beside_plain(edit world, 6)
 }
 
 // Makes the same shoves in both versions, with a few steps in which what they disturbed has to
@@ -69,11 +61,7 @@ fn shove_both(edit world: World) {
       expect world.cells() == plain.cells and world.totals() == totals
     }
 
-    for _ in 0..Sim.below(4) {
-      world.step()
-      plain.step()
-      expect world.cells() == plain.cells
-    }
+    run_both(edit world, edit plain, Sim.below(4))
   }
 }
 
@@ -117,11 +105,7 @@ fn add_reactions_to_both(edit world: World) {
     }
 
     expect world.cells() == plain.cells and world.materials.reactions == plain.materials.reactions
-    for _ in 0..Sim.below(4) {
-      world.step()
-      plain.step()
-      expect world.cells() == plain.cells
-    }
+    run_both(edit world, edit plain, Sim.below(4))
   }
 }
 

@@ -6,6 +6,7 @@ import ../classic
 import ../sandfall { Definition, Material, Materials, Replay, Session, State, World, air }
 import ./generated { any_height, any_width }
 import ./pictures { picture_of, world_with }
+import ./running { run }
 
 const snow = Definition { name: "snow", state: :powder }
 const goo = Definition { name: "goo", state: :fluid }
@@ -20,7 +21,7 @@ fn classic_with(added: [Definition]) -> Materials {
 }
 
 fn after_100_steps(take world: World) -> World {
-  for _ in 0..100 { world.step() }
+  run(edit world, 100)
   world
 }
 
@@ -57,10 +58,7 @@ test "any powder or fluid with only a name and a state falls through air" (name:
   (x, y) = (Sim.below(world.width()), Sim.below(world.height()))
   amount = world.paint(:circle(x, y, Sim.below(4)), plain)
 
-  while hangs(world, plain) and world.steps < 1000 {
-    for _ in 0..20 { world.step() }
-  }
-
+  while hangs(world, plain) and world.steps < 1000 { run(edit world, 20) }
   expect not hangs(world, plain) and world.totals()[plain] == amount
 }
 

@@ -4,12 +4,9 @@ import codec
 import random
 import sim
 import ../sandfall { Definition, Material, Materials, Replay, World, air }
+import ./running { run }
 
 const lava = Definition { name: "lava", state: :fluid, density: 3000 }
-
-fn run(edit world: World, steps: Int) {
-  for _ in 0..steps { world.step() }
-}
 
 // Whether each cell is what the function gives for its x and y.
 fn looks_like(world: World, expected: fn(Int, Int) -> Material) -> Bool {

@@ -1,9 +1,6 @@
 import ../classic { burning_oil, fire, oil, smoke, steam, water }
 import ../sandfall { Decay, Definition, Material, Materials, Reaction, World, air }
-
-fn run(edit world: World, steps: Int) {
-  for _ in 0..steps { world.step() }
-}
+import ./running { run }
 
 fn add_solid(edit materials: Materials, name: Str) -> Material {
   materials.add(Definition { name, state: :solid })

@@ -8,6 +8,7 @@ import ../sandfall { Decay, World, air, wall }
 import ./generated { any_materials, noisy_world, wrap }
 import ./made_up
 import ./plain { PlainWorld }
+import ./running { run_both }
 
 fn small_file() -> List<u8> {
   World.from_cells(classic.materials(), 3, 1, 9, [sand, air, water]).save()
@@ -33,8 +34,7 @@ test "a world that has run for years steps by the same rules, and saves its coun
   var world = World.load(wrap(:world, bytes.encode(Snapshot { ..young, steps })))
   var plain = PlainWorld.of(world)
   for _ in 0..4 {
-    world.step()
-    plain.step()
+    run_both(edit world, edit plain, 1)
     world = World.load(world.save())
     expect world.cells() == plain.cells
   }

@@ -1,7 +1,7 @@
 import ../classic { sand, stone }
 import ../sandfall { Direction, Distance, Shape, Strength, World }
 import ./pictures { picture_of, world_of }
-import ./plain { PlainWorld }
+import ./running { run_beside_plain }
 
 // What a shove returns, and the picture that it leaves.
 fn shoved(
@@ -114,12 +114,6 @@ test "a pile that's pushed into a sleeping region falls from its ledge" {
   for _ in 0..each(2, 3) { world.step() }
   expect world.is_settled() and world.shove(:rectangle(0, 4, 1, 1), :right, 5, 255) == 5
 
-  var plain = PlainWorld.of(world)
-  for _ in 0..6 {
-    world.step()
-    plain.step()
-    expect world.cells() == plain.cells
-  }
-
+  run_beside_plain(edit world, 6)
   expect world.totals_in(:rectangle(256, 5, 44, 35))[sand] >= 3
 }

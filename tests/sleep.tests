@@ -2,16 +2,7 @@ import sim
 import ../classic { sand, stone, water }
 import ../sandfall { Decay, Definition, Material, Materials, Reaction, Side, World, air, wall }
 import ./generated { any_edit, any_materials, noisy_world }
-import ./plain { PlainWorld }
-
-fn settle(edit world: World) {
-  for _ in 0..3000 {
-    if world.is_settled() { return }
-    world.step()
-  }
-
-  panic("the world never settled")
-}
+import ./running { run_beside_plain, settle }
 
 test "a dune settles, and digging under it wakes only that part" {
   var world = World.new(classic.materials(), 600, 100, 1)
@@ -126,12 +117,7 @@ fn spread_from(x: Int, y: Int, width: Side, height: Side) {
   expect world.is_settled()
 
   _ = world.paint(:circle(x, y, 0), ash)
-  var plain = PlainWorld.of(world)
-  for _ in 0..5 {
-    world.step()
-    plain.step()
-    expect world.cells() == plain.cells
-  }
+  run_beside_plain(edit world, 5)
 }
 
 // It starts at each cell around a corner of four regions.

@@ -4,10 +4,7 @@ import sim
 import ../classic { sand, stone, water }
 import ../sandfall { Material, World, air }
 import ./pictures { picture_of, world_of }
-
-fn run(edit world: World, steps: Int) {
-  for _ in 0..steps { world.step() }
-}
+import ./running { run }
 
 fn all_stone(width: Int, height: Int, seed: u64) -> World {
   World.from_cells(classic.materials(), width, height, seed, List.filled(width * height, stone))
