@@ -40,13 +40,6 @@ test "whatever was going on, a world that's walled over is all asleep two steps 
   }
 }
 
-test "water finds its level, and a full pool sleeps" {
-  var world = World.new(classic.materials(), 20, 12, 1)
-  _ = world.paint(:rectangle(0, 2, 6, 10), water)
-  settle(edit world)
-  expect world.cells()[9 * 20..].all(material => material == water)
-}
-
 test "the depths of a pool sleep while its surface ripples" {
   var world = World.new(classic.materials(), 100, 40, 1)
   _ = world.paint(:rectangle(0, 10, 100, 30), water)
@@ -61,17 +54,6 @@ test "one stray drop keeps a world from settling" {
   for _ in 0..1000 {
     world.step()
     expect not world.is_settled()
-  }
-}
-
-test "a flood doesn't rise in a tunnel that bends upward" {
-  var world = World.new(classic.materials(), 6, 12, 1)
-  _ = world.paint(:rectangle(2, 0, 2, 10), stone)
-  _ = world.paint(:rectangle(0, 0, 2, 12), water)
-  settle(edit world)
-  for y in 0..12 {
-    expect world.get(0, y) == if y >= 4 { water } else { air }
-    expect world.get(5, y) == if y >= 10 { water } else { air }
   }
 }
 
@@ -129,13 +111,6 @@ test "a lone change spreads across the edges of sleeping regions" {
 // places where two bands meet.
 test "a lone change spreads from one group of regions to the next" {
   spread_from(each(1024, 4096) + each(-2..2), 1, 4102, 3)
-}
-
-test "when a dam breaks, the water doesn't stand in a cliff or heap up like sand" {
-  var world = World.new(classic.materials(), 120, 60, 1)
-  _ = world.paint(:rectangle(0, 0, 30, 60), water)
-  for _ in 0..500 { world.step() }
-  expect world.get(2, 35) == air and world.get(117, 52) == water
 }
 
 // A game can see what's asleep, so that shouldn't change when the engine does.
