@@ -1,8 +1,10 @@
 import crc
 import sim
 import ../classic { fire, oil, sand, stone, water }
-import ../tests/adding_reactions { charm, curse, refusals }
-import ../tests/generated { any_edit, any_materials, any_reaction, any_shove, noisy_world, wrap }
+import ../tests/charms { charm, curse, refusals }
+import ../tests/generated {
+  any_edit, any_materials, any_noisy_world, any_reaction, any_shove, wrap,
+}
 import ../tests/made_up
 import ../tests/pictures { picture_of, world_of }
 import ./materials { Decay, Definition, Materials, Reaction, air }
@@ -15,7 +17,7 @@ fn Session.edit_at_random(edit self) {
 }
 
 test "a replay shows the same world at every step" (seed: u64) {
-  var world = noisy_world(any_materials(), seed)
+  var world = any_noisy_world(any_materials(), seed)
   for _ in 0..Sim.below(4) { world.step() }
   var session = Session.new(world)
   session.edit_at_random()

@@ -1,19 +1,8 @@
 import ../classic { sand, stone, water }
+import ../tests/pictures { picture_of }
 import ./materials { air }
 
 fn empty(width: Side, height: Side) -> World { World.new(classic.materials(), width, height, 1) }
-
-// Each cell is the first letter of its material's name, and air is a dot.
-fn World.picture(self) -> List<Text> {
-  List.filled_by(@height(), y => {
-    var row = ""
-    for x in 0..@width() {
-      row.add(if @get(x, y) == air { "." } else { @materials.definitions[@get(x, y)].name[..1] })
-    }
-
-    row
-  })
-}
 
 test "a new world is air, with wall all around it" {
   world = empty(each(1, 2, 127, 128, 129), each(1, 31, 32))
@@ -27,7 +16,7 @@ test "shapes are cut off at the edges, and can replace just one material" {
   var world = empty(6, 4)
   expect world.paint(:rectangle(-5, 2, 8, 100), sand) == 6
   expect world.paint(:circle(3, 1, 2), water, replacing: air) == 11
-  expect world.picture() == ["..www.", ".wwwww", "sssww.", "sssw.."]
+  expect picture_of(world) == "..www./.wwwww/sssww./sssw.."
   expect world.paint(:rectangle(0, 3, 6, 1), sand) == 3
 }
 

@@ -2,8 +2,8 @@ import sim
 import ../classic
 import ../sandfall { Materials, World }
 import ./generated {
-  any_edit, any_height, any_materials, any_reaction, any_shove, any_width, inert_materials,
-  noisy_world,
+  any_edit, any_height, any_materials, any_noisy_world, any_reaction, any_shove, any_width,
+  inert_materials,
 }
 import ./made_up
 import ./plain { PlainWorld }
@@ -23,7 +23,7 @@ fn play_both(edit world: World, rounds: Int) {
 }
 
 test "a world of noise matches the plain version" (seed: u64) {
-  var world = noisy_world(any_materials(), seed)
+  var world = any_noisy_world(any_materials(), seed)
   play_both(edit world, 2)
 }
 
@@ -33,7 +33,7 @@ test "a world that starts empty matches the plain version" (seed: u64) {
 }
 
 test "without reactions, no step changes the totals" (seed: u64) {
-  var world = noisy_world(inert_materials(), seed)
+  var world = any_noisy_world(inert_materials(), seed)
   totals = world.totals()
   for _ in 0..20 {
     world.step()
@@ -66,7 +66,7 @@ fn shove_both(edit world: World) {
 }
 
 test "shoves in a world of noise match the plain version" (seed: u64) {
-  var world = noisy_world(any_materials(), seed)
+  var world = any_noisy_world(any_materials(), seed)
   shove_both(edit world)
 }
 
@@ -110,7 +110,7 @@ fn add_reactions_to_both(edit world: World) {
 }
 
 test "reactions that are added to a world of noise match the plain version" (seed: u64) {
-  var world = noisy_world(any_materials(), seed)
+  var world = any_noisy_world(any_materials(), seed)
   add_reactions_to_both(edit world)
 }
 

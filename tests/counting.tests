@@ -1,6 +1,6 @@
 import ../classic { oil, stone, water }
 import ../sandfall { Material, Replay, Session, air, max_materials, wall }
-import ./generated { any_edit, any_materials, noisy_world }
+import ./generated { any_edit, any_materials, any_noisy_world }
 import ./pictures { world_of }
 import ./plain { PlainWorld }
 
@@ -38,7 +38,7 @@ test "a replay's world can be counted" {
 }
 
 test "a count matches the plain version, and says what a dig will yield" (seed: u64) {
-  var world = noisy_world(any_materials(), seed)
+  var world = any_noisy_world(any_materials(), seed)
   (shape, material, _) = any_edit(world)
   totals = world.totals_in(shape)
   expect totals == PlainWorld.of(world).totals_in(shape)

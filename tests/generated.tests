@@ -28,7 +28,7 @@ pub fn any_reaction(world: World) -> Reaction {
   made_up.reaction(world.materials, n => Sim.below(n))
 }
 
-pub fn noisy_world(materials: Materials, seed: u64) -> World {
+pub fn any_noisy_world(materials: Materials, seed: u64) -> World {
   made_up.noisy_world(materials, any_width(), any_height(), seed)
 }
 

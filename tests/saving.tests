@@ -5,7 +5,7 @@ import ../classic { sand, water }
 import ../engine/files
 import ../engine/snapshot { Snapshot }
 import ../sandfall { Decay, World, air, wall }
-import ./generated { any_materials, noisy_world, wrap }
+import ./generated { any_materials, any_noisy_world, wrap }
 import ./made_up
 import ./plain { PlainWorld }
 import ./running { run_both }
@@ -15,7 +15,7 @@ fn small_file() -> List<u8> {
 }
 
 test "a loaded world carries on as the original does" (seed: u64) {
-  var world = noisy_world(any_materials(), seed)
+  var world = any_noisy_world(any_materials(), seed)
   for _ in 0..Sim.below(6) { world.step() }
   var loaded = World.load(world.save())
   expect loaded.cells() == world.cells() and loaded.steps == world.steps

@@ -1,7 +1,7 @@
 import sim
 import ../classic { sand, stone, water }
 import ../sandfall { Decay, Definition, Material, Materials, Reaction, Side, World, air, wall }
-import ./generated { any_edit, any_materials, noisy_world }
+import ./generated { any_edit, any_materials, any_noisy_world }
 import ./running { run_beside_plain, settle }
 
 test "a dune settles, and digging under it wakes only that part" {
@@ -25,7 +25,7 @@ test "a dune settles, and digging under it wakes only that part" {
 
 // The claims only say that what's asleep is at rest, and would allow a world that never slept.
 test "whatever was going on, a world that's walled over is all asleep two steps later" (seed: u64) {
-  var world = noisy_world(any_materials(), seed)
+  var world = any_noisy_world(any_materials(), seed)
   for _ in 0..Sim.below(4) {
     (shape, material, replacing) = any_edit(world)
     _ = world.paint(shape, material, replacing)
