@@ -6,9 +6,11 @@ trap 'rm -rf "$work"' EXIT
 
 stet build tests/full_size.stet -o "$work/wide"
 for cores in 1 2 4; do
-  STET_CORES=$cores "$work/wide"
+  STET_CORES=$cores "$work/wide" busy_world
 done
-"$work/wide" demo
+for check in demo thin_worlds long_shoves most_reactions lone_changes; do
+  "$work/wide" "$check"
+done
 
 stet build tests/full_size.stet --no-avx512 -o "$work/narrow"
-STET_CORES=3 "$work/narrow"
+STET_CORES=3 "$work/narrow" busy_world

@@ -133,16 +133,18 @@ fn check_demo() {
   }
 }
 
-// With any argument, it checks the demo's whole run, the thin worlds, the long shoves, the most
-// reactions and the lone changes.
+type Check = busy_world | demo | thin_worlds | long_shoves | most_reactions | lone_changes
+
+// The argument is the name of the check to run.
 fn main() {
-  if Env.args().is_empty() {
-    check_busy_world()
-  } else {
-    check_demo()
-    check_thin_worlds()
-    check_long_shoves()
-    check_most_reactions()
-    check_lone_changes()
+  [name] = Env.args() else panic("give the name of one check")
+  check = Check.from_name("{name}") else panic("there's no check of that name")
+  match check {
+    :busy_world => check_busy_world()
+    :demo => check_demo()
+    :thin_worlds => check_thin_worlds()
+    :long_shoves => check_long_shoves()
+    :most_reactions => check_most_reactions()
+    :lone_changes => check_lone_changes()
   }
 }
