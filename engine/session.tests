@@ -535,3 +535,44 @@ test "whatever a file's added reactions hold, it's refused or it plays and saves
   again.finish()
   expect again.world().save() == last
 }
+
+test "a shove that only carries air through air is recorded, and kept by a game that takes over" {
+  var session = Session.new(world_of("...."))
+  expect session.shove(:rectangle(0, 0, 1, 1), :right, 9) == 3
+  expect picture_of(session.world) == "...."
+  file = session.save()
+  expect file[4] == 2 and Replay.load(file).into_session().save() == file
+}
+
+test "a replay has a curse from before the first step as soon as it's loaded" {
+  var session = Session.new(world_of("w#"))
+  session.add_reaction(curse)
+  file = session.save()
+  replay = Replay.load(file)
+  expect file[4] == 3 and replay.world().materials.reactions.size == 5
+
+  var taken = replay.into_session()
+  expect taken.save() == file
+  taken.step()
+  expect picture_of(taken.world) == "ws"
+}
+
+test "taking over at any step saves just what the session would have saved then" {
+  var session = Session.new(world_of("#..."))
+  var saved: List<List<u8>> = [session.save()]
+  for step in 1..=6 {
+    session.step()
+    if step == 1 { _ = session.paint(:rectangle(3, 0, 1, 1), water) }
+    if step == 2 { _ = session.shove(:rectangle(0, 0, 1, 1), :right, 1) }
+    if step == 3 { session.add_reaction(curse) }
+    saved.push(session.save())
+  }
+
+  expect saved.map(file => file[4]) == [1, 1, 2, 3, 3, 3, 3]
+  var replay = Replay.load(session.save())
+  for step, picture in ["#...", "#..w", ".#.w", ".#w.", ".#w.", ".#.w", ".#.w"] {
+    expect picture_of(replay.world()) == picture
+    expect replay.into_session().save() == saved[step]
+    expect replay.step() == (step < 6)
+  }
+}

@@ -43,6 +43,12 @@ test "snow and goo sink through water and oil, and sand sinks through goo" {
   expect picture_of(after_100_steps(world_with(classic_with([snow, goo]), start))) == end
 }
 
+test "snow and goo are equally dense, so neither sinks through the other" {
+  picture = each("n/g", "g/n")
+  world = after_100_steps(world_with(classic_with([snow, goo]), picture))
+  expect picture_of(world) == picture and world.is_settled()
+}
+
 // Whether any cell of a material has air just below it.
 fn hangs(world: World, material: Material) -> Bool {
   any y in 0..world.height() {

@@ -1,5 +1,6 @@
-import ../classic { burning_oil, fire, oil, smoke, steam, water }
-import ../sandfall { Decay, Definition, Material, Materials, Reaction, World, air }
+import ../classic { burning_oil, fire, oil, sand, smoke, steam, stone, water }
+import ../sandfall { Decay, Definition, Material, Materials, Reaction, World, air, wall }
+import ./pictures { picture_of, world_with }
 import ./running { run }
 
 fn add_solid(edit materials: Materials, name: Str) -> Material {
@@ -89,4 +90,22 @@ test "what a reaction makes doesn't decay in the same step" {
   expect world.totals()[spark] == 4
   world.step()
   expect world.totals()[air] == 4
+}
+
+test "when a material reacts with itself, the first product goes where x + y is even" {
+  var materials = classic.materials()
+  materials.add_reaction(Reaction { of: (stone, stone), into: (wall, sand), chance: 256 })
+  var world = world_with(materials, "####/####")
+  world.step()
+  expect picture_of(world) == "XsXs/sXsX"
+}
+
+test "air can decay, and the world then settles" {
+  var materials = classic.materials()
+  materials.add_decay(Decay { of: air, into: stone, chance: 256 })
+  var world = world_with(materials, ".X./s..")
+  world.step()
+  expect picture_of(world) == "#X#/s##"
+  run(edit world, 2)
+  expect world.is_settled()
 }

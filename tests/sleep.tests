@@ -4,6 +4,12 @@ import ../sandfall { Decay, Definition, Material, Materials, Reaction, Side, Wor
 import ./generated { any_edit, any_materials, any_noisy_world }
 import ./running { run_beside_plain, settle }
 
+test "a new world is awake, and the places outside it are asleep" {
+  world = World.new(classic.materials(), 3, 2, 1)
+  expect not world.is_asleep(0, 0) and not world.is_asleep(2, 1) and not world.is_settled()
+  expect world.is_asleep(-1, 0) and world.is_asleep(3, 0) and world.is_asleep(0, 2)
+}
+
 test "a dune settles, and digging under it wakes only that part" {
   var world = World.new(classic.materials(), 600, 100, 1)
   _ = world.paint(:rectangle(0, 70, 600, 30), stone)
