@@ -52,6 +52,33 @@ fn main() {
 }
 ```
 
+It prints the count, and then the world's 20 rows. Stone is `#`, sand is `.`, and `~` is the water
+that the acid has left behind.
+
+```text
+dug up 26 grains
+                                                            
+                                                            
+                                                            
+                                                            
+                                                            
+                                                            
+                                                            
+                  .                                         
+            .     ..                                        
+           .       ..                                       
+          ...     ...                                       
+         ....     .....                                     
+       ........ .......                                     
+      ..................            ~                       
+#########################~##~~~#####~~~~~#~~~~ ~~~~###~~~~~~
+#########################~##~########~~~~~##~~~~~~~######~##
+########################################~~##~~###~~~~###~~##
+########################################~#########~~~####~##
+########################################~#######~~~#########
+########################################~###################
+```
+
 | Call | What it does |
 |-|-|
 | `World.new`, `World.from_cells` | Makes a world of air, or from a level's cells |

@@ -1,6 +1,5 @@
 #!/bin/sh
-# README.md's player, charm and replay from a stranger run in a game that has added the package, and
-# print what it says.
+# Each of README.md's programs runs in a game that has added the package, and prints what it says.
 set -e
 package=$(pwd)
 work=$(mktemp -d)
@@ -16,7 +15,7 @@ stet build tests/slow_replays.stet --dev -o "$work/slow_replays"
 cd "$work"
 cp "$package/package.stet" .
 stet add "$package" games/sandfall
-for section in Players Charms; do
+for section in Use Players Charms; do
   block "$section" stet > main.stet
   block "$section" text > expected.txt
   stet build main.stet --dev -o game
