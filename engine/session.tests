@@ -7,34 +7,74 @@ import ../tests/generated {
 }
 import ../tests/made_up
 import ../tests/pictures { picture_of, world_of }
+import ../tests/running { run }
 import ./materials { Decay, Definition, Materials, Reaction, air }
 
-fn Session.edit_at_random(edit self) {
-  for _ in 0..Sim.below(3) {
-    (shape, material, replacing) = any_edit(@world)
-    _ = @paint(shape, material, replacing)
+// A frame is the saved world after one step's edits, so it has the reactions as well as the cells.
+type Frame = List<u8>
+
+// Takes a step, and keeps the frame that the session leaves behind.
+fn step_and_keep(edit session: Session, edit frames: List<Frame>) {
+  frames.push(session.world.save())
+  session.step()
+}
+
+// The session's replay shows these frames, ends with its world as it is now, and saves the same.
+fn expect_replay_shows(session: Session, frames: [Frame]) {
+  var replay = Replay.load(session.save())
+  for frame in frames { expect replay.world().save() == frame and replay.step() }
+  expect replay.world().save() == session.world.save() and not replay.step()
+  expect replay.into_session().save() == session.save()
+}
+
+type EditKind = paint | shove | reaction
+
+// Makes a few edits of these kinds, in any order.
+fn edit_at_random(edit session: Session, kinds: [EditKind]) {
+  for _ in 0..Sim.below(4 * kinds.size) {
+    match sim.one_of(kinds) {
+      :paint => {
+        (shape, material, replacing) = any_edit(session.world)
+        _ = session.paint(shape, material, replacing)
+      }
+      :shove => {
+        (shape, direction, distance, strength) = any_shove(session.world)
+        _ = session.shove(shape, direction, distance, strength)
+      }
+      :reaction => session.add_reaction(any_reaction(session.world)) catch _ {}
+    }
   }
 }
 
-test "a replay shows the same world at every step" (seed: u64) {
-  var world = any_noisy_world(any_materials(), seed)
-  for _ in 0..Sim.below(4) { world.step() }
-  var session = Session.new(world)
-  session.edit_at_random()
-  var frames: List<List<Material>> = [session.world.cells()]
-  for _ in 0..Sim.below(12) {
-    session.step()
-    session.edit_at_random()
-    frames.push(session.world.cells())
-  }
+// Plays at random and checks the replay, and then takes over anywhere in it and does so again.
+fn expect_random_play_replays(take world: World, kinds: [EditKind], most_steps: Int) {
+  run(edit world, Sim.below(4))
+  var session = Session.new(world), frames = List<Frame>()
+  for _ in 0..3 {
+    edit_at_random(edit session, kinds)
+    for _ in 0..Sim.below(most_steps + 1) {
+      step_and_keep(edit session, edit frames)
+      edit_at_random(edit session, kinds)
+    }
 
-  var replay = Replay.load(session.save())
-  for at, frame in frames {
-    expect replay.world().cells() == frame
-    expect replay.step() == (at < frames.size - 1)
+    expect_replay_shows(session, frames)
+    var replay = Replay.load(session.save())
+    frames.truncate(Sim.below(frames.size + 1))
+    for _ in frames { _ = replay.step() }
+    session = replay.into_session()
   }
+}
 
-  expect replay.into_session().save() == session.save()
+test "a replay of paints shows the same world at every step" (seed: u64) {
+  expect_random_play_replays(any_noisy_world(any_materials(), seed), [:paint], 11)
+}
+
+// These worlds are small, so that the edits get in each other's way.
+test "a replay of shoves and added reactions shows the same world at every step" (seed: u64) {
+  (width, height) = (sim.one_of([3, 9, 66]), sim.one_of([3, 9]))
+  world = made_up.noisy_world(any_materials(), width, height, seed)
+  expect_random_play_replays(world, [:paint, :shove], 3)
+  expect_random_play_replays(world, EditKind.all, 3)
 }
 
 // A shape is saved as a CompactShape and loaded as a Shape, which have to agree at every size.
@@ -128,27 +168,6 @@ test "a recording whose edits are impossible is refused" {
   }
 }
 
-// The checksum would turn away nearly all random damage, so this damage goes inside it.
-test "whatever a recording holds, it's refused or it plays and saves again" (
-  changes: List<(u16, u8)>,
-) {
-  var session = Session.new(World.new(classic.materials(), 3, 3, 9))
-  for x in 0..3 {
-    _ = session.paint(:circle(x, 1, 1), sand)
-    _ = session.paint(:rectangle(-1, 0, 3, 1), water, replacing: air)
-    session.step()
-  }
-
-  var contents = copy files.unwrap(:session, session.save())
-  for (at, byte) in changes.first_items(3) { contents[at % contents.size] = byte }
-  var replay = Replay.load(wrap(:session, contents)) catch :damaged { return }
-  for _ in 0..4 { _ = replay.step() }
-  cells = replay.world().cells()
-  var again = Replay.load(replay.into_session().save())
-  again.finish()
-  expect again.world().cells() == cells
-}
-
 test "taking over from a replay leaves out the edits that changed nothing" {
   world = World.new(classic.materials(), 2, 2, 1)
   cells = world.packed_cells()
@@ -177,34 +196,19 @@ test "a blocked shove leaves a session settled and saves the same, and a real on
   expect session.world.get(5, 19) == sand and session.world.is_settled()
 }
 
-// Each frame is the cells after that step's edits.
-fn expect_replay_shows(session: Session, frames: [List<Material>]) {
-  var replay = Replay.load(session.save())
-  for at, frame in frames {
-    expect replay.world().cells() == frame
-    expect replay.step() == (at < frames.size - 1)
-  }
-
-  expect replay.into_session().save() == session.save()
-}
-
 test "a crate crosses a pool without losing any water, and replays the same" {
   var session = Session.new(World.new(classic.materials(), 120, 40, 1))
   _ = session.paint(:rectangle(0, 20, 120, 20), water)
   _ = session.paint(:rectangle(0, 28, 6, 12), stone)
-  var frames = List<List<Material>>()
+  var frames = List<Frame>()
   for left in 0..114 {
     expect session.shove(:rectangle(left, 28, 6, 12), :right, 1) == 1
-    for _ in 0..4 {
-      frames.push(session.world.cells())
-      session.step()
-    }
+    for _ in 0..4 { step_and_keep(edit session, edit frames) }
   }
 
   crate: Shape = :rectangle(114, 28, 6, 12)
   expect session.shove(crate, :right, 1) == 0
   expect session.world.totals()[water] == 2328 and session.world.totals_in(crate)[stone] == 72
-  frames.push(session.world.cells())
   expect_replay_shows(session, frames)
 
   // An engine from before shoves refuses every version but 1.
@@ -222,34 +226,6 @@ test "shoves and paints of one step replay in order, also after a game takes ove
   var taken = replay.into_session()
   expect taken.shove(:rectangle(0, 0, 1, 1), :right, 3, strength: 1) == 3
   expect picture_of(Replay.load(taken.save()).world()) == "..w#"
-}
-
-test "a replay with shoves shows the same world at every step, wherever it's taken over" (
-  seed: u64,
-) {
-  (width, height) = (sim.one_of([3, 9, 66]), sim.one_of([3, 9]))
-  var session = Session.new(made_up.noisy_world(any_materials(), width, height, seed))
-  var frames = List<List<Material>>()
-  for _ in 0..3 {
-    for step in 0..1 + Sim.below(4) {
-      if step > 0 {
-        frames.push(session.world.cells())
-        session.step()
-      }
-
-      for _ in 0..Sim.below(4) {
-        if Sim.below(2) == 0 { session.edit_at_random() }
-        (shape, direction, distance, strength) = any_shove(session.world)
-        _ = session.shove(shape, direction, distance, strength)
-      }
-    }
-
-    expect_replay_shows(session, frames + [session.world.cells()])
-    var replay = Replay.load(session.save())
-    frames.truncate(Sim.below(frames.size + 1))
-    for _ in frames { _ = replay.step() }
-    session = replay.into_session()
-  }
 }
 
 test "taking over before the first shove saves a file of version 1" {
@@ -345,26 +321,9 @@ test "shoves and their format are those of version 2" {
   expect picture_of(replay.world()) == "#...../..#s.w/.owo.w"
 }
 
-// The checksum would turn away nearly all random damage, so this damage goes inside it.
-test "whatever a file's shoves hold, it's refused or it plays and saves again" (
-  changes: List<(u8, u8)>,
-) {
-  var contents = copy files.unwrap(:session, pushing_match().save())
-  for (from_end, byte) in changes.first_items(3) {
-    contents[contents.size - 1 - from_end % 100] = byte
-  }
-
-  var replay = Replay.load(wrap(:session, contents, 2)) catch :damaged { return }
-  for _ in 0..4 { _ = replay.step() }
-  cells = replay.world().cells()
-  var again = Replay.load(replay.into_session().save())
-  again.finish()
-  expect again.world().cells() == cells
-}
-
 test "a curse that falls on an empty session wears away what's painted later, and replays so" {
   var session = Session.new(world_of(".../.../..."))
-  var frames = List<List<Material>>()
+  var frames = List<Frame>()
   for step in 0..30 {
     if step == 10 {
       session.add_reaction(curse)
@@ -372,12 +331,11 @@ test "a curse that falls on an empty session wears away what's painted later, an
       _ = session.paint(:rectangle(0, 0, 3, 1), water)
     }
 
-    frames.push(session.world.cells())
-    session.step()
+    step_and_keep(edit session, edit frames)
   }
 
   expect picture_of(session.world) == ".../www/sss" and session.world.steps == 30
-  expect_replay_shows(session, frames + [session.world.cells()])
+  expect_replay_shows(session, frames)
 }
 
 test "a reaction that a session refuses isn't recorded" {
@@ -417,40 +375,6 @@ test "a session that starts from a charmed world is saved as if that was made wi
   born_charmed = World.from_cells(charmed.materials, 2, 1, 1, charmed.cells())
   file = Session.new(charmed).save()
   expect file[4] == 1 and file == Session.new(born_charmed).save()
-}
-
-// Each frame is the saved world, which has its reactions as well as its cells.
-test "a replay with added reactions shows the same world at every step, wherever it's taken over" (
-  seed: u64,
-) {
-  (width, height) = (sim.one_of([3, 9, 66]), sim.one_of([3, 9]))
-  var session = Session.new(made_up.noisy_world(any_materials(), width, height, seed))
-  var frames = List<List<u8>>()
-  for _ in 0..3 {
-    for step in 0..1 + Sim.below(4) {
-      if step > 0 {
-        frames.push(session.world.save())
-        session.step()
-      }
-
-      for _ in 0..Sim.below(4) {
-        session.edit_at_random()
-        session.add_reaction(any_reaction(session.world)) catch _ {}
-        (shape, direction, distance, strength) = any_shove(session.world)
-        _ = session.shove(shape, direction, distance, strength)
-      }
-    }
-
-    var whole = Replay.load(session.save())
-    for frame in frames { expect whole.world().save() == frame and whole.step() }
-    expect whole.world().save() == session.world.save() and not whole.step()
-    expect whole.into_session().save() == session.save()
-
-    var replay = Replay.load(session.save())
-    frames.truncate(Sim.below(frames.size + 1))
-    for _ in frames { _ = replay.step() }
-    session = replay.into_session()
-  }
 }
 
 // The world of file_with, which has no shoves here.
@@ -517,23 +441,41 @@ test "added reactions and their format are those of version 3" {
     and picture_of(session.world) == ".tfttt/oows.o"
 }
 
-// The checksum would turn away nearly all random damage, so this damage goes inside it.
-test "whatever a file's added reactions hold, it's refused or it plays and saves again" (
-  changes: List<(u8, u8)>,
-) {
-  session = enchanted_match()
-  size = bytes.encode(session.additions).size
-  var contents = copy files.unwrap(:session, session.save())
-  for (from_end, byte) in changes.first_items(3) {
-    contents[contents.size - 1 - from_end % size] = byte
+// Paints of both shapes, at each of three steps.
+fn painting_match() -> Session {
+  var session = Session.new(World.new(classic.materials(), 3, 3, 9))
+  for x in 0..3 {
+    _ = session.paint(:circle(x, 1, 1), sand)
+    _ = session.paint(:rectangle(-1, 0, 3, 1), water, replacing: air)
+    session.step()
   }
 
-  var replay = Replay.load(wrap(:session, contents, 3)) catch :damaged { return }
-  replay.finish()
-  last = replay.world().save()
-  var again = Replay.load(replay.into_session().save())
-  again.finish()
-  expect again.world().save() == last
+  session
+}
+
+// The checksum would turn away nearly all random damage, so this damage goes inside it.
+test "whatever a file holds, it's refused or it plays and saves again" (changes: List<(u16, u8)>) {
+  // The shoves and the added reactions come last, so for those it's aimed at the last few bytes.
+  (painted, pushed, enchanted) = (painting_match(), pushing_match(), enchanted_match())
+  for (file, reach) in [
+    (painted.save(), files.unwrap(:session, painted.save()).size),
+    (pushed.save(), 100),
+    (enchanted.save(), bytes.encode(enchanted.additions).size),
+  ] {
+    var contents = copy files.unwrap(:session, file)
+    for (from_end, byte) in changes.first_items(3) {
+      contents[contents.size - 1 - from_end % reach] = byte
+    }
+
+    damaged = wrap(:session, contents, files.version_of(:session, file))
+    var replay = Replay.load(damaged) catch :damaged { continue }
+
+    // That finishes any of the three, unless the damage has made it longer.
+    for _ in 0..9 { _ = replay.step() }
+    var again = Replay.load(replay.into_session().save())
+    again.finish()
+    expect again.world().save() == replay.world().save()
+  }
 }
 
 test "a shove that only carries air through air is recorded, and kept by a game that takes over" {
