@@ -11,17 +11,15 @@ import ./snapshot { Snapshot }
 import ./world { Distance, Strength, World, is_addition, is_paint, is_shove, is_step }
 
 // A call of paint, made when the world had taken that many steps.
-data Edit { step: Size, shape: Shape, material: Material, replacing: Material? }
+data Paint { step: Size, shape: CompactShape, material: Material, replacing: Material? }
 
-data Recording { start: Snapshot, edits: List<Edit>, last_step: Size }
-Recording is Bytes
+// A file calls its paints "edits", and that name is among its bytes.
+data Recording { start: Snapshot, paints: List<Paint>, last_step: Size }
+Recording is Bytes { paints as "edits" }
 
-// A session holds its edits in this form, which takes half the memory.
-data CompactEdit { step: Size, shape: CompactShape, material: Material, replacing: Material? }
-
-// This is written in just the same bytes as a Recording, with no copy of the edits.
-data RecordingView { start: Snapshot, edits: [CompactEdit], last_step: Size }
-RecordingView is Bytes
+// This is written in just the same bytes as a Recording, with no copy of the paints.
+data RecordingView { start: Snapshot, paints: [Paint], last_step: Size }
+RecordingView is Bytes { paints as "edits" }
 
 // A call of shove. Shoves are kept apart from the paints, and follow the Recording in a file, so a
 // session that has none is saved just as it was before there were any.
@@ -50,7 +48,7 @@ pub type Session {
   first_cells: Runs,
   first_reactions: List<Reaction>,
   // Its paints, its shoves and the reactions that it took, each in the order that they were made.
-  edits: List<CompactEdit> = [],
+  paints: List<Paint> = [],
   shoves: List<Shove> = [],
   additions: List<Addition> = [],
 }
@@ -83,20 +81,20 @@ pub fn Session.paint(
   claim if succeeds { is_paint(old @world, @world, shape, material, replacing) }
   claim @world.steps == old @world.steps and @shoves == old @shoves
 
-  // An edit is recorded just as it was made, unless it changed nothing.
+  // A paint is recorded just as it was made, unless it changed nothing.
   claim if succeeds and result > 0 {
-    @edits
-      == old @edits
-        + [CompactEdit { step: old @world.steps, shape: shape.compact(), material, replacing }]
+    @paints
+      == old @paints
+        + [Paint { step: old @world.steps, shape: shape.compact(), material, replacing }]
   } else {
-    @edits == old @edits and every y in 0..@world.height() {
+    @paints == old @paints and every y in 0..@world.height() {
       every x in 0..@world.width() { @world.get(x, y) == (old @world).get(x, y) }
     }
   }
 
   changed = @world.paint(shape, material, replacing)
   if changed > 0 {
-    @edits.push(CompactEdit { step: @world.steps, shape: shape.compact(), material, replacing })
+    @paints.push(Paint { step: @world.steps, shape: shape.compact(), material, replacing })
   }
 
   changed
@@ -111,7 +109,7 @@ pub fn Session.shove(
   strength: Strength = 0,
 ) -> Distance {
   claim is_shove(old @world, @world, shape, direction, distance, strength, result)
-  claim @world.steps == old @world.steps and @edits == old @edits
+  claim @world.steps == old @world.steps and @paints == old @paints
 
   // A shove is recorded just as it was made, after the paints so far, unless it returned 0.
   claim if result == 0 {
@@ -121,7 +119,7 @@ pub fn Session.shove(
       == old @shoves + [
         Shove {
           step: old @world.steps,
-          paints_before: @edits.size,
+          paints_before: @paints.size,
           shape: shape.compact(),
           direction,
           distance: u8(distance),
@@ -134,7 +132,7 @@ pub fn Session.shove(
   if moves > 0 {
     @shoves.push(Shove {
       step: @world.steps,
-      paints_before: @edits.size,
+      paints_before: @paints.size,
       shape: shape.compact(),
       direction,
       distance: u8(distance),
@@ -148,7 +146,7 @@ pub fn Session.shove(
 // Does what World.add_reaction does.
 pub fn Session.add_reaction(edit self, reaction: Reaction) fails MaterialError {
   claim succeeds == (old @world).materials.accepts(reaction)
-  claim @edits == old @edits and @shoves == old @shoves
+  claim @paints == old @paints and @shoves == old @shoves
 
   // It's recorded just as it was made, unless it's refused.
   claim if succeeds {
@@ -164,7 +162,7 @@ pub fn Session.add_reaction(edit self, reaction: Reaction) fails MaterialError {
 
 pub fn Session.step(edit self) {
   claim is_step(old @world, @world) and @world.steps == old @world.steps + 1
-  claim @edits == old @edits and @shoves == old @shoves
+  claim @paints == old @paints and @shoves == old @shoves
 
   @world.step()
 }
@@ -173,8 +171,8 @@ pub fn Session.step(edit self) {
 pub fn Session.save(self) -> List<u8> {
   cells = @first_cells.bytes()
   start = Snapshot { ..@world.snapshot(cells), steps: @first_step, reactions: @first_reactions }
-  recording = RecordingView { start, edits: @edits, last_step: @world.steps }
-  size = start.size() + 20 * @edits.size + 28 * @shoves.size + 20 * @additions.size
+  recording = RecordingView { start, paints: @paints, last_step: @world.steps }
+  size = start.size() + 20 * @paints.size + 28 * @shoves.size + 20 * @additions.size
   version = @file_version()
   files.write(:session, version, size, (edit file) => {
     bytes.encode_to(recording, edit file)
@@ -191,7 +189,7 @@ fn Session.file_version(self) -> u8 {
 
 // Plays a saved session. At each step, it shows the world as it was after that step's edits.
 pub type Replay {
-  // Its edits are all of the file's. The first `kept` are those that have been played and changed
+  // Its paints are all of the file's. The first `kept` are those that have been played and changed
   // something, and those from `next` on are still to come.
   session: Session,
   kept: Size = 0,
@@ -205,7 +203,7 @@ pub type Replay {
   pub readonly last_step: Size,
 } where kept <= next and kept_shoves <= next_shove
   claim @session.world.steps <= @last_step
-  claim every made in @session.edits { made.is_defined_in(@session.world) }
+  claim every made in @session.paints { made.is_defined_in(@session.world) }
   claim accepts_all(@session.world.materials, @coming)
 
 // Whether a set accepts each of these reactions, and still would after taking the others.
@@ -217,24 +215,18 @@ spec fn accepts_all(materials: Materials, additions: [Addition]) -> Bool {
   }
 }
 
-spec fn CompactEdit.is_defined_in(self, world: World) -> Bool {
+spec fn Paint.is_defined_in(self, world: World) -> Bool {
   world.materials.has(@material) and world.materials.has(@replacing else @material)
 }
 
 // The whole file is checked here, so a replay can't fail partway through.
 pub fn Replay.load(file: [u8]) -> Replay fails LoadError {
   var (recording, shoves, additions) = decode(file)
-  edits = recording.edits.take().map(made => CompactEdit {
-    step: made.step,
-    shape: made.shape.compact(),
-    material: made.material,
-    replacing: made.replacing,
-  })
-
+  paints = recording.paints.take()
   world = World.from_snapshot(recording.start)
   var step = world.steps
-  for at, made in edits {
-    invariant step >= world.steps and every earlier in edits[..at] { earlier.is_defined_in(world) }
+  for at, made in paints {
+    invariant step >= world.steps and every earlier in paints[..at] { earlier.is_defined_in(world) }
 
     if made.step < step { fail :damaged }
     world.materials.check_defined([made.material, made.replacing else made.material]) catch _ {
@@ -245,7 +237,7 @@ pub fn Replay.load(file: [u8]) -> Replay fails LoadError {
   }
 
   if not step <= recording.last_step <= snapshot.max_saved_steps { fail :damaged }
-  if not are_in_order(shoves, edits, world.steps, recording.last_step) { fail :damaged }
+  if not are_in_order(shoves, paints, world.steps, recording.last_step) { fail :damaged }
   if not can_be_added(additions, world, recording.last_step) { fail :damaged }
   var replay = Replay {
     session: Session.new(world),
@@ -253,7 +245,7 @@ pub fn Replay.load(file: [u8]) -> Replay fails LoadError {
     last_step: recording.last_step,
   }
 
-  replay.session.edits = edits
+  replay.session.paints = paints
   replay.session.shoves = shoves
   replay.make_due_edits()
   replay
@@ -277,7 +269,7 @@ fn decode(file: [u8]) -> (Recording, List<Shove>, List<Addition>) fails LoadErro
 }
 
 // Whether each shove comes after the last one, at a step between those of the paints around it.
-fn are_in_order(shoves: [Shove], paints: [CompactEdit], first_step: Size, last_step: Size) -> Bool {
+fn are_in_order(shoves: [Shove], paints: [Paint], first_step: Size, last_step: Size) -> Bool {
   var step = first_step, painted = 0
   for shove in shoves {
     if not painted <= shove.paints_before <= paints.size { return false }
@@ -326,7 +318,7 @@ pub fn Replay.step(edit self) -> Bool {
 // Lets the game take over from here. The session has all that's been played, and none of the rest.
 pub fn Replay.into_session(take self) -> Session {
   var session = take @session
-  session.edits.truncate(@kept)
+  session.paints.truncate(@kept)
   session.shoves.truncate(@kept_shoves)
   session
 }
@@ -334,17 +326,17 @@ pub fn Replay.into_session(take self) -> Session {
 fn Replay.make_due_edits(edit self) {
   @make_due_additions()
   @make_due_shoves()
-  while @next < @session.edits.size and @session.edits[@next].step == @session.world.steps {
-    decreases @session.edits.size - @next
+  while @next < @session.paints.size and @session.paints[@next].step == @session.world.steps {
+    decreases @session.paints.size - @next
 
-    due = @session.edits[@next]
+    due = @session.paints[@next]
     changed = @session.world.paint(due.shape.expanded(), due.material, due.replacing) catch _ {
-      panic("an edit's materials were checked when the replay was loaded")
+      panic("a paint's materials were checked when the replay was loaded")
     }
 
     @next += 1
     if changed > 0 {
-      @session.edits[@kept] = due
+      @session.paints[@kept] = due
       @kept += 1
     }
 

@@ -77,7 +77,7 @@ test "a replay of shoves and added reactions shows the same world at every step"
   expect_random_play_replays(world, EditKind.all, 3)
 }
 
-// A shape is saved as a CompactShape and loaded as a Shape, which have to agree at every size.
+// A shape is recorded as a CompactShape, which has to hold a Shape of any size.
 test "a replay keeps shapes of any size" {
   far = each(23, 24, 1 << 8, 1 << 16, 1 << 24, (1 << 30) - 3)
   var session = Session.new(World.new(classic.materials(), 4, 4, u64.max_value()))
@@ -148,35 +148,48 @@ test "a saved world and a saved session aren't mistaken for each other" {
   expect World.load(session.save()) fails :wrong_kind
 }
 
-test "a recording whose edits are impossible is refused" {
+test "a recording whose paints are impossible is refused" {
   var world = World.new(classic.materials(), 2, 2, 1)
   world.step()
-  good = Edit { step: 2, shape: :circle(0, 0, 1), material: sand, replacing: none }
+  good = Paint { step: 2, shape: :circle(0, 0, 1), material: sand, replacing: none }
   cells = world.packed_cells()
-  recording = Recording { start: world.snapshot(cells), edits: [good], last_step: 3 }
+  recording = Recording { start: world.snapshot(cells), paints: [good], last_step: 3 }
   expect Replay.load(wrap(:session, bytes.encode(recording))).last_step == 3
   for bad in [
-    Recording { ..recording, edits: [good, Edit { ..good, step: 1 }] },
-    Recording { ..recording, edits: [Edit { ..good, step: 0 }] },
-    Recording { ..recording, edits: [Edit { ..good, step: 4 }] },
-    Recording { ..recording, edits: [Edit { ..good, material: 15 }] },
-    Recording { ..recording, edits: [Edit { ..good, replacing: 15 }] },
-    Recording { ..recording, edits: [], last_step: 0 },
+    Recording { ..recording, paints: [good, Paint { ..good, step: 1 }] },
+    Recording { ..recording, paints: [Paint { ..good, step: 0 }] },
+    Recording { ..recording, paints: [Paint { ..good, step: 4 }] },
+    Recording { ..recording, paints: [Paint { ..good, material: 15 }] },
+    Recording { ..recording, paints: [Paint { ..good, replacing: 15 }] },
+    Recording { ..recording, paints: [], last_step: 0 },
     Recording { ..recording, last_step: 1 << 56 },
   ] {
     expect Replay.load(wrap(:session, bytes.encode(bad))) fails :damaged
   }
 }
 
-test "taking over from a replay leaves out the edits that changed nothing" {
+test "a file's shape is refused if it's larger than a game's could be" {
+  var session = Session.new(world_of(".."))
+  _ = session.paint(:circle(0, 0, 1 << 30), sand)
+  contents = copy files.unwrap(:session, session.save())
+
+  // Bytes has 23 + n before a number of n bytes. These are 2^30 + 1, 2^31 and 2^32 + 1.
+  largest: List<u8> = [27, 0, 0, 0, 0x40]
+  too_large: List<List<u8>> = [[27, 1, 0, 0, 0x40], [27, 0, 0, 0, 0x80], [28, 1, 0, 0, 0, 1]]
+  for radius in too_large {
+    expect Replay.load(wrap(:session, contents.replace(largest, radius))) fails :damaged
+  }
+}
+
+test "taking over from a replay leaves out the paints that changed nothing" {
   world = World.new(classic.materials(), 2, 2, 1)
   cells = world.packed_cells()
-  pour = Edit { step: 0, shape: :rectangle(0, 1, 1, 1), material: sand, replacing: none }
-  flood = Edit { ..pour, material: water }
-  edits: List<Edit> = [pour, pour, flood, Edit { ..pour, step: 1 }]
-  recording = Recording { start: world.snapshot(cells), edits, last_step: 1 }
+  pour = Paint { step: 0, shape: :rectangle(0, 1, 1, 1), material: sand, replacing: none }
+  flood = Paint { ..pour, material: water }
+  paints: List<Paint> = [pour, pour, flood, Paint { ..pour, step: 1 }]
+  recording = Recording { start: world.snapshot(cells), paints, last_step: 1 }
   expect Replay.load(wrap(:session, bytes.encode(recording))).into_session().save()
-    == wrap(:session, bytes.encode(Recording { ..recording, edits: [pour, flood], last_step: 0 }))
+    == wrap(:session, bytes.encode(Recording { ..recording, paints: [pour, flood], last_step: 0 }))
 }
 
 test "a blocked shove leaves a session settled and saves the same, and a real one drops a grain" {
@@ -242,9 +255,9 @@ fn file_with(shoves: List<Shove>, version: u8 = 2) -> List<u8> {
   var world = world_of("#...")
   world.step()
   cells = world.packed_cells()
-  block = Edit { step: 2, shape: :rectangle(3, 0, 1, 1), material: stone, replacing: none }
-  edits: List<Edit> = [block, Edit { ..block, step: 4, material: air }]
-  recording = Recording { start: world.snapshot(cells), edits, last_step: 5 }
+  block = Paint { step: 2, shape: :rectangle(3, 0, 1, 1), material: stone, replacing: none }
+  paints: List<Paint> = [block, Paint { ..block, step: 4, material: air }]
+  recording = Recording { start: world.snapshot(cells), paints, last_step: 5 }
   wrap(:session, bytes.encode(recording) + bytes.encode(shoves), version)
 }
 
@@ -290,7 +303,7 @@ test "taking over keeps a shove's place when a paint or a shove before it did no
 
   replay.finish()
   session = replay.into_session()
-  expect picture_of(session.world) == "..#." and session.edits.is_empty()
+  expect picture_of(session.world) == "..#." and session.paints.is_empty()
   expect session.shoves.map(shove => shove.paints_before) == [0, 0]
 
   var again = Replay.load(session.save())
@@ -432,7 +445,7 @@ fn enchanted_match() -> Session {
 test "added reactions and their format are those of version 3" {
   session = enchanted_match()
   file = session.save()
-  expect session.edits.size == 1 and session.shoves.size == 1
+  expect session.paints.size == 1 and session.shoves.size == 1
   expect file.le32(file.size - 4) == 296_026_300
 
   var replay = Replay.load(file)

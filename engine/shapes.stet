@@ -13,7 +13,7 @@ pub type Shape =
 type CompactCoordinate = i32 where -(1 << 30) <= it <= 1 << 30
 type CompactLength = i32 where 0 <= it <= 1 << 30
 
-// A shape in half the memory, for a session's edits. It's saved just as a Shape would be.
+// A shape in half the memory, for a session's edits.
 pub type CompactShape =
   | rectangle(CompactCoordinate, CompactCoordinate, CompactLength, CompactLength)
   | circle(CompactCoordinate, CompactCoordinate, CompactLength)
