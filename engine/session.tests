@@ -1,4 +1,3 @@
-import crc
 import sim
 import ../classic { fire, oil, sand, stone, water }
 import ../tests/charms { charm, curse, refusals }
@@ -8,7 +7,8 @@ import ../tests/generated {
 import ../tests/made_up
 import ../tests/pictures { picture_of, world_of }
 import ../tests/running { run }
-import ./materials { Decay, Definition, Materials, Reaction, air }
+import ./handmade { file_of, file_with, nudge, played_to_end }
+import ./materials { air }
 
 // A frame is the saved world after one step's edits, so it has the reactions as well as the cells.
 type Frame = List<u8>
@@ -100,31 +100,6 @@ fn oil_fire(seed: u64) -> Session {
   session
 }
 
-fn Replay.finish(edit self) {
-  while @step() {}
-}
-
-// If this fails, the files that games have already saved would play differently. Either undo the
-// change, or raise the version in files.stet.
-test "the rules, the dice and the format are those of version 1" {
-  var all = Materials.new()
-  grit = all.add(Definition { name: "grit", state: :powder, density: 2, drag: 30, friction: 60 })
-  brine = all.add(Definition { name: "brine", state: :fluid, density: 1, drag: 90, friction: 20 })
-  mist = all.add(Definition { name: "mist", state: :fluid, density: -1, drag: 50, friction: 70 })
-  all.add_reaction(Reaction { of: (grit, brine), into: (mist, brine), chance: 40 })
-  all.add_decay(Decay { of: mist, into: brine, chance: 20 })
-  var session = Session.new(World.new(all, 140, 40, 2027))
-  _ = session.paint(:rectangle(100, 25, 40, 10), brine)
-  for step in 0..60 {
-    _ = session.paint(:circle(110 + step / 2, 4, 2), grit, replacing: air)
-    session.step()
-  }
-
-  file = session.save()
-  expect crc.crc32(0, session.world.cells()) == 3_321_673_380
-  expect file.le32(file.size - 4) == 2_231_659_394
-}
-
 test "another seed flickers differently" {
   expect oil_fire(1).world.cells() != oil_fire(2).world.cells()
 }
@@ -137,59 +112,17 @@ test "a game can take over partway through a replay, and save the result" {
   for _ in 0..20 { session.step() }
   expect session.world.totals()[water] == 0
 
-  var again = Replay.load(session.save())
-  again.finish()
+  again = played_to_end(session.save())
   expect again.world().steps == 30 and again.world().cells() == session.world.cells()
-}
-
-test "a saved world and a saved session aren't mistaken for each other" {
-  session = Session.new(World.new(classic.materials(), 2, 2, 1))
-  expect Replay.load(session.world.save()) fails :wrong_kind
-  expect World.load(session.save()) fails :wrong_kind
-}
-
-test "a recording whose paints are impossible is refused" {
-  var world = World.new(classic.materials(), 2, 2, 1)
-  world.step()
-  good = Paint { step: 2, shape: :circle(0, 0, 1), material: sand, replacing: none }
-  cells = world.packed_cells()
-  recording = Recording { start: world.snapshot(cells), paints: [good], last_step: 3 }
-  expect Replay.load(wrap(:session, bytes.encode(recording))).last_step == 3
-  for bad in [
-    Recording { ..recording, paints: [good, Paint { ..good, step: 1 }] },
-    Recording { ..recording, paints: [Paint { ..good, step: 0 }] },
-    Recording { ..recording, paints: [Paint { ..good, step: 4 }] },
-    Recording { ..recording, paints: [Paint { ..good, material: 15 }] },
-    Recording { ..recording, paints: [Paint { ..good, replacing: 15 }] },
-    Recording { ..recording, paints: [], last_step: 0 },
-    Recording { ..recording, last_step: 1 << 56 },
-  ] {
-    expect Replay.load(wrap(:session, bytes.encode(bad))) fails :damaged
-  }
-}
-
-test "a file's shape is refused if it's larger than a game's could be" {
-  var session = Session.new(world_of(".."))
-  _ = session.paint(:circle(0, 0, 1 << 30), sand)
-  contents = copy files.unwrap(:session, session.save())
-
-  // Bytes has 23 + n before a number of n bytes. These are 2^30 + 1, 2^31 and 2^32 + 1.
-  largest: List<u8> = [27, 0, 0, 0, 0x40]
-  too_large: List<List<u8>> = [[27, 1, 0, 0, 0x40], [27, 0, 0, 0, 0x80], [28, 1, 0, 0, 0, 1]]
-  for radius in too_large {
-    expect Replay.load(wrap(:session, contents.replace(largest, radius))) fails :damaged
-  }
 }
 
 test "taking over from a replay leaves out the paints that changed nothing" {
   world = World.new(classic.materials(), 2, 2, 1)
-  cells = world.packed_cells()
   pour = Paint { step: 0, shape: :rectangle(0, 1, 1, 1), material: sand, replacing: none }
   flood = Paint { ..pour, material: water }
   paints: List<Paint> = [pour, pour, flood, Paint { ..pour, step: 1 }]
-  recording = Recording { start: world.snapshot(cells), paints, last_step: 1 }
-  expect Replay.load(wrap(:session, bytes.encode(recording))).into_session().save()
-    == wrap(:session, bytes.encode(Recording { ..recording, paints: [pour, flood], last_step: 0 }))
+  expect Replay.load(file_of(world, Edits { paints }, 1)).into_session().save()
+    == file_of(world, Edits { paints: [pour, flood] }, 0)
 }
 
 test "a blocked shove leaves a session settled and saves the same, and a real one drops a grain" {
@@ -250,88 +183,21 @@ test "taking over before the first shove saves a file of version 1" {
   expect file[4] == 1 and Replay.load(session.save()).into_session().save() == file
 }
 
-// A world of `#...` runs from step 1 to step 5, and has its last cell painted at steps 2 and 4.
-fn file_with(shoves: List<Shove>, version: u8 = 2) -> List<u8> {
-  var world = world_of("#...")
-  world.step()
-  cells = world.packed_cells()
-  block = Paint { step: 2, shape: :rectangle(3, 0, 1, 1), material: stone, replacing: none }
-  paints: List<Paint> = [block, Paint { ..block, step: 4, material: air }]
-  recording = Recording { start: world.snapshot(cells), paints, last_step: 5 }
-  wrap(:session, bytes.encode(recording) + bytes.encode(shoves), version)
-}
-
-// A shove of the cell at x, by one to the right.
-fn nudge(step: Size, paints_before: Size, x: Int = 0) -> Shove {
-  shape = Shape.rectangle(x, 0, 1, 1).compact()
-  Shove { step, paints_before, shape, direction: :right, distance: 1, strength: 0 }
-}
-
-test "a shove is refused unless its step fits its place among the paints" {
-  (step, paints_before) = (each(0..7), each(0..4))
-  file = file_with([nudge(step, paints_before)])
-  if (paints_before, step) is (0, 1..=2) | (1, 2..=4) | (2, 4..=5) {
-    var replay = Replay.load(file)
-    replay.finish()
-    expect picture_of(replay.world()) == ".#.."
-  } else {
-    expect Replay.load(file) fails :damaged
-  }
-}
-
-test "shoves that are out of order are refused" {
-  expect Replay.load(file_with([nudge(3, 1), nudge(2, 1)])) fails :damaged
-  expect Replay.load(file_with([nudge(2, 1), nudge(2, 0)])) fails :damaged
-}
-
-test "a session's version has to fit its contents" {
-  expect Replay.load(file_with([nudge(1, 0)], version: 1)) fails :damaged
-  expect Replay.load(file_with([nudge(1, 0)], version: 0)) fails :other_version(0)
-  expect Replay.load(file_with([nudge(1, 0)], version: 3)) fails :damaged
-  expect Replay.load(file_with([nudge(1, 0)], version: 4)) fails :other_version(4)
-  plain = Session.new(world_of("#...")).save()
-  expect Replay.load(wrap(:session, files.unwrap(:session, plain), 2)) fails :damaged
-}
-
 test "taking over keeps a shove's place when a paint or a shove before it did nothing" {
   // The first paint fills a cell that the stone has just been shoved to.
-  var replay = Replay.load(file_with([
+  replay = played_to_end(file_with([
     nudge(1, 0, x: -1),
     Shove { ..nudge(1, 0), distance: 3 },
     Shove { ..nudge(4, 1, x: 3), direction: :left },
   ]))
 
-  replay.finish()
   session = replay.into_session()
-  expect picture_of(session.world) == "..#." and session.paints.is_empty()
-  expect session.shoves.map(shove => shove.paints_before) == [0, 0]
+  kept = recording.read(session.save()).edits
+  expect picture_of(session.world) == "..#." and kept.paints.is_empty()
+  expect kept.shoves.map(shove => shove.paints_before) == [0, 0]
 
-  var again = Replay.load(session.save())
-  again.finish()
+  again = played_to_end(session.save())
   expect picture_of(again.world()) == "..#."
-}
-
-// Shoves in every direction, with a paint among them.
-fn pushing_match() -> Session {
-  var session = Session.new(world_of("....../.#sw../.ooww."))
-  _ = session.shove(:rectangle(1, 1, 1, 1), :right, 2, strength: 2)
-  _ = session.paint(:circle(0, 0, 0), stone)
-  _ = session.shove(:circle(0, 0, 0), :down, 255)
-  session.step()
-  _ = session.shove(:circle(3, 1, 1), :left, 1, strength: 255)
-  _ = session.shove(:rectangle(0, 2, 1, 1), :up, 2)
-  session
-}
-
-// If this fails, the sessions that games have saved with shoves would play differently.
-test "shoves and their format are those of version 2" {
-  session = pushing_match()
-  file = session.save()
-  expect session.shoves.size == 4 and file.le32(file.size - 4) == 2_643_599_207
-
-  var replay = Replay.load(file)
-  replay.finish()
-  expect picture_of(replay.world()) == "#...../..#s.w/.owo.w"
 }
 
 test "a curse that falls on an empty session wears away what's painted later, and replays so" {
@@ -388,107 +254,6 @@ test "a session that starts from a charmed world is saved as if that was made wi
   born_charmed = World.from_cells(charmed.materials, 2, 1, 1, charmed.cells())
   file = Session.new(charmed).save()
   expect file[4] == 1 and file == Session.new(born_charmed).save()
-}
-
-// The world of file_with, which has no shoves here.
-fn file_adding(additions: List<Addition>, version: u8 = 3) -> List<u8> {
-  wrap(:session, concat([files.unwrap(:session, file_with([])), bytes.encode(additions)]), version)
-}
-
-test "an added reaction is refused unless its step is one of the session's" {
-  step = each(0..7)
-  file = file_adding([Addition { step, reaction: curse }])
-  if 1 <= step <= 5 {
-    var replay = Replay.load(file)
-    replay.finish()
-    expect replay.world().materials.reactions.last() == curse
-  } else {
-    expect Replay.load(file) fails :damaged
-  }
-}
-
-test "added reactions that are out of order are refused" {
-  additions: List<Addition> = [
-    Addition { step: 3, reaction: curse },
-    Addition { step: 2, reaction: charm },
-  ]
-
-  expect Replay.load(file_adding(additions)) fails :damaged
-  expect Replay.load(file_adding(additions.reversed())).last_step == 5
-}
-
-test "a file is refused as it's loaded if its world would refuse a reaction later on" {
-  (reaction, _) = refusals[each(0..refusals.size)]
-  file = file_adding([Addition { step: 2, reaction: curse }, Addition { step: 5, reaction }])
-  expect Replay.load(file) fails :damaged
-}
-
-test "a file of an older version can't have added reactions" {
-  file = file_adding([Addition { step: 2, reaction: curse }], version: each(1, 2))
-  expect Replay.load(file) fails :damaged
-}
-
-// Reactions are added at two steps, with a paint and a shove between them.
-fn enchanted_match() -> Session {
-  var session = Session.new(world_of("bbbb../wwww.#"))
-  session.step()
-  session.add_reaction(charm)
-  for _ in 0..2 { session.step() }
-  _ = session.paint(:circle(5, 0, 0), water)
-  _ = session.shove(:rectangle(5, 1, 1, 1), :left, 2)
-  session.add_reaction(Reaction { ..curse, chance: 200 })
-  for _ in 0..6 { session.step() }
-  session
-}
-
-// If this fails, the sessions that games have saved with added reactions would play differently.
-test "added reactions and their format are those of version 3" {
-  session = enchanted_match()
-  file = session.save()
-  expect session.paints.size == 1 and session.shoves.size == 1
-  expect file.le32(file.size - 4) == 296_026_300
-
-  var replay = Replay.load(file)
-  replay.finish()
-  expect picture_of(replay.world()) == ".tfttt/oows.o"
-    and picture_of(session.world) == ".tfttt/oows.o"
-}
-
-// Paints of both shapes, at each of three steps.
-fn painting_match() -> Session {
-  var session = Session.new(World.new(classic.materials(), 3, 3, 9))
-  for x in 0..3 {
-    _ = session.paint(:circle(x, 1, 1), sand)
-    _ = session.paint(:rectangle(-1, 0, 3, 1), water, replacing: air)
-    session.step()
-  }
-
-  session
-}
-
-// The checksum would turn away nearly all random damage, so this damage goes inside it.
-test "whatever a file holds, it's refused or it plays and saves again" (changes: List<(u16, u8)>) {
-  // The shoves and the added reactions come last, so for those it's aimed at the last few bytes.
-  (painted, pushed, enchanted) = (painting_match(), pushing_match(), enchanted_match())
-  for (file, reach) in [
-    (painted.save(), files.unwrap(:session, painted.save()).size),
-    (pushed.save(), 100),
-    (enchanted.save(), bytes.encode(enchanted.additions).size),
-  ] {
-    var contents = copy files.unwrap(:session, file)
-    for (from_end, byte) in changes.first_items(3) {
-      contents[contents.size - 1 - from_end % reach] = byte
-    }
-
-    damaged = wrap(:session, contents, files.version_of(:session, file))
-    var replay = Replay.load(damaged) catch :damaged { continue }
-
-    // That finishes any of the three, unless the damage has made it longer.
-    for _ in 0..9 { _ = replay.step() }
-    var again = Replay.load(replay.into_session().save())
-    again.finish()
-    expect again.world().save() == replay.world().save()
-  }
 }
 
 test "a shove that only carries air through air is recorded, and kept by a game that takes over" {

@@ -1,50 +1,29 @@
 // Writes an ordinary replay, and three that would hold a game up. Those are put
 // together by hand, since recording one takes as long as playing it.
 
-import bytes { Bytes }
+import bytes
 import io
 import ../classic { sand, stone }
 import ../engine/files
+import ../engine/recording { Edits, Paint, Shove }
 import ../engine/snapshot { Snapshot }
-import ../sandfall { Direction, Material, Session, Shape, World }
-
-// These have the fields of the records in engine/session.stet.
-data Edit { step: Size, shape: Shape, material: Material, replacing: Material? }
-
-data Recording { start: Snapshot, edits: List<Edit>, last_step: Size }
-Recording is Bytes
-
-data Shove {
-  step: Size,
-  paints_before: Size,
-  shape: Shape,
-  direction: Direction,
-  distance: u8,
-  strength: u8,
-}
-
-Shove is Bytes
+import ../sandfall { Session, World }
 
 // Stone is painted over most of a large world, and shoved right and back at the last step.
 fn stone_replay(round_trips: Size, last_step: Size) -> List<u8> {
-  var session = Session.new(World.new(classic.materials(), 1280, 800, 1))
-  _ = session.paint(:rectangle(0, 0, 1024, 800), stone)
-  file = session.save()
-  painted =
-    bytes.try_decode<Recording>(files.unwrap(:session, file)) else panic("it was just saved")
+  paint = Paint { step: 0, shape: :rectangle(0, 0, 1024, 800), material: stone, replacing: none }
   shoves = List.filled_by(2 * round_trips, n => Shove {
     step: last_step,
     paints_before: 1,
-    shape: :rectangle(255 * (n % 2), 0, 1024, 800),
+    shape: :rectangle(i32(255 * (n % 2)), 0, 1024, 800),
     direction: if n % 2 == 0 { :right } else { :left },
     distance: 255,
     strength: 0,
   })
 
-  files.write(:session, files.shoves_version, file.size, (edit out) => {
-    bytes.encode_to(Recording { ..painted, last_step }, edit out)
-    bytes.encode_to(shoves, edit out)
-  })
+  file = World.new(classic.materials(), 1280, 800, 1).save()
+  start = bytes.try_decode<Snapshot>(files.unwrap(:world, file)) else panic("it was just saved")
+  recording.write(start, Edits { paints: [paint], shoves }, last_step)
 }
 
 fn ordinary_replay() -> List<u8> {
