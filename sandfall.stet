@@ -6,13 +6,14 @@ import ./engine/files
 import ./engine/grid
 import ./engine/lines
 import ./engine/materials
+import ./engine/replay
 import ./engine/session
 import ./engine/shapes
 import ./engine/world
 
 pub type World = world.World
 pub type Session = session.Session
-pub type Replay = session.Replay
+pub type Replay = replay.Replay
 pub type LoadError = files.LoadError
 pub type Side = grid.Side
 pub type Shape = shapes.Shape
