@@ -59,7 +59,7 @@ fn World.try_move(
     identical(self, old self)
   }
 
-  claim has_same_stuff(old self, self)
+  claim is_rearranged(old self, self)
   claim if result {
     every line: Int {
       every at: Int {
@@ -97,7 +97,7 @@ fn World.try_move(
   }
 
   for line in first..end {
-    invariant has_same_stuff(old self, self)
+    invariant is_rearranged(old self, self)
     invariant every other: Int {
       every at: Int {
         @in_line(direction, other, at)
@@ -153,7 +153,7 @@ fn World.find_gap(
 // Moves the cells from `back` up to the gap along by one, and puts what was in the gap behind them.
 fn World.advance(edit self, direction: Direction, line: Position, back: Position, gap: Position) {
   proved require back <= gap, every at in back..gap + 1 { @in_line(direction, line, at) != wall }
-  claim has_same_stuff(old self, self)
+  claim is_rearranged(old self, self)
   claim every other: Int {
     every at: Int {
       @in_line(direction, other, at)
@@ -168,7 +168,7 @@ fn World.advance(edit self, direction: Direction, line: Position, back: Position
   spec in_gap = @in_line(direction, line, gap)
   var carried = @get_in_line(direction, line, gap)
   for at in back..gap + 1 {
-    invariant has_same_setup(old self, self)
+    invariant differ_only_in_cells(old self, self)
     invariant carried == (old self).in_line(direction, line, if at == back { gap } else { at - 1 })
     invariant every material: Material {
       @amount(material) + Int(carried == material)
@@ -206,7 +206,7 @@ fn World.exchange(
   material: Material,
 ) -> Material {
   proved require @in_line(direction, line, at) != wall
-  claim result == (old self).in_line(direction, line, at) and has_same_setup(old self, self)
+  claim result == (old self).in_line(direction, line, at) and differ_only_in_cells(old self, self)
   claim every other: Int {
     every place: Int {
       @in_line(direction, other, place)
@@ -272,7 +272,7 @@ spec fn has_moved(
   direction: Direction,
   moves: Int,
 ) -> Bool {
-  has_same_stuff(before, after) and every line: Int {
+  is_rearranged(before, after) and every line: Int {
     every at: Int {
       if holds(shape, direction, line, at) {
         after.in_line(direction, line, at + moves) == before.in_line(direction, line, at)
@@ -286,13 +286,15 @@ spec fn has_moved(
   }
 }
 
-spec fn has_same_setup(before: World, after: World) -> Bool {
-  after.has_setup(before.materials, before.width(), before.height(), before.seed)
+// The materials, size, seed and count of steps are as they were. Any cell may have changed.
+spec fn differ_only_in_cells(before: World, after: World) -> Bool {
+  after.is_made_with(before.materials, before.width(), before.height(), before.seed)
     and after.steps == before.steps
 }
 
-spec fn has_same_stuff(before: World, after: World) -> Bool {
-  has_same_setup(before, after)
+// Cells may have changed places, but each material also has the total that it had.
+spec fn is_rearranged(before: World, after: World) -> Bool {
+  differ_only_in_cells(before, after)
     and every material: Material { after.amount(material) == before.amount(material) }
 }
 

@@ -1,6 +1,6 @@
 // A world of cells, which a game edits, steps and reads.
 
-part shoving, proofs/world, proofs/shoving
+part shoving, proofs/counting, proofs/shoving, proofs/world
 
 import bytes
 import ./dice
@@ -28,18 +28,26 @@ pub type World {
   claim identical(@physics.materials, @materials)
   // The padding is all wall, and whatever could change in the next step is awake for it.
   claim @grid.is_walled() and is_sleep_safe(@materials, @grid, @sleep, @steps % 2)
-  // A session relies on this, since it saves these from the world as it is at the end.
+  // Only add_reaction changes what it was made with, and that only adds to its reactions. So a
+  // session can save its size, seed, definitions and decays from the world as it is at the end.
   claim every pub method except [add_reaction] {
-    @has_setup(old @materials, (old self).width(), (old self).height(), old @seed)
+    @is_made_with(old @materials, (old self).width(), (old self).height(), old @seed)
   }
 
-spec fn World.has_setup(self, materials: Materials, width: Side, height: Side, seed: u64) -> Bool {
+// Whether it has this set of materials, this size and this seed.
+spec fn World.is_made_with(
+  self,
+  materials: Materials,
+  width: Side,
+  height: Side,
+  seed: u64,
+) -> Bool {
   identical(@materials, materials) and @width() == width and @height() == height and @seed == seed
 }
 
 // A world that's full of air. The seed decides every random choice that it will make.
 pub fn World.new(take materials: Materials, width: Side, height: Side, seed: u64) -> World {
-  claim result.has_setup(old materials, width, height, seed) and result.steps == 0
+  claim result.is_made_with(old materials, width, height, seed) and result.steps == 0
   claim every y in 0..height {
     every x in 0..width { result.get(x, y) == air }
   }
@@ -68,7 +76,7 @@ pub fn World.from_cells(
   require cells.size == width * height
   claim succeeds == every cell in cells { (old materials).has(cell) }
   claim if succeeds {
-    result.has_setup(old materials, width, height, seed) and result.steps == 0
+    result.is_made_with(old materials, width, height, seed) and result.steps == 0
   }
 
   claim if succeeds {
@@ -130,7 +138,10 @@ pub fn World.totals(self) -> [Int; max_materials] { @grid.totals() }
 
 // How many cells each material has in the part of a shape that's inside the world.
 pub fn World.totals_in(self, shape: Shape) -> [Int; max_materials] {
-  claim every material: Material { result[material] == @amount_in(shape, @height(), material) }
+  claim every material: Material {
+    result[material] == @amount_in_shape_above(shape, @height(), material)
+  }
+
   claim terminates
   claim never panics
 
@@ -138,7 +149,9 @@ pub fn World.totals_in(self, shape: Shape) -> [Int; max_materials] {
   (top, bottom) = shape.rows()
   proof @rows_add_nothing(shape, 0, top)
   for y in max(top, 0)..min(bottom, @height()) {
-    invariant every material: Material { totals[material] == @amount_in(shape, y, material) }
+    invariant every material: Material {
+      totals[material] == @amount_in_shape_above(shape, y, material)
+    }
 
     (start, end) = shape.columns(y)
 
@@ -146,7 +159,9 @@ pub fn World.totals_in(self, shape: Shape) -> [Int; max_materials] {
     proof @columns_add_nothing(shape, y, 0, start)
     for x in max(start, 0)..min(end, @width()) {
       invariant every material: Material {
-        totals[material] == @amount_in(shape, y, material) + @amount_in_row(shape, x, y, material)
+        totals[material]
+          == @amount_in_shape_above(shape, y, material)
+            + @amount_in_shape_left_of(shape, x, y, material)
       }
 
       totals[@get(x, y)] += 1
@@ -159,21 +174,28 @@ pub fn World.totals_in(self, shape: Shape) -> [Int; max_materials] {
   totals
 }
 
-// How many cells of a material a shape has above row y, inside the world.
-spec fn World.amount_in(self, shape: Shape, y: Int, material: Material) -> Int {
+// How many cells of a material are in both the shape and the world, above row y.
+spec fn World.amount_in_shape_above(self, shape: Shape, y: Int, material: Material) -> Int {
   claim 0 <= result <= max(y, 0) * max_side
 
   if y <= 0 { return 0 }
-  @amount_in(shape, y - 1, material) + @amount_in_row(shape, @width(), y - 1, material)
+  @amount_in_shape_above(shape, y - 1, material)
+    + @amount_in_shape_left_of(shape, @width(), y - 1, material)
 }
 
 // The same for row y, to the left of x.
-spec fn World.amount_in_row(self, shape: Shape, x: Int, y: Int, material: Material) -> Int {
+spec fn World.amount_in_shape_left_of(
+  self,
+  shape: Shape,
+  x: Int,
+  y: Int,
+  material: Material,
+) -> Int {
   claim 0 <= result <= max(x, 0)
 
   if x <= 0 { return 0 }
   here = if shapes.covers(shape, x - 1, y) { @amount_at(x - 1, y, material) } else { 0 }
-  @amount_in_row(shape, x - 1, y, material) + here
+  @amount_in_shape_left_of(shape, x - 1, y, material) + here
 }
 
 // The cells that were asked for change, and no others.
@@ -260,7 +282,9 @@ internal spec fn is_addition(before: World, after: World, reaction: Reaction) ->
   after.materials.reactions == before.materials.reactions + [reaction]
     and after.materials.definitions == before.materials.definitions
     and after.materials.decays == before.materials.decays
-    and after.has_setup(after.materials, before.width(), before.height(), before.seed)
+    and after.width() == before.width()
+    and after.height() == before.height()
+    and after.seed == before.seed
     and after.steps == before.steps
     and every y in 0..after.height() {
       every x in 0..after.width() { after.get(x, y) == before.get(x, y) }
@@ -292,11 +316,13 @@ spec fn World.quad(self, shift: Shift, i: Size, j: Size) -> Quad {
 // How many of the world's cells are of a material.
 spec fn World.amount(self, material: Material) -> Int { @amount_above(@height(), material) }
 
+// The same for the rows above y.
 spec fn World.amount_above(self, y: Int, material: Material) -> Int {
   if y <= 0 { return 0 }
   @amount_above(y - 1, material) + @amount_left_of(@width(), y - 1, material)
 }
 
+// The same for row y, to the left of x.
 spec fn World.amount_left_of(self, x: Int, y: Int, material: Material) -> Int {
   if x <= 0 { return 0 }
   @amount_left_of(x - 1, y, material) + @amount_at(x - 1, y, material)

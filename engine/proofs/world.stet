@@ -80,14 +80,15 @@ proof fn cell_is_counted(before: World, after: World, x: Int, y: Int, material: 
     == Int(after.get(x, y) == material) - Int(before.get(x, y) == material)
 }
 
-spec fn World.amount_in_rows(self, x: Int, y: Int, material: Material) -> Int {
+// How many cells of a material rows y and y + 1 have, to the left of x.
+spec fn World.amount_in_two_rows(self, x: Int, y: Int, material: Material) -> Int {
   @amount_left_of(x, y, material) + @amount_left_of(x, y + 1, material)
 }
 
 proof fn World.two_more_columns(self, x: Int, y: Int, material: Material) {
   require x >= -1
-  claim @amount_in_rows(x + 2, y, material)
-    == @amount_in_rows(x, y, material) + @amount_in_block(x, y, material)
+  claim @amount_in_two_rows(x + 2, y, material)
+    == @amount_in_two_rows(x, y, material) + @amount_in_block(x, y, material)
 }
 
 proof fn blocks_keep_amount(before: World, after: World, count: Size, j: Size, material: Material) {
@@ -98,7 +99,7 @@ proof fn blocks_keep_amount(before: World, after: World, count: Size, j: Size, m
     count <= before.width() / 2 + 1,
     j <= before.height() / 2
 
-  claim after.amount_in_rows(x, y, material) == before.amount_in_rows(x, y, material)
+  claim after.amount_in_two_rows(x, y, material) == before.amount_in_two_rows(x, y, material)
 
   if count > 0 {
     blocks_keep_amount(before, after, count - 1, j, material)
@@ -121,7 +122,7 @@ proof fn World.nothing_is_outside(self, x: Int, y: Int, material: Material) {
 proof fn World.two_more_rows(self, x: Int, y: Int, material: Material) {
   require x >= @width(), y >= -1
   claim @amount_above(y + 2, material)
-    == @amount_above(y, material) + @amount_in_rows(x, y, material)
+    == @amount_above(y, material) + @amount_in_two_rows(x, y, material)
 }
 
 proof fn rows_keep_amount(before: World, after: World, count: Size, material: Material) {
