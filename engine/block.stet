@@ -1,6 +1,5 @@
 // The two-by-two block, which is all that a rule ever sees of the world.
 
-import ./materials { Material }
 import ./pairs { Pair, left_of, mirrored, right_of }
 import ./rules { Quad }
 
@@ -16,13 +15,6 @@ pub inline fn Block.corners(self) -> (u8, u8, u8, u8) {
 pub spec fn Block.quad(self, is_mirrored: Bool) -> Quad {
   held = Quad.of(left_of(@top), right_of(@top), left_of(@bottom), right_of(@bottom))
   if is_mirrored { held.mirrored() } else { held }
-}
-
-pub spec fn Block.count(self, material: Material) -> Int {
-  Int(left_of(@top) == material)
-    + Int(right_of(@top) == material)
-    + Int(left_of(@bottom) == material)
-    + Int(right_of(@bottom) == material)
 }
 
 // A table finds each corner's own entry.

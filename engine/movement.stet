@@ -21,6 +21,9 @@ const powder: u8 = 0x20
 // The flags of two powders also add up to this.
 const solid: u8 = 0x40
 
+// A solid has this byte in both tables, as does a number that hasn't been given out.
+const solid_byte: u8 = solid | rank_bits
+
 pub type Movement {
   pub readonly materials: ProofOnly<Materials>,
   upper: Table,
@@ -46,7 +49,7 @@ spec fn rank_of(all: Materials, cell: Material) -> Int {
 
 spec fn upper_byte(all: Materials, cell: Material) -> Int {
   match rules.state(all, cell) {
-    :solid => solid | rank_bits
+    :solid => solid_byte
     :powder => powder + 15 - rank_of(all, cell)
     :fluid => 15 - rank_of(all, cell)
   }
@@ -54,7 +57,7 @@ spec fn upper_byte(all: Materials, cell: Material) -> Int {
 
 spec fn lower_byte(all: Materials, cell: Material) -> Int {
   match rules.state(all, cell) {
-    :solid => solid | rank_bits
+    :solid => solid_byte
     :powder => powder + rank_of(all, cell) + 1
     :fluid => rank_of(all, cell) + 1
   }
@@ -63,7 +66,7 @@ spec fn lower_byte(all: Materials, cell: Material) -> Int {
 pub fn Movement.new(materials: Materials) -> Movement {
   claim identical(result.materials, materials)
 
-  var upper: Entries = [solid | rank_bits; max_materials], lower = copy upper
+  var upper: Entries = [solid_byte; max_materials], lower = copy upper
   var drag: Entries = [0; max_materials], friction = copy drag
   for material, definition in materials.definitions {
     invariant every cell: Material {
@@ -73,7 +76,10 @@ pub fn Movement.new(materials: Materials) -> Movement {
           and drag[cell] == rules.drag(materials, cell)
           and friction[cell] == rules.friction(materials, cell)
       } else {
-        upper[cell] == 0x4f and lower[cell] == 0x4f and drag[cell] == 0 and friction[cell] == 0
+        upper[cell] == solid_byte
+          and lower[cell] == solid_byte
+          and drag[cell] == 0
+          and friction[cell] == 0
       }
     }
 
@@ -176,13 +182,11 @@ pub inline fn Movement.can_move(self, block: Block) -> Bool {
 
 // The rules are the same for a block that's held mirrored, once its dice have changed sides.
 pub inline fn Movement.moved(self, block: Block, rolls: Rolls, is_mirrored: Bool = false) -> Block {
-  // Moving never creates or destroys material.
-  claim every material: Material { result.count(material) == block.count(material) }
-
   // It's safe to leave a block asleep, whatever the dice would have been.
   claim @can_move(block) or result == block
 
-  // The tables give just what the game's definitions call for.
+  // The tables give just what the game's definitions call for. rules.moved claims that this never
+  // creates or destroys material.
   claim result.quad(is_mirrored) == rules.moved(@materials, block.quad(is_mirrored), rolls)
 
   proof corners_are_cells(block)
@@ -221,13 +225,6 @@ pub inline fn Movement.moved(self, block: Block, rolls: Rolls, is_mirrored: Bool
 // The swaps that the dice chose.
 data Moves { left: Bool, right: Bool, down_right: Bool, down_left: Bool, top: Bool, bottom: Bool }
 
-// Whether no cell is in two swaps. If both rows flow, they override the rest.
-spec fn Moves.are_apart(self) -> Bool {
-  falls = @left or @right
-  slides = @down_right or @down_left
-  (@top and @bottom) or not ((falls and slides) or ((falls or slides) and (@top or @bottom)))
-}
-
 // Where each cell comes from.
 spec fn Moves.applied(self, quad: Quad) -> Quad {
   Quad { top_left: a, top_right: b, bottom_left: c, bottom_right: d } = quad
@@ -241,10 +238,6 @@ spec fn Moves.applied(self, quad: Quad) -> Quad {
 
 inline fn made(block: Block, moves: Moves) -> Block {
   claim result.quad(false) == moves.applied(block.quad(false))
-  claim if moves.are_apart() {
-    every material: Material { result.count(material) == block.count(material) }
-  }
-
   claim moves.left
     or moves.right
     or moves.down_right

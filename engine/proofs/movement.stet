@@ -44,7 +44,7 @@ proof fn Movement.bytes_compare(self, one: Material, other: Material) {
 }
 
 spec fn are_one_materials(upper: u8, lower: u8) -> Bool {
-  (upper == 0x4f and lower == 0x4f)
+  (upper == solid_byte and lower == solid_byte)
     or (1 <= upper <= 15 and upper +% lower == 16)
     or (33 <= upper <= 47 and upper +% lower == 80)
 }
@@ -52,11 +52,11 @@ spec fn are_one_materials(upper: u8, lower: u8) -> Bool {
 proof fn bytes_add_up(upper: u8, lower: u8, other_upper: u8, other_lower: u8) {
   require are_one_materials(upper, lower), are_one_materials(other_upper, other_lower)
   claim sinks(upper +% other_lower)
-    == (upper != 0x4f
-      and other_upper != 0x4f
+    == (upper != solid_byte
+      and other_upper != solid_byte
       and (upper < 16 or other_upper < 16)
       and upper % 16 < other_upper % 16) by bits
-  claim sinks(upper & other_lower) != (upper == 0x4f and other_upper == 0x4f) by bits
+  claim sinks(upper & other_lower) != (upper == solid_byte and other_upper == solid_byte) by bits
   claim (stiffness(upper, other_upper) < rank_bits)
     == (upper < 16 and other_upper < 16 and upper != other_upper) by bits
   claim (stiffness(lower, other_lower) < rank_bits)
