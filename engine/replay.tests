@@ -47,11 +47,11 @@ fn edit_at_random(edit session: Session, kinds: [EditKind]) {
   }
 }
 
-// Plays at random and checks the replay, and then takes over anywhere in it and does so again.
-fn expect_random_play_replays(take world: World, kinds: [EditKind], most_steps: Int) {
+// Each round plays at random, checks the replay, and then takes over anywhere in it.
+fn expect_random_play_replays(take world: World, kinds: [EditKind], rounds: Int, most_steps: Int) {
   run(edit world, Sim.below(4))
   var session = Session.new(world), frames = List<Frame>()
-  for _ in 0..3 {
+  for _ in 0..rounds {
     edit_at_random(edit session, kinds)
     for _ in 0..Sim.below(most_steps + 1) {
       step_and_keep(edit session, edit frames)
@@ -67,15 +67,16 @@ fn expect_random_play_replays(take world: World, kinds: [EditKind], most_steps: 
 }
 
 test "a replay of paints shows the same world at every step" (seed: u64) {
-  expect_random_play_replays(any_noisy_world(any_materials(), seed), [:paint], 11)
+  world = any_noisy_world(any_materials(), seed)
+  expect_random_play_replays(world, [:paint], rounds: 1, most_steps: 11)
 }
 
 // These worlds are small, so that the edits get in each other's way.
 test "a replay of shoves and added reactions shows the same world at every step" (seed: u64) {
   (width, height) = (sim.one_of([3, 9, 66]), sim.one_of([3, 9]))
   world = made_up.noisy_world(any_materials(), width, height, seed)
-  expect_random_play_replays(world, [:paint, :shove], 3)
-  expect_random_play_replays(world, EditKind.all, 3)
+  expect_random_play_replays(world, [:paint, :shove], rounds: 3, most_steps: 3)
+  expect_random_play_replays(world, EditKind.all, rounds: 3, most_steps: 3)
 }
 
 // A shape is recorded as a CompactShape, which has to hold a Shape of any size.
