@@ -78,7 +78,11 @@ pub inline fn marks(restless: u32, shift: Shift) -> Region {
 }
 
 // Regions are examined this many at a time.
-const batch = 16
+pub const batch = 16
+
+// A list of regions has a batch of empty ones at each end, so a batch and its neighbors can be read
+// from any place with no test for the ends.
+pub const padding = 2 * batch
 
 pub type Stride = Int where batch <= it <= max_side and it % batch == 0
 
@@ -91,7 +95,7 @@ pub type Sleep {
   // Whether a lot was restless at the last count.
   pub is_busy: Bool = true,
 }
-  where layout.columns() < stride and regions[0].size == (layout.bands() + 2) * stride + 2 * batch,
+  where layout.columns() < stride and regions[0].size == (layout.bands() + 2) * stride + padding,
     regions[1].size == regions[0].size
 
 // Everything starts awake, since even air may react.
@@ -106,7 +110,7 @@ pub fn Sleep.new(layout: Layout) -> Sleep {
 
   columns = layout.columns()
   stride = (columns + 1).round_up(batch)
-  var all = List<Region>.filled((layout.bands() + 2) * stride + 2 * batch, 0)
+  var all = List<Region>.filled((layout.bands() + 2) * stride + padding, 0)
   for band in 0..layout.bands() { all[place_of(0, band, stride)..][..columns].fill(0xffff) }
 
   Sleep { layout, stride, regions: [all, all] }
@@ -205,7 +209,7 @@ pub inline fn rouse(
   shift: Shift,
 ) -> u64 {
   require count <= 64, first + count.round_up(batch) <= regions.size
-  require (band + 3) * regions.size + 2 * batch <= others.size
+  require (band + 3) * regions.size + padding <= others.size
 
   // What was awake stays so, and a restless block wakes each span that shares a cell with it.
   claim every id in first * region_spans..(first + count) * region_spans {

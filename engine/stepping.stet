@@ -118,7 +118,7 @@ inline fn Physics.step_bands(
   proved require pass.row_size == margin + pass.columns * span_blocks, pass.columns < stride
   proved require bands * (2 * region_spans * pass.row_size) <= rows.size,
     bands * stride <= regions.size
-  proved require (bands + 2) * stride + 32 <= pass.others.size
+  proved require (bands + 2) * stride + sleep.padding <= pass.others.size
   claim has_stepped_bands(@materials, pass, bands, stride, old rows, rows, old regions, regions)
 
   band_size = 2 * region_spans * pass.row_size
@@ -141,8 +141,8 @@ simd fn Physics.step_band(
   edit cells: [Pair],
   edit regions: [Region],
 ) {
-  require pass.columns.round_up(16) <= regions.size, band < max_side
-  require (band + 3) * regions.size + 32 <= pass.others.size
+  require pass.columns.round_up(sleep.batch) <= regions.size, band < max_side
+  require (band + 3) * regions.size + sleep.padding <= pass.others.size
   proved require pass.fits(cells)
   claim if band_is_due(@materials, pass, band, old cells, old regions) {
     band_is_stepped(@materials, pass, band, old cells, cells, regions)
@@ -166,8 +166,10 @@ inline fn Physics.step_regions(
   edit cells: [Pair],
   edit regions: [Region],
 ) {
-  proved require shift == pass.shift, band < max_side, pass.columns.round_up(16) <= regions.size
-  proved require pass.fits(cells), (band + 3) * regions.size + 32 <= pass.others.size
+  proved require shift == pass.shift,
+    band < max_side,
+    pass.columns.round_up(sleep.batch) <= regions.size
+  proved require pass.fits(cells), (band + 3) * regions.size + sleep.padding <= pass.others.size
   claim if band_is_due(@materials, pass, band, old cells, old regions) {
     band_is_stepped(@materials, pass, band, old cells, cells, regions)
   }

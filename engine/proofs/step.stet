@@ -279,7 +279,7 @@ proof fn each_wall_stays(
     (band, row) = ((y + shift) / 32, (y + shift) % 32)
     each_band_is_stepped(all, before, after, woken, left, rolls, shift, band)
     band_holds_row(after, shift, band, row, x)
-  } else if y == -1 {}
+  }
 }
 
 // Whether each cell that has changed is in a block that's marked as restless.
