@@ -152,12 +152,11 @@ pub inline fn Grid.fill(
     every x in 0..@layout.width { @cell(x, y) == (old self).cell(x, y) }
   }
 
-  claim result <= 5 * max_side
+  // It changes no more cells than the row's bytes hold.
+  claim result <= 2 * @layout.row_size()
   claim if (old self).is_walled() { @is_walled() }
 
-  changed = pairs.fill(edit @row(row), left, right, material, replacing)
-
-  changed
+  pairs.fill(edit @row(row), left, right, material, replacing)
 }
 
 pub fn Grid.set_row(edit self, y: Size, cells: [Material]) {

@@ -183,7 +183,9 @@ pub inline fn fill(
   }
 
   claim result > 0 or every at in 0..2 * pairs.size { cell(pairs, at) == cell(old pairs, at) }
-  claim result <= 4 * right + 64
+
+  // Callers add these counts up, and need a limit to show that the sum can't overflow.
+  claim result <= 2 * pairs.size
 
   (first, last) = (left / word_cells, (right - 1) / word_cells)
   var changed = 0, wanted = ones <<% (4 * (left % word_cells))
@@ -197,7 +199,7 @@ pub inline fn fill(
         }
     }
 
-    invariant 0 <= changed <= 64 * (at - first)
+    invariant 0 <= changed <= word_cells * (at - first)
     invariant every k in 0..word_cells { cell_of(wanted, k) == Int(word_cells * at + k >= left) }
 
     proof cells_up_to(wanted, (right - 1) % word_cells)
@@ -222,7 +224,7 @@ inline fn fill_word(
 ) -> Int {
   require 8 * at + 8 <= pairs.size
   proved require every k in 0..word_cells { cell_of(wanted, k) <= 1 }
-  claim 0 <= result <= 64
+  claim 0 <= result <= word_cells
   claim every i in 0..2 * pairs.size {
     cell(pairs, i)
       == if i / word_cells == at and cell_of(wanted, i % word_cells) == 1 {

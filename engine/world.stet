@@ -247,7 +247,8 @@ pub fn World.paint(edit self, shape: Shape, material: Material, replacing: Mater
 
   var changed = 0
   for y in max(top, 0)..min(bottom, @height()) {
-    invariant changed <= y * 5 * max_side
+    // A row has at most max_side bytes of two cells each, so the count can't overflow.
+    invariant changed <= y * 2 * max_side
     invariant @grid.is_walled() and is_sleep_safe(@materials, @grid, @sleep, @steps % 2)
     invariant every row in 0..@height() {
       every x in 0..@width() {
