@@ -23,7 +23,7 @@ pub type Turn = Int where 0 <= it < capacity / 2
 pub type Queue {
   pub readonly size: Int where 0 <= it < capacity = 0,
   pub readonly ids: [SpanId; capacity] = [0; capacity],
-  // Where each is in its band's cells. `finish` reuses these for the marks that they leave.
+  // Where each is in its band's cells.
   places: [u32; capacity] = [0; capacity],
   // Every span throws the three dice that move it, and few throw the rest.
   keys: [u64; capacity] = [0; capacity],
@@ -179,8 +179,10 @@ pub inline fn Queue.finish(edit self, shift: Shift, edit regions: [Region]) {
       or any i in 0..old @size { (old @ids)[i] / region_spans == column }
   }
 
+  // What each span adds to its region.
+  var marks: [Region; capacity] = [0; capacity]
   for start in 0..@size.ceil_div(batch) {
-    invariant every i in 0..start * batch { @places[i] == (old self).marks_at(i, shift) }
+    invariant every i in 0..start * batch { marks[i] == (old self).marks_at(i, shift) }
 
     var turns = [u64(0); batch / 2], restless = [u32(0); batch]
     for k in 0..batch / 2 {
@@ -193,7 +195,7 @@ pub inline fn Queue.finish(edit self, shift: Shift, edit regions: [Region]) {
 
     for k in 0..batch {
       i = start * batch + k
-      @places[i] = sleep.marks(restless[k], shift) <<% Int(@ids[i] % region_spans)
+      marks[i] = sleep.marks(restless[k], shift) <<% Int(@ids[i] % region_spans)
     }
   }
 
@@ -201,11 +203,11 @@ pub inline fn Queue.finish(edit self, shift: Shift, edit regions: [Region]) {
   var region: Region = 0, last: u32 = 0
   for i in 0..@size {
     invariant i == 0 or (last == @ids[i - 1] / region_spans and region == regions[last])
-    invariant every done in 0..i { has_all(regions[@ids[done] / region_spans], @places[done]) }
+    invariant every done in 0..i { has_all(regions[@ids[done] / region_spans], marks[done]) }
 
     column = @ids[i] / region_spans
-    proof marks_add_up(region, @places[i])
-    region = (region & (0 -% u32(Int(column == last)))) | @places[i]
+    proof marks_add_up(region, marks[i])
+    region = (region & (0 -% u32(Int(column == last)))) | marks[i]
     (regions[column], last) = (region, column)
   }
 
