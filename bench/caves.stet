@@ -1,40 +1,23 @@
 // A world of caves in rock, under dunes, lakes and pools of oil, and a player who wrecks it.
 
 import random
-import ../classic { burning_oil, fire, oil, sand, smoke, steam, stone, water }
-import ../sandfall { Decay, Definition, Material, Materials, Reaction, Session, World, air }
+import ../classic { fire, oil, sand, smoke, stone, water }
+import ../demo/kit { Kit, wave }
+import ../sandfall { Definition, Material, Materials, Reaction, Session, World, air }
 
 pub const width = 2048
 pub const height = 1024
 
-// The classic materials, and four of the game's own.
+// The demo's materials, and acid.
 pub data Game { materials: Materials, wood: Material, lava: Material, acid: Material }
 
 pub fn Game.new() -> Game {
-  var all = classic.materials()
-
-  // A solid's density and friction do nothing, but they're saved, and count in the files'
-  // checksums.
-  wood = all.add(Definition { name: "wood", state: :solid, density: 0, friction: 0 })
-  ember = all.add(Definition { name: "ember", state: :solid, density: 0, friction: 0 })
-  lava = all.add(Definition { name: "lava", state: :fluid, density: 3000, drag: 200, friction: 60 })
+  Kit { materials, wood, lava } = Kit.new()
+  var all = materials
   acid = all.add(Definition { name: "acid", state: :fluid, density: 1200, drag: 96, friction: 16 })
-  for hot in [fire, burning_oil, ember, lava] {
-    all.add_reaction(Reaction { of: (hot, wood), into: (hot, ember), chance: 100 })
-  }
-
-  all.add_reaction(Reaction { of: (ember, air), into: (ember, fire), chance: 60 })
-  all.add_reaction(Reaction { of: (ember, water), into: (wood, steam), chance: 128 })
-  all.add_reaction(Reaction { of: (lava, water), into: (stone, steam), chance: 24 })
-  all.add_reaction(Reaction { of: (lava, oil), into: (lava, burning_oil), chance: 256 })
   all.add_reaction(Reaction { of: (acid, stone), into: (smoke, air), chance: 20 })
   all.add_reaction(Reaction { of: (acid, sand), into: (water, air), chance: 10 })
-  all.add_decay(Decay { of: ember, into: fire, chance: 2 })
   Game { materials: all, wood, lava, acid }
-}
-
-fn wave(x: Int, length: Int, size: Int) -> Int {
-  (F64(size) * (6.283 * F64(x) / F64(length)).sin()).to_int_clamped(-size, size)
 }
 
 // The land repeats at this distance: a dune, a lake and then a pool of oil.

@@ -5,7 +5,7 @@ import crc
 import io
 import ../sandfall { Replay, Session, World }
 import ./picture
-import ./scene { Kit }
+import ./scene
 
 // Digs through a dune, floods a tunnel and sets some oil alight.
 data Demo {
@@ -28,11 +28,10 @@ fn main() -> u8 {
 }
 
 fn play(seed: u64, folder: Path?) {
-  kit = Kit.new()
-  var session = Session.new(kit.landscape(seed))
+  var session = Session.new(scene.landscape(seed))
   var stepping = 0s
   for _ in 0..steps {
-    kit.play(edit session)
+    scene.play(edit session)
     if is_report_due(session.world) { report(session.world, folder) }
     start = Clock.monotonic()
     session.step()

@@ -1,38 +1,12 @@
 // Makes up a landscape of about a million cells, and plays the part of a player who wrecks it.
 
 import random
-import ../classic { burning_oil, fire, oil, sand, steam, stone, water }
-import ../sandfall { Decay, Definition, Material, Materials, Reaction, Session, World, air }
+import ../classic { fire, oil, sand, stone, water }
+import ../sandfall { Material, Session, World, air }
+import ./kit { Kit, wave }
 
 pub const width = 1280
 pub const height = 800
-
-// The classic materials, and three of the demo's own.
-pub data Kit { materials: Materials, wood: Material, ember: Material, lava: Material }
-
-pub fn Kit.new() -> Kit {
-  var all = classic.materials()
-
-  // A solid's density and friction do nothing, but they're saved, and count in the files'
-  // checksums.
-  wood = all.add(Definition { name: "wood", state: :solid, density: 0, friction: 0 })
-  ember = all.add(Definition { name: "ember", state: :solid, density: 0, friction: 0 })
-  lava = all.add(Definition { name: "lava", state: :fluid, density: 3000, drag: 200, friction: 60 })
-  for hot in [fire, burning_oil, ember, lava] {
-    all.add_reaction(Reaction { of: (hot, wood), into: (hot, ember), chance: 100 })
-  }
-
-  all.add_reaction(Reaction { of: (ember, air), into: (ember, fire), chance: 60 })
-  all.add_reaction(Reaction { of: (ember, water), into: (wood, steam), chance: 128 })
-  all.add_reaction(Reaction { of: (lava, water), into: (stone, steam), chance: 24 })
-  all.add_reaction(Reaction { of: (lava, oil), into: (lava, burning_oil), chance: 256 })
-  all.add_decay(Decay { of: ember, into: fire, chance: 2 })
-  Kit { materials: all, wood, ember, lava }
-}
-
-fn wave(x: Int, length: Int, size: Int) -> Int {
-  (F64(size) * (6.283 * F64(x) / F64(length)).sin()).to_int_clamped(-size, size)
-}
 
 // The row at which the rock begins. It dips for a lake in the middle, and a pool of oil on the
 // right.
@@ -42,8 +16,9 @@ fn rock_top(x: Int) -> Int {
   360 + wave(x, 410, 8) + wave(x, 67, 3) + lake + pool
 }
 
-pub fn Kit.landscape(self, seed: u64) -> World {
-  var world = World.new(@materials, width, height, seed)
+pub fn landscape(seed: u64) -> World {
+  Kit { materials, wood, lava } = Kit.new()
+  var world = World.new(materials, width, height, seed)
   var rng = random.new(seed)
   for x in 0..width {
     _ = world.paint(:rectangle(x, rock_top(x), 1, height), stone)
@@ -56,13 +31,13 @@ pub fn Kit.landscape(self, seed: u64) -> World {
   _ = world.paint(:rectangle(480, 378, 340, 120), water, replacing: air)
   _ = world.paint(:rectangle(880, 374, 260, 60), oil, replacing: air)
   carve_caves(edit world, edit rng)
-  _ = world.paint(:circle(860, 545, 42), @lava)
-  for x in [852, 1135, 1180, 1230] { @plant_tree(edit world, edit rng, x) }
+  _ = world.paint(:circle(860, 545, 42), lava)
+  for x in [852, 1135, 1180, 1230] { plant_tree(edit world, edit rng, wood, x) }
 
   // A jetty reaches over the oil, and will carry its fire to the trees.
-  _ = world.paint(:rectangle(1060, 364, 200, 7), @wood, replacing: air)
+  _ = world.paint(:rectangle(1060, 364, 200, 7), wood, replacing: air)
   for x in [1066, 1096] {
-    _ = world.paint(:rectangle(x, 364, 5, 60), @wood, replacing: oil)
+    _ = world.paint(:rectangle(x, 364, 5, 60), wood, replacing: oil)
   }
 
   world
@@ -79,20 +54,20 @@ fn carve_caves(edit world: World, edit rng: random.Rng) {
   }
 }
 
-fn Kit.plant_tree(self, edit world: World, edit rng: random.Rng, x: Int) {
+fn plant_tree(edit world: World, edit rng: random.Rng, wood: Material, x: Int) {
   top = rock_top(x) - 70 - rng.below(40)
-  _ = world.paint(:rectangle(x - 4, top, 8, 130), @wood, replacing: air)
+  _ = world.paint(:rectangle(x - 4, top, 8, 130), wood, replacing: air)
   for _ in 0..70 {
     row = rng.below(60)
     _ = world.paint(
       :circle(x + rng.below(row + 1) - row / 2, top - 15 + row, 2 + rng.below(3)),
-      @wood,
+      wood,
     )
   }
 }
 
 // Makes the edits for the session's next step.
-pub fn Kit.play(self, edit session: Session) {
+pub fn play(edit session: Session) {
   step = session.world.steps
 
   // Three shafts are dug down to the tunnel: through a dune, from the lake and from the lava.

@@ -3,7 +3,7 @@
 
 import random
 import ../classic
-import ../demo/scene { Kit }
+import ../demo/scene
 import ../sandfall {
   Definition, Direction, Material, Materials, Reaction, Replay, Session, Shape, World, wall,
 }
@@ -125,10 +125,9 @@ fn check_lone_changes() {
 }
 
 fn check_demo() {
-  kit = Kit.new()
-  var session = Session.new(kit.landscape(1))
+  var session = Session.new(scene.landscape(1))
   for _ in 0..1000 {
-    kit.play(edit session)
+    scene.play(edit session)
     step_both(edit session)
   }
 }
