@@ -11,11 +11,12 @@
 5. A saved world carries on as the original would have, and a damaged file is refused.
 6. An edit changes the cells that I asked for and no others, and nothing leaves the world.
 7. A powder or a fluid that I define with only a name and a state falls through air. Such a fluid
-   finds its level in an open tank, and sleeps if it fills whole rows. It does both of those with any
-   density that I give it, other than air's.
-8. Every world and session that has been saved loads, and plays cell for cell as it did, whatever the
-   defaults were then. Each is saved in the oldest version that can hold it, and the same definitions
-   and edits always give the same bytes. An engine refuses a version that it doesn't know.
+   finds its level in an open tank, and sleeps if it fills whole rows. It does both of those with
+   any density that I give it, other than air's.
+8. Every world and session that has been saved loads, and plays cell for cell as it did, whatever
+   the defaults were then. Each is saved in the oldest version that can hold it, and the same
+   definitions and edits always give the same bytes. An engine refuses a version that it doesn't
+   know.
 9. Adding a reaction changes no cell by itself, and one that's refused changes nothing at all.
 10. Nothing in a replay can add a line or a control character to the demo's report.
 
