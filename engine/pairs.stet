@@ -184,8 +184,9 @@ pub inline fn fill(
 
   claim result > 0 or every at in 0..2 * pairs.size { cell(pairs, at) == cell(old pairs, at) }
 
-  // Callers add these counts up, and need a limit to show that the sum can't overflow.
-  claim result <= 2 * pairs.size
+  // It only looks at the words up to `right`. Callers add these counts up, and need some limit to
+  // show that the sum can't overflow.
+  claim result <= right.round_up(word_cells)
 
   (first, last) = (left / word_cells, (right - 1) / word_cells)
   var changed = 0, wanted = ones <<% (4 * (left % word_cells))
