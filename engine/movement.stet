@@ -271,8 +271,12 @@ inline fn made(block: Block, moves: Moves) -> Block {
   spec b = right_of(block.top)
   spec c = left_of(block.bottom)
   spec d = right_of(block.bottom)
+
+  // These are the top row's two cells.
   prove left_of(next.top) == pick(top, b, pick(down_right, d, pick(left, c, a))) by bits
   prove right_of(next.top) == pick(top, a, pick(down_left, c, pick(right, d, b))) by bits
+
+  // These are the bottom row's.
   prove left_of(next.bottom) == pick(bottom, d, pick(down_left, b, pick(left, a, c))) by bits
   prove right_of(next.bottom) == pick(bottom, c, pick(down_right, a, pick(right, b, d))) by bits
   next

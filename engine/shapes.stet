@@ -120,6 +120,7 @@ proof fn within_is_by_bounds(shape: Shape, width: Int, height: Int) {
       not covers(shape, x, y) or (left <= x < right and top <= y < bottom)
     }
   } by {
+    // Each of its cells is in one of its rows.
     rows_cover(shape, x, y)
 
     // Its columns are the rows of its transpose.

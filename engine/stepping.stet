@@ -340,7 +340,6 @@ inline fn enqueue(edit queue: Queue, first: Size, waiting: u64, edit regions: [R
     spec from = first_set_bit(left) + 1
     left = clear_first_set_bit(left)
     prove has_bit(waiting, column - first) and regions[column] == (old regions)[column]
-    proof some_row_is_awake(regions[column])
     queue.add(column, u16.wrap(replace(edit regions[column], 0)))
   }
 

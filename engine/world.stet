@@ -241,8 +241,6 @@ pub fn World.paint(edit self, shape: Shape, material: Material, replacing: Mater
   (top, bottom) = shape.rows()
   prove every y in 0..@height() {
     every x in 0..@width() { top <= y < bottom or not shapes.covers(shape, x, y) }
-  } by {
-    shapes.rows_cover(shape, x, y)
   }
 
   var changed = 0

@@ -210,11 +210,6 @@ spec fn are_awake(bits: u64, first: Size, columns: Int, regions: [Region]) -> Bo
   }
 }
 
-proof fn some_row_is_awake(region: Region) {
-  require 0 < region <= 0xffff
-  claim first_set_bit(region) < region_spans and has_bit(region, first_set_bit(region))
-}
-
 // Whether the queue has the awake spans of the regions that are no longer waiting.
 spec fn has_taken(
   queue: Queue,

@@ -20,6 +20,7 @@ proof fn ranks_follow_densities(all: Materials, one: Material, other: Material) 
     }
   }
 
+  // The lighter one counts toward the denser one's rank.
   if not rules.is_solid(all, one) and rules.density(all, one) < rules.density(all, other) {
     ranks_rise(all.definitions, one, rules.density(all, other))
   }
@@ -34,6 +35,7 @@ proof fn Movement.bytes_compare(self, one: Material, other: Material) {
   claim (stiffness(upper[one], upper[other]) < rank_bits) == rules.flows(@materials, one, other)
   claim (stiffness(lower[one], lower[other]) < rank_bits) == rules.flows(@materials, one, other)
 
+  // Each rank fits in the low half of its byte.
   rank_is_small(@materials, one)
   rank_is_small(@materials, other)
 
